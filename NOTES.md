@@ -1,0 +1,25 @@
+# Notes
+
+## Open questions
+SPEC.md is silent on these. Each has the answer that the program gives today.
+
+- **May a group be ranked before it's finished?** No. Every pair has to have met, and equally
+  often, so a double round robin is fine, but a lost, repeated or misspelled line is refused.
+- **What is a ratio with nothing lost?** `3 / 0` is infinite: above every number, and level with
+  `6 / 0`. `0 / 0` is undefined. If it's undefined for all the tied players, they stay level. If it's
+  undefined for only some, the program stops, and the rules have to say what it's worth.
+- **Is a walkover a retirement?** It's written as one, at `0-0 (0-0)`. A rule's condition can tell
+  it from a match that was started.
+
+## Rules that must always hold
+1. Every player is in the standings exactly once, and their place is one more than the number of
+   players above them.
+2. A tie is split by the first criterion that tells any of its players apart, and those who are
+   still level start again from the top of the chain. The criterion shown is the one that left the
+   player alone.
+3. A head-to-head figure counts the matches among just the players who are level at that moment.
+4. Players are shown as tied exactly when no criterion separates them.
+5. The order of the results, and of the two names in a match, never changes the standings.
+6. A retirement is counted only as the rules say. If they don't cover it, there are no standings,
+   and the message points to the match.
+7. Nobody gains or loses a place by rounding.
