@@ -1,0 +1,88 @@
+// Reads the results of a group, which has a line for each match:
+//
+//     Ana vs Ben: 2-1 (11-7, 9-11, 11-5)
+//     Ana vs Cy: 0-1, Cy retired
+import unicode
+import ./score { Score }
+import ./source { Line, Mistake }
+
+// A position in the group's list of names.
+pub type Player = Size
+
+pub type Side = first | second
+
+pub data Match { line: Int, first: Player, second: Player, score: Score, retired: Side? }
+
+// The names are in alphabetical order, so a player's number doesn't depend on the file's order.
+pub data Group { names: List<Text>, matches: List<Match> }
+
+// A match whose players have yet to be numbered.
+data Entry { line: Int, first: Text, second: Text, score: Score, retired: Side? }
+
+pub fn parse(text: Str) -> Group {
+  var entries = List<Entry>(), seen = Set<Text>()
+  var lines = source.lines(:results, text)
+  for edit line in lines {
+    entry = read_entry(edit line)
+    seen.add(entry.first)
+    seen.add(entry.second)
+    entries.push(entry)
+  }
+
+  if entries.is_empty() {
+    fail Mistake { file: :results, line: none, message: "there are no matches" }
+  }
+
+  names = seen.keys().sorted_by(name => (unicode.name_key(name), name))
+  var numbers = Map<Text, Player>()
+  for player, name in names { numbers[name] = player }
+
+  matches = entries.map(entry => Match {
+    line: entry.line,
+    first: numbers.get(entry.first) else panic("every name was numbered"),
+    second: numbers.get(entry.second) else panic("every name was numbered"),
+    score: entry.score,
+    retired: entry.retired,
+  })
+
+  Group { names, matches }
+}
+
+// Spellings that look the same on a screen are the same name.
+fn tidy_name(text: Str) -> Text { unicode.nfc(unicode.words(text).join(" ")) }
+
+fn read_entry(edit line: Line) -> Entry {
+  players = tidy_name(line.eat_until(':'))
+  if players.chars.any(c => c.is_unsafe_to_print()) {
+    fail line.mistake("a name has a control character in it")
+  }
+
+  names = players.split_text(" vs ").list()
+  if names.size != 2 or not line.eat_symbol(":") {
+    fail line.mistake("expected a match such as 'Ana vs Ben: 3-1'")
+  }
+
+  (first, second) = (names[0], names[1])
+  if first == second { fail line.mistake("{first} is on both sides of the match") }
+
+  var played = score.read(edit line)
+  if line.eat_symbol(",") {
+    retired = read_retirement(line, first, second)
+    return Entry { line: line.number, first, second, score: played, retired }
+  }
+
+  line.expect_end()
+  played.check_is_final(line)
+
+  // A draw with no games has no points to record.
+  if played.games.won + played.games.lost == 0 { played.points = some([]) }
+
+  Entry { line: line.number, first, second, score: played, retired: none }
+}
+
+fn read_retirement(line: Line, first: Str, second: Str) -> Side {
+  remark = tidy_name(line.rest())
+  if remark == "{first} retired" { return :first }
+  if remark == "{second} retired" { return :second }
+  fail line.mistake("expected '{first} retired' or '{second} retired' after the comma")
+}

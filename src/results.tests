@@ -1,0 +1,52 @@
+import ./score { Pair }
+
+fn mistake_in(text: Str) -> Text {
+  _ = parse(text) catch e { return "{e.line else 0}: {e.message}" }
+  "no mistake"
+}
+
+test "a match has games, and may have points and a retirement" {
+  group = parse("# Group A\n\nCy vs Ana: 1-0 (11-7, 5-3), Ana retired  # ankle\r\nBen vs Cy:3 - 1")
+  expect group.names == ["Ana", "Ben", "Cy"]
+
+  stopped = Score {
+    games: Pair { won: 1, lost: 0 },
+    points: some([Pair { won: 11, lost: 7 }]),
+    unfinished: Pair { won: 5, lost: 3 },
+  }
+
+  finished = Score { games: Pair { won: 3, lost: 1 }, points: none }
+  expect group.matches == [
+    Match { line: 3, first: 2, second: 0, score: stopped, retired: :second },
+    Match { line: 4, first: 1, second: 2, score: finished, retired: none },
+  ]
+}
+
+test "names may have spaces, commas and accents, however they were typed" {
+  group = parse("Zo\u{eb}  Li vs de Wit, J.: 0-0, de Wit, J. retired\nAl vs Zoe\u{308} Li: 1-1")
+  expect group.names == ["Al", "de Wit, J.", "Zo\u{eb} Li"]
+  expect group.matches[0].retired == :second
+}
+
+test "a line that isn't a match is refused" {
+  expect mistake_in("# nothing\n") == "0: there are no matches"
+  expect mistake_in("\n" + each("A B: 3-1", "A vs B 3-1", "A vs : 3-1", "A vs B vs C: 3-1"))
+    == "2: expected a match such as 'Ana vs Ben: 3-1'"
+  expect mistake_in("A vs A: 3-1") == "1: A is on both sides of the match"
+  expect mistake_in("A\u{1b} vs B: 3-1") == "1: a name has a control character in it"
+  expect mistake_in("A vs B: 3-1 retired") == "1: expected the end of the line, but found 'retired'"
+  expect mistake_in("A vs B: 1-1, C retired")
+    == "1: expected 'A retired' or 'B retired' after the comma"
+}
+
+test "a score that's malformed or contradicts itself is refused" {
+  expect mistake_in("A vs B:") == "1: expected a score such as 3-1, but the line ends"
+  expect mistake_in("A vs B: 3:1") == "1: expected '-', but found ':1'"
+  expect mistake_in("A vs B: 0.5-0.5") == "1: 0.5 isn't a whole number below a billion"
+  expect mistake_in("A vs B: 1000000000-0") == "1: 1000000000 isn't a whole number below a billion"
+  expect mistake_in("A vs B: 2-0 (11-7 11-5)") == "1: expected ',' or ')', but found '11-5)'"
+  expect mistake_in("A vs B: 2-0 (11-7)") == "1: the score has 2 games, but points for 1"
+  expect mistake_in("A vs B: 1-0 (11-7, 5-3)") == "1: the score has 1 game, but points for 2"
+  expect mistake_in("A vs B: 2-0 (11-7, 9-11)") == "1: the points make it 1-1, not 2-0"
+  expect mistake_in("A vs B: 0-1 (9-9)") == "1: a finished game has no winner"
+}

@@ -1,0 +1,63 @@
+// The score of a match, such as 2-1 (11-7, 9-11, 11-5), from the side of the player who's named
+// first.
+import ./source { Line }
+
+pub data Pair { won: Size, lost: Size }
+
+pub data Score {
+  games: Pair,               // finished games only
+  points: List<Pair>?,       // for each finished game, or none if they weren't recorded
+  unfinished: Pair? = none,  // the points of the game in which a player retired
+}
+
+pub fn Pair.flipped(self) -> Pair { Pair { won: @lost, lost: @won } }
+
+pub fn Score.flipped(self) -> Score {
+  Score {
+    games: @games.flipped(),
+    points: @points.map(games => games.map(game => game.flipped())),
+    unfinished: @unfinished.map(game => game.flipped()),
+  }
+}
+
+fn read_pair(edit line: Line) -> Pair {
+  won = line.read_count("a score such as 3-1")
+  line.expect_symbol("-")
+  Pair { won, lost: line.read_count("the other side of the score") }
+}
+
+// One more game may be listed than the games score counts, and it's taken as unfinished.
+pub fn read(edit line: Line) -> Score {
+  games = read_pair(edit line)
+  if not line.eat_symbol("(") { return Score { games, points: none } }
+
+  var listed: List<Pair> = [read_pair(edit line)]
+  while not line.eat_symbol(")") {
+    if not line.eat_symbol(",") { fail line.expected("',' or ')'") }
+    listed.push(read_pair(edit line))
+  }
+
+  finished = games.won + games.lost
+  unfinished = if listed.size == finished + 1 { listed.pop() } else { none }
+  if listed.size != finished { fail wrong_number_of_games(line, finished, listed.size) }
+  if listed.any(game => game.won == game.lost) {
+    fail line.mistake("a finished game has no winner")
+  }
+
+  won = listed.count(game => game.won > game.lost)
+  if won != games.won {
+    fail line.mistake("the points make it {won}-{finished - won}, not {games.won}-{games.lost}")
+  }
+
+  Score { games, points: listed, unfinished }
+}
+
+// Fails if a score that should be final lists an unfinished game.
+pub fn Score.check_is_final(self, line: Line) {
+  finished = @games.won + @games.lost
+  if @unfinished is not none { fail wrong_number_of_games(line, finished, finished + 1) }
+}
+
+fn wrong_number_of_games(line: Line, finished: Int, listed: Int) -> source.Mistake {
+  line.mistake("the score has {finished.with_noun("game", "games")}, but points for {listed}")
+}

@@ -1,0 +1,69 @@
+// What the rule file and the results file have in common: they're read a line at a time, a # starts
+// a comment, and a mistake is reported by its line.
+import scan
+
+pub type File = rules | results
+
+// `line` is none for a mistake in the file as a whole.
+pub data Mistake { file: File, line: Int?, message: Text }
+
+// Reads one line from left to right. Every method skips the spaces in front of what it reads.
+pub type Line { file: File, pub readonly number: Int, input: scan.Scanner }
+
+const word_bytes = ascii_set_where(c => c is 'a'..='z' | 'A'..='Z' | '0'..='9' | '_')
+const numeral_bytes = ascii_set("0123456789.")
+
+// Returns the lines that hold more than spaces and a comment.
+pub fn lines(file: File, text: Str) -> List<Line> {
+  var found = List<Line>()
+  for index, line in text.lines() {
+    content = line.cut('#').0.trim()
+    if not content.is_empty() {
+      found.push(Line { file, number: index + 1, input: scan.new(content) })
+    }
+  }
+
+  found
+}
+
+pub fn Line.rest(self) -> Str { @input.rest.trim() }
+
+pub fn Line.eat_symbol(edit self, symbol: Str) -> Bool { @input.eat_token(symbol) }
+
+pub fn Line.eat_keyword(edit self, keyword: Str) -> Bool { @input.eat_keyword(keyword, word_bytes) }
+
+// These three return an empty text if there's nothing of that kind.
+pub fn Line.eat_word(edit self) -> Text { @input.eat_word(word_bytes) }
+pub fn Line.eat_numeral(edit self) -> Text { @input.eat_word(numeral_bytes) }
+pub fn Line.eat_until(edit self, stop: Ascii) -> Text { @input.eat_until(stop) }
+
+pub fn Line.expect_symbol(edit self, symbol: Str) {
+  if not @eat_symbol(symbol) { fail @expected("'{symbol}'") }
+}
+
+pub fn Line.expect_keyword(edit self, keyword: Str) {
+  if not @eat_keyword(keyword) { fail @expected("'{keyword}'") }
+}
+
+pub fn Line.expect_end(self) {
+  if not @rest().is_empty() { fail @expected("the end of the line") }
+}
+
+// A number of games, points or players. The limit keeps games times points within an Int.
+pub type Count = Int where 0 <= it <= 999_999_999
+
+pub fn Line.read_count(edit self, what: Str) -> Count {
+  numeral = @eat_numeral()
+  if numeral.is_empty() { fail @expected(what) }
+  if numeral.to_int() is some(number) and Count.of(number) is some(count) { return count }
+  fail @mistake("{numeral} isn't a whole number below a billion")
+}
+
+pub fn Line.mistake(self, message: Str) -> Mistake {
+  Mistake { file: @file, line: @number, message }
+}
+
+pub fn Line.expected(self, what: Str) -> Mistake {
+  next = @rest().words().first() else return @mistake("expected {what}, but the line ends")
+  @mistake("expected {what}, but found '{next}'")
+}
