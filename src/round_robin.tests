@@ -1,0 +1,24 @@
+const three = "Ana vs Ben: 1-0\nCy vs Ana: 1-0\nBen vs Cy: 1-0\n"
+
+fn mistake_in(text: Str) -> Text {
+  check(results.parse(text)) catch e { return "{e.line else 0}: {e.message}" }
+  "no mistake"
+}
+
+test "single and double round robins are accepted" {
+  expect mistake_in(three.repeat(each(1, 2))) == "no mistake"
+}
+
+test "a missing match is named" {
+  expect mistake_in(three + "Dee vs Ben: 1-0") == "0: Dee has no result against Ana, Cy"
+}
+
+test "a misspelled name is the one that's mentioned" {
+  expect mistake_in(three + "Dee vs Ben: 1-0\nDee vs Cy: 1-0\nDee vs Anna: 1-0")
+    == "0: Anna has no result against Ana, Ben, Cy"
+}
+
+test "a match that was entered twice is pointed to, whoever is named first" {
+  expect mistake_in(three + each("Ana vs Cy: 0-1", "Cy vs Ana: 1-0"))
+    == "4: Ana and Cy have 2 results, but Ana and Ben have 1 result"
+}
