@@ -6,6 +6,7 @@
 //     then by highest game_ratio
 import ./formula { Definition, Formula }
 import ./source { Line, Mistake }
+import ./value { Value }
 
 pub data Rules { definitions: List<Definition> = [], chain: List<Criterion> = [] }
 
@@ -22,6 +23,17 @@ pub type Best = highest | lowest
 
 // Which of a player's matches count.
 pub type Scope = whole_group | among_tied
+
+pub fn Criterion.applies_to(self, tied_count: Int) -> Bool {
+  @tie_size is none or @tie_size == tied_count
+}
+
+pub fn Best.prefers(self, figure: Value, other: Value) -> Bool {
+  match self {
+    :highest => figure.is_above(other)
+    :lowest => other.is_above(figure)
+  }
+}
 
 pub fn parse(text: Str) -> Rules {
   var rules = Rules {}, lines = source.lines(:rules, text)
