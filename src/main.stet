@@ -1,48 +1,47 @@
-// program [FILE]
+// tiebreak RULES RESULTS
 //
-// Reads the named file, or standard input if there's none, passes the bytes to the rules module,
-// and writes the result to standard output.
+// Exits with 1 for a mistake in either file, with 2 for a wrong command line or a file that can't
+// be read, and with 3 if output was lost.
 import cli
 import io
-import system
+import ./interpreter
+import ./source { Mistake }
 
-// Reads a file, and writes the result.
-data Options { file: cli.File? }
-
-Options is cli.Cli { file as "FILE" }
-
-// The ways that a run can fail. Each one holds the message for the user.
-type Failure = read_failed(Text) | write_failed(Text)
-
-// This keeps the whole input in memory. If it may be large, use the reader's `each_line` instead.
-fn read_input(file: cli.File?) -> List<u8> {
-  reader = if file is some(named) { io.reader(named.path()) } else { io.stdin() }
-  reader.read_all()
+// Ranks a round robin group by a chain of tiebreak criteria.
+data Options {
+  rules: cli.File,    // the chain of criteria
+  results: cli.File,  // a line for each match, such as "Ana vs Ben: 3-1"
 }
 
-// If you add commands that change saved data, have them all save through one function, and check
-// your rules about that data there (`stet doc PROVE-MORE.change`).
-fn run(options: Options) {
-  input = read_input(options.file) catch e { fail Failure.read_failed("{e}") }
-  output = input
-  io.with_stdout(printer => printer(output)) catch e {
-    fail Failure.write_failed("the output is incomplete: {e.text()}")
-  }
-}
-
-// Prints the message on standard error, with any control characters escaped, and returns the code.
-fn report_error(exit_code: u8, message: Str) -> u8 {
-  io.report(exit_code, "program: {system.unquoted_line(message)}")
-}
+Options is cli.Cli { rules as "RULES", results as "RESULTS" }
 
 fn main() -> u8 {
-  options = cli.read<Options>("program") catch e { return cli.report(e) }
-  run(options) catch failure {
-    return match failure {
-      :read_failed(message) => report_error(2, message)
-      :write_failed(message) => report_error(3, message)
-    }
+  options = cli.read<Options>("tiebreak") catch e { return cli.report(e) }
+  (rules_text, results_text) = (
+    io.read_text(options.rules.path()),
+    io.read_text(options.results.path()),
+  ) catch e {
+    return io.report(2, "tiebreak: {e}")
+  }
+
+  output = interpreter.run(rules_text, results_text) catch mistake {
+    io.print_error(match mistake.file {
+      :rules => describe(mistake, options.rules.text(), rules_text)
+      :results => describe(mistake, options.results.text(), results_text)
+    })
+
+    return 1
+  }
+
+  io.with_stdout(add => add(output)) catch e {
+    return io.report(3, "tiebreak: the output is incomplete: {e}")
   }
 
   0
+}
+
+// Says where the mistake is, and quotes its line.
+fn describe(mistake: Mistake, file_name: Str, text: Str) -> Text {
+  line = mistake.line else return "{file_name}: {mistake.message}"
+  "{file_name}:{line}: {mistake.message}\n  {line} | {text.lines()[line - 1].trim()}"
 }

@@ -1,77 +1,117 @@
-// These tests run the real main on a simulated machine. Add your spec's examples here.
-import tasks
-import server/scenarios { CommandResult, check_concurrent, run_command, start_command }
+// These tests run the real main on a simulated machine.
+import server/scenarios { CommandResult, run_command, start_command }
 
-// Runs a test's commands on a machine that starts with these files.
-fn with_tool(scene: fn()) {
-  scenarios.run(main, autostart: false, files: [("in", "a\nb\n")], scene)
-}
-
-// Commands that may run at the same time on the same files. List every command that writes, and one
-// that reads. The test pauses one command at each of its file operations in turn, and runs the
-// other meanwhile. If two runs never share a file, delete this table and its test.
-table Concurrent | arguments: Str {
-  read           | "in"
-}
-
-test "two commands at once act as if one ran after the other" (
-  first: Concurrent,
-  second: Concurrent,
-) with scenarios {
-  // `busy` lists the messages with which a command refuses to run beside another on purpose.
-  with_tool(() => check_concurrent(first.arguments, second.arguments, busy: ["it's busy"]))
-}
-
-// A test like this one suits a command that writes files. It tries a kill, a power loss and a
-// failing disk at each of the command's file operations, and then runs the command again. `reads`
-// are commands that print the state. Without them, it compares the files.
-//
-//   test "whatever fails, the state is the old one or the new one" with scenarios {
-//     with_tool(() => check_all_or_nothing("append in c", reads: ["show c"]))
-//   }
-
-// The generated input uses only a few words, so that the same word often appears more than once.
-table Word | text: Str {
-  a        | "a"
-  b        | "b"
-  blank    | ""
-}
-
-// Replace this with a model of your spec: work out the answer in a slow and obvious way, and
-// compare the whole output.
-test "matches a simple model" (words: List<Word>, ends_with_newline: Bool) with scenarios {
-  var input = words.map(word => word.text).join("\n")
-  if ends_with_newline { input += "\n" }
-  expected = input  // Compute this from `words`, as the spec describes.
-  with_tool(() => {
-    expect run_command("", input: input) == CommandResult { stdout: expected }
+fn run_with(rules: Str, results: Str, options: Str = "") -> CommandResult {
+  var result = CommandResult {}
+  scenarios.run(main, autostart: false, files: [("rules", rules), ("results", results)], () => {
+    result = run_command("rules results {options}")
   })
+
+  result
 }
 
-// Changes one byte of a valid input, or truncates the input there. A loop that stops making
-// progress runs into the limits and fails this test.
-test "damaged input doesn't hang the program" (position: u16, new_byte: u8?) {
-  var input = copy "a\nb\n".bytes  // Use an input that has every part of your format in it.
-  index = Int(position) % input.size
-  if new_byte is some(byte) { input[index] = byte } else { input.truncate(index) }
-  _ = tasks.isolated(limits: tasks.Limits { cpu: :total(1s), memory: 1 << 28 }, () => input.size)
+fn printed(lines: Str) -> CommandResult { CommandResult { stdout: "{lines}\n" } }
+fn stopped(lines: Str) -> CommandResult { CommandResult { exit_code: 1, stderr: "{lines}\n" } }
+
+const club_rules = """
+  let game_ratio = games_won / games_lost
+  rank by highest matches_won among tied
+  then by highest game_ratio among tied
+  then by highest points_won - points_lost among tied
+  """
+
+// Ben, Cy and Dee beat one another in a circle.
+const circle = """
+  Ana vs Ben: 3-0
+  Ana vs Cy: 3-0
+  Dee vs Ana: 2-3
+  Ben vs Cy: 3-0
+  Cy vs Dee: 3-1
+  Dee vs Ben: 3-2
+  """
+
+test "a tie that's partly split starts again among those who are left" with scenarios {
+  rules = "rank by highest matches_won among tied\nthen by lowest games_lost among tied"
+  results = circle.replace("Ben vs Cy: 3-0", "Ben vs Cy: 3-2").replace("3-1", "3-0")
+
+  // Among the three, Cy lost 3 games, and Ben and Dee lost 5. Dee then has the match against Ben.
+  expect run_with(rules, results) == printed("""
+    Place  Player  Settled by                      Figure
+    1      Ana     highest matches_won among tied  3
+    2      Cy      lowest games_lost among tied    3
+    3      Dee     highest matches_won among tied  1
+    4      Ben     highest matches_won among tied  0
+    """)
 }
 
-// Write one line for each case. Keep long output in a file:
-// `const expected: [u8] = embed "../test/a.out"`.
-test "the spec's examples, and each exit code" with scenarios {
-  with_tool(() => {
-    expect run_command("in") == CommandResult { stdout: "a\nb\n" }
-    expect run_command("x")
-      == CommandResult { exit_code: 2, stderr: "program: \"x\": no such file or folder\n" }
+test "a ratio counts only the games among the tied players" with scenarios {
+  expect run_with(club_rules, circle) == printed("""
+    Place  Player  Settled by                      Figure
+    1      Ana     highest matches_won among tied  3
+    2      Ben     highest game_ratio among tied   5/3 (1.667)
+    3      Dee     highest game_ratio among tied   4/5 (0.800)
+    4      Cy      highest game_ratio among tied   3/4 (0.750)
+    """)
+}
+
+test "players whom nothing separates are tied, in any order of input" with scenarios {
+  var lines: List<Text> = ["Cy vs Ben: 1-0", "Ben vs ana: 1-0", "Cy vs ana: 0-1"]
+  lines.swap(0, each(0..3))
+  lines.swap(1, each(1..3))
+  expect run_with("rank by highest matches_won", lines.join("\n")) == printed("""
+    Place  Player  Settled by                         Figure
+    1=     ana     tied: no criterion separates them
+    1=     Ben     tied: no criterion separates them
+    1=     Cy      tied: no criterion separates them
+    """)
+}
+
+test "a retirement that the rules don't cover is pointed to" with scenarios {
+  expect run_with(club_rules, circle.replace("3-1", "2-1, Cy retired")) == stopped("""
+    results:5: Cy retired, and no rule says how to count this match
+      5 | Cy vs Dee: 2-1, Cy retired
+    """)
+}
+
+test "points are asked for once a criterion needs them" with scenarios {
+  expect run_with(club_rules, "A vs B: 1-0 (11-3)\nB vs C: 1-0\nC vs A: 1-0 (11-9)") == stopped("""
+    results:2: 'highest points_won - points_lost among tied' needs the points of this match, and they aren't given
+      2 | B vs C: 1-0
+    """)
+}
+
+test "a figure that's undefined for only some stops the run, until the rules say what it's worth"
+    with scenarios {
+  results = "A vs B: 0-0\nA vs C: 0-0\nB vs C: 2-0"
+  expect run_with("rank by highest games_won / games_lost", results) == stopped("""
+    rules:1: this is undefined (as 0 / 0 is) for A, but not for all of A, B, C; use 'else' to say what it's worth
+      1 | rank by highest games_won / games_lost
+    """)
+  expect run_with("rank by highest games_won / games_lost else 1", results) == printed("""
+    Place  Player  Settled by                             Figure
+    1      B       highest games_won / games_lost else 1  infinity
+    2      A       highest games_won / games_lost else 1  1
+    3      C       highest games_won / games_lost else 1  0
+    """)
+}
+
+test "a mistake names its file, and its line if it has one" with scenarios {
+  expect run_with("\u{feff}# Ours\r\n\r\nrank by most games_won\r\n", circle) == stopped("""
+    rules:3: expected 'highest' or 'lowest', but found 'most'
+      3 | rank by most games_won
+    """)
+  expect run_with(club_rules, "A vs B: 1-0\nA vs C: 1-0")
+    == stopped("results: B has no result against C")
+}
+
+test "the command line, files that can't be read and a reader that goes away" with scenarios {
+  scenarios.run(main, autostart: false, files: [("rules", club_rules), ("results", circle)], () => {
+    expect run_command("rules x")
+      == CommandResult { exit_code: 2, stderr: "tiebreak: \"x\": no such file or folder\n" }
+    expect run_command("rules").exit_code == 2
     expect run_command("--help").stdout.contains("usage")
-  })
-}
 
-// To choose another code, print with `io.write_stdout`.
-test "a reader that goes away ends the tool with 141" with scenarios {
-  with_tool(() => {
-    process = start_command("in")
+    process = start_command("rules results")
     process.close_output()
     expect process.wait_for_exit(1m) == 141
   })

@@ -20,6 +20,13 @@ pub fn Score.flipped(self) -> Score {
   }
 }
 
+// Includes the points of an unfinished game.
+pub fn Score.total_points(self) -> Pair? {
+  var games = try @points
+  if @unfinished is some(game) { games.push(game) }
+  Pair { won: games.sum(game => game.won), lost: games.sum(game => game.lost) }
+}
+
 fn read_pair(edit line: Line) -> Pair {
   won = line.read_count("a score such as 3-1")
   line.expect_symbol("-")

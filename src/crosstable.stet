@@ -1,0 +1,34 @@
+// Every player's outcomes, and the figures that come from them.
+import ./formula { Definition }
+import ./results { Player }
+import ./rules { Criterion, Scope }
+import ./statistics { Outcome }
+import ./value { Value }
+
+pub type Crosstable { by_player: Map<Player, List<Outcome>> }
+
+pub fn Crosstable.new(outcomes: [Outcome]) -> Crosstable {
+  Crosstable { by_player: outcomes.group_by(outcome => outcome.player) }
+}
+
+// Nothing is cached, so a head-to-head figure is always for the players who are tied now.
+pub fn Crosstable.figure(
+  self,
+  definitions: [Definition],
+  criterion: Criterion,
+  player: Player,
+  tied: [Player],
+) -> Value? {
+  criterion.formula.evaluate(definitions, @in_scope(criterion.scope, player, tied))
+}
+
+fn Crosstable.in_scope(self, scope: Scope, player: Player, tied: [Player]) -> List<Outcome> {
+  own = @by_player.get(player) else return []
+  match scope {
+    :whole_group => own
+    :among_tied => {
+      rivals = Set.of(tied)
+      own.filter(outcome => rivals.has(outcome.opponent))
+    }
+  }
+}
