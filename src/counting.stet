@@ -1,19 +1,31 @@
 // Decides what each match counts as, for each of its players.
-import ./results { Group, Match, Player }
+import ./results { Match, Player }
+import ./retirement
+import ./rules { Rules }
+import ./score { Tally }
 import ./statistics { Outcome, Verdict }
 
 // The rules don't say how to count the retirement on this line.
-pub data Uncovered { line: Int, player: Player }
+pub data Uncovered { line: Int, player: Player, reason: Reason }
 
-// Returns two outcomes for each match, one from each side.
-pub fn outcomes(matches: [Match]) -> List<Outcome> { matches.flat_map(played => count(played)) }
+pub type Reason = no_rule | already_over(rule_line: Int)
 
-fn count(played: Match) -> List<Outcome> {
-  if played.retired is some(side) {
-    player = if side is :first { played.first } else { played.second }
-    fail Uncovered { line: played.line, player }
+// Returns two outcomes for each match that counts, one from each side.
+pub fn outcomes(written: Rules, matches: [Match]) -> List<Outcome> {
+  matches.flat_map(played => count(written, played))
+}
+
+fn count(written: Rules, played: Match) -> List<Outcome> {
+  outcome = match played.retired {
+    none => count_finished(played)
+    some(:first) => count_retirement(written, played) else return []
+    some(:second) => count_retirement(written, played.flipped()) else return []
   }
 
+  [outcome, opposite(outcome)]
+}
+
+fn count_finished(played: Match) -> Outcome {
   games = played.score.games
   verdict: Verdict = if games.won > games.lost {
     :won
@@ -23,18 +35,36 @@ fn count(played: Match) -> List<Outcome> {
     :drawn
   }
 
-  both_sides(Outcome {
+  for_first_player(played, verdict, played.score.tally())
+}
+
+// It's the first player who retired. Returns none if the match is void.
+fn count_retirement(written: Rules, played: Match) -> Outcome? {
+  rule = written.retirements.first() else fail uncovered(played, :no_rule)
+  tally = rule.treatment.apply(played.score) catch retirement.AlreadyOver {} {
+    fail uncovered(played, :already_over(rule.line))
+  }
+
+  for_first_player(played, :retired, try tally)
+}
+
+fn uncovered(played: Match, reason: Reason) -> Uncovered {
+  Uncovered { line: played.line, player: played.first, reason }
+}
+
+fn for_first_player(played: Match, verdict: Verdict, tally: Tally) -> Outcome {
+  Outcome {
     line: played.line,
     player: played.first,
     opponent: played.second,
     verdict,
-    games,
-    points: played.score.total_points(),
-  })
+    games: tally.games,
+    points: tally.points,
+  }
 }
 
-fn both_sides(outcome: Outcome) -> List<Outcome> {
-  opposite = Outcome {
+fn opposite(outcome: Outcome) -> Outcome {
+  Outcome {
     line: outcome.line,
     player: outcome.opponent,
     opponent: outcome.player,
@@ -46,6 +76,4 @@ fn both_sides(outcome: Outcome) -> List<Outcome> {
     games: outcome.games.flipped(),
     points: outcome.points?.flipped(),
   }
-
-  [outcome, opposite]
 }

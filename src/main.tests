@@ -73,6 +73,26 @@ test "a retirement that the rules don't cover is pointed to" with scenarios {
     """)
 }
 
+test "the rule for a retirement decides the places" with scenarios {
+  rules = "rank by highest games_won - games_lost\non retirement: "
+  results = "Ana vs Ben: 2-0, Ana retired"
+  expect run_with(rules + "keep the score", results).stdout.contains("\n1      Ana ")
+  expect run_with(rules + "play out to 3 games", results).stdout.contains("\n1      Ben ")
+  expect run_with(rules + "void", results).stdout.contains("\n1=     Ben ")
+  expect run_with(rules + "play out to 2 games", results) == stopped("""
+    results:1: Ana retired, and by line 2 of the rules, the match or its last game was already over
+      1 | Ana vs Ben: 2-0, Ana retired
+    """)
+}
+
+test "points that a retirement's rule leaves out aren't made up" with scenarios {
+  rules = "rank by highest points_won\non retirement: award 3-0"
+  expect run_with(rules, "A vs B: 0-0 (4-2), A retired") == stopped("""
+    results:1: 'highest points_won' needs the points of this match, and they aren't given (check the rule for its retirement too)
+      1 | A vs B: 0-0 (4-2), A retired
+    """)
+}
+
 test "points are asked for once a criterion needs them" with scenarios {
   expect run_with(club_rules, "A vs B: 1-0 (11-3)\nB vs C: 1-0\nC vs A: 1-0 (11-9)") == stopped("""
     results:2: 'highest points_won - points_lost among tied' needs the points of this match, and they aren't given

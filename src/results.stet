@@ -13,6 +13,17 @@ pub type Side = first | second
 
 pub data Match { line: Int, first: Player, second: Player, score: Score, retired: Side? }
 
+// Returns the same match, with the other player named first.
+pub fn Match.flipped(self) -> Match {
+  Match {
+    line: @line,
+    first: @second,
+    second: @first,
+    score: @score.flipped(),
+    retired: @retired.map(side => if side is :first { Side.second } else { Side.first }),
+  }
+}
+
 // The names are in alphabetical order, so a player's number doesn't depend on the file's order.
 pub data Group { names: List<Text>, matches: List<Match> }
 

@@ -4,11 +4,17 @@
 //     rank by highest matches_won
 //     then by highest matches_won among tied when 2 tied
 //     then by highest game_ratio
+//     on retirement: keep the score
 import ./formula { Definition, Formula }
+import ./retirement { Treatment }
 import ./source { Line, Mistake }
 import ./value { Value }
 
-pub data Rules { definitions: List<Definition> = [], chain: List<Criterion> = [] }
+pub data Rules {
+  definitions: List<Definition> = [],
+  chain: List<Criterion> = [],
+  retirements: List<RetirementRule> = [],
+}
 
 pub data Criterion {
   line: Int,
@@ -23,6 +29,8 @@ pub type Best = highest | lowest
 
 // Which of a player's matches count.
 pub type Scope = whole_group | among_tied
+
+pub data RetirementRule { line: Int, treatment: Treatment }
 
 pub fn Criterion.applies_to(self, tied_count: Int) -> Bool {
   @tie_size is none or @tie_size == tied_count
@@ -54,11 +62,24 @@ fn Rules.read_statement(edit self, edit line: Line) {
   if line.eat_keyword("let") {
     @definitions.push(formula.read_definition(edit line, @definitions))
   } else if line.eat_keyword(link) {
-    line.expect_keyword("by")
+    line.expect_keywords("by")
     @chain.push(read_criterion(edit line, @definitions))
+  } else if line.eat_keyword("on") {
+    line.expect_keywords("retirement")
+    if @retirements.last() is some(above) {
+      fail line.mistake("this would never apply, since line {above.line} covers every retirement")
+    }
+
+    @retirements.push(read_retirement_rule(edit line))
   } else {
-    fail line.expected("'let' or '{link} by'")
+    fail line.expected("'let', '{link} by' or 'on retirement'")
   }
+}
+
+fn read_retirement_rule(edit line: Line) -> RetirementRule {
+  line.expect_symbol(":")
+  treatment = retirement.read_treatment(edit line)
+  RetirementRule { line: line.number, treatment }
 }
 
 fn read_criterion(edit line: Line, definitions: [Definition]) -> Criterion {
@@ -73,7 +94,7 @@ fn read_criterion(edit line: Line, definitions: [Definition]) -> Criterion {
 
 fn read_scope(edit line: Line) -> Scope {
   if not line.eat_keyword("among") { return :whole_group }
-  line.expect_keyword("tied")
+  line.expect_keywords("tied")
   :among_tied
 }
 
@@ -81,6 +102,6 @@ fn read_tie_size(edit line: Line) -> Int? {
   if not line.eat_keyword("when") { return none }
   size = line.read_count("a number of players")
   if size < 2 { fail line.mistake("a tie has at least 2 players") }
-  line.expect_keyword("tied")
+  line.expect_keywords("tied")
   size
 }

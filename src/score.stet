@@ -2,7 +2,7 @@
 // first.
 import ./source { Line }
 
-pub data Pair { won: Size, lost: Size }
+pub data Pair { won: Int, lost: Int }
 
 pub data Score {
   games: Pair,               // finished games only
@@ -20,8 +20,13 @@ pub fn Score.flipped(self) -> Score {
   }
 }
 
+// The games and points that a match counts as.
+pub data Tally { games: Pair, points: Pair? }
+
+pub fn Score.tally(self) -> Tally { Tally { games: @games, points: @total_points() } }
+
 // Includes the points of an unfinished game.
-pub fn Score.total_points(self) -> Pair? {
+fn Score.total_points(self) -> Pair? {
   var games = try @points
   if @unfinished is some(game) { games.push(game) }
   Pair { won: games.sum(game => game.won), lost: games.sum(game => game.lost) }

@@ -41,8 +41,10 @@ pub fn Line.expect_symbol(edit self, symbol: Str) {
   if not @eat_symbol(symbol) { fail @expected("'{symbol}'") }
 }
 
-pub fn Line.expect_keyword(edit self, keyword: Str) {
-  if not @eat_keyword(keyword) { fail @expected("'{keyword}'") }
+pub fn Line.expect_keywords(edit self, phrase: Str) {
+  for keyword in phrase.words() {
+    if not @eat_keyword(keyword) { fail @expected("'{keyword}'") }
+  }
 }
 
 pub fn Line.expect_end(self) {
@@ -50,7 +52,8 @@ pub fn Line.expect_end(self) {
 }
 
 // A number of games, points or players. The limit keeps games times points within an Int.
-pub type Count = Int where 0 <= it <= 999_999_999
+pub const max_count = 999_999_999
+pub type Count = Int where 0 <= it <= max_count
 
 pub fn Line.read_count(edit self, what: Str) -> Count {
   numeral = @eat_numeral()
