@@ -1,14 +1,18 @@
 // Decides what each match counts as, for each of its players.
 import ./results { Match, Player }
 import ./retirement
-import ./rules { Rules }
+import ./rules { RetirementRule, Rules }
 import ./score { Tally }
 import ./statistics { Outcome, Verdict }
 
 // The rules don't say how to count the retirement on this line.
 pub data Uncovered { line: Int, player: Player, reason: Reason }
 
-pub type Reason = no_rule | already_over(rule_line: Int)
+pub type Reason =
+  | no_rule
+  | undefined(rule_line: Int)
+  | needs_points(rule_line: Int)
+  | already_over(rule_line: Int)
 
 // Returns two outcomes for each match that counts, one from each side.
 pub fn outcomes(written: Rules, matches: [Match]) -> List<Outcome> {
@@ -40,12 +44,26 @@ fn count_finished(played: Match) -> Outcome {
 
 // It's the first player who retired. Returns none if the match is void.
 fn count_retirement(written: Rules, played: Match) -> Outcome? {
-  rule = written.retirements.first() else fail uncovered(played, :no_rule)
+  rule = written.retirements.first_where(rule => covers(written, rule, played))
+    else fail uncovered(played, :no_rule)
   tally = rule.treatment.apply(played.score) catch retirement.AlreadyOver {} {
     fail uncovered(played, :already_over(rule.line))
   }
 
   for_first_player(played, :retired, try tally)
+}
+
+// A condition sees this one match as it stood, from the side of the player who retired. One that
+// can't be worked out stops the run, since going on to the next rule would be a guess.
+fn covers(written: Rules, rule: RetirementRule, played: Match) -> Bool {
+  stood = for_first_player(played, :retired, played.score.tally())
+  rule.conditions.all(condition => {
+    holds = condition.holds(written.definitions, stood) catch statistics.MissingPoints(_) {
+      fail uncovered(played, :needs_points(rule.line))
+    }
+
+    holds else fail uncovered(played, :undefined(rule.line))
+  })
 }
 
 fn uncovered(played: Match, reason: Reason) -> Uncovered {

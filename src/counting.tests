@@ -51,3 +51,40 @@ test "the largest format doesn't overflow" {
   expect counted(rule, "0-0 (999999998-0), A retired")
     == "retired 0-999999999 (999999998-999999998999999999)"
 }
+
+test "the first rule whose conditions all hold is used, from the retired player's side" {
+  written = """
+    let played = games_won + games_lost
+    on retirement when played = 0: void
+    on retirement when played < 3 and games_won > games_lost: award 3-0
+    on retirement when games_won > 0: keep the score
+    """
+  expect counted(written, "0-0, A retired") == "void"
+  expect counted(written, "2-0, A retired") == "retired 0-3 (?)"
+  expect counted(written, "0-2, B retired") == "won 3-0 (?)"
+  expect counted(written, "2-1, A retired") == "retired 2-1 (?)"
+  expect counted(written, "1-1, A retired") == "retired 1-1 (?)"
+  expect counted(written, "2-0, B retired") == "{Reason.no_rule}"
+}
+
+test "each relation means what it says" {
+  games = each(0..3)
+  (symbol, holds) = each(
+    ("<", games < 1),
+    ("<=", games <= 1),
+    ("=", games == 1),
+    ("!=", games != 1),
+    (">=", games >= 1),
+    (">", games > 1),
+  )
+  expect counted("on retirement when games_won {symbol} 1: void", "{games}-0, A retired")
+    == if holds { "void" } else { "{Reason.no_rule}" }
+}
+
+test "a condition that can't be worked out doesn't fall through to the next rule" {
+  otherwise = ": void\non retirement: keep the score"
+  expect counted("on retirement when games_won / games_lost > 1" + otherwise, "0-0, A retired")
+    == "{Reason.undefined(1)}"
+  expect counted("on retirement when points_won = 0" + otherwise, "0-0, A retired")
+    == "{Reason.needs_points(1)}"
+}

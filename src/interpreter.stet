@@ -20,6 +20,8 @@ fn count_matches(written: Rules, group: Group) -> Crosstable {
   Crosstable.new(counting.outcomes(written, group.matches)) catch e {
     problem = match e.reason {
       :no_rule => "no rule says how to count this match"
+      :undefined(line) => "the condition on line {line} of the rules is undefined for this match"
+      :needs_points(line) => "the condition on line {line} of the rules needs this match's points"
       :already_over(line) =>
         "by line {line} of the rules, the match or its last game was already over"
     }

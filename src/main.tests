@@ -85,6 +85,16 @@ test "the rule for a retirement decides the places" with scenarios {
     """)
 }
 
+test "a retirement that no condition covers is pointed to, though another is covered"
+    with scenarios {
+  rules = club_rules + "\non retirement when games_won + games_lost = 0: award 3-0"
+  results = circle.replace("Cy: 3-0", "Cy: 0-0, Cy retired").replace("3-2", "2-2, Ben retired")
+  expect run_with(rules, results) == stopped("""
+    results:6: Ben retired, and no rule says how to count this match
+      6 | Dee vs Ben: 2-2, Ben retired
+    """)
+}
+
 test "points that a retirement's rule leaves out aren't made up" with scenarios {
   rules = "rank by highest points_won\non retirement: award 3-0"
   expect run_with(rules, "A vs B: 0-0 (4-2), A retired") == stopped("""

@@ -4,7 +4,9 @@
 //     rank by highest matches_won
 //     then by highest matches_won among tied when 2 tied
 //     then by highest game_ratio
+//     on retirement when games_won + games_lost = 0: void
 //     on retirement: keep the score
+import ./condition { Condition }
 import ./formula { Definition, Formula }
 import ./retirement { Treatment }
 import ./source { Line, Mistake }
@@ -30,7 +32,8 @@ pub type Best = highest | lowest
 // Which of a player's matches count.
 pub type Scope = whole_group | among_tied
 
-pub data RetirementRule { line: Int, treatment: Treatment }
+// It covers a retirement if all of its conditions hold.
+pub data RetirementRule { line: Int, conditions: List<Condition>, treatment: Treatment }
 
 pub fn Criterion.applies_to(self, tied_count: Int) -> Bool {
   @tie_size is none or @tie_size == tied_count
@@ -66,20 +69,25 @@ fn Rules.read_statement(edit self, edit line: Line) {
     @chain.push(read_criterion(edit line, @definitions))
   } else if line.eat_keyword("on") {
     line.expect_keywords("retirement")
-    if @retirements.last() is some(above) {
+    if @retirements.last() is some(above) and above.conditions.is_empty() {
       fail line.mistake("this would never apply, since line {above.line} covers every retirement")
     }
 
-    @retirements.push(read_retirement_rule(edit line))
+    @retirements.push(read_retirement_rule(edit line, @definitions))
   } else {
     fail line.expected("'let', '{link} by' or 'on retirement'")
   }
 }
 
-fn read_retirement_rule(edit line: Line) -> RetirementRule {
+fn read_retirement_rule(edit line: Line, definitions: [Definition]) -> RetirementRule {
+  var conditions = List<Condition>()
+  while line.eat_keyword(if conditions.is_empty() { "when" } else { "and" }) {
+    conditions.push(condition.read(edit line, definitions))
+  }
+
   line.expect_symbol(":")
   treatment = retirement.read_treatment(edit line)
-  RetirementRule { line: line.number, treatment }
+  RetirementRule { line: line.number, conditions, treatment }
 }
 
 fn read_criterion(edit line: Line, definitions: [Definition]) -> Criterion {

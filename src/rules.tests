@@ -56,6 +56,8 @@ test "mistakes in a retirement's rule are explained" {
     == "1: the score has 1 game, but points for 2"
   expect mistake_in("on retirement: play out to 0 games")
     == "1: the number of games that wins a match can't be 0"
+  expect mistake_in("on retirement when games_won: void")
+    == "1: expected =, !=, <, <=, > or >=, but found ':'"
   expect mistake_in("on retirement: void\non retirement: keep the score")
     == "2: this would never apply, since line 1 covers every retirement"
 }
