@@ -36,21 +36,21 @@ test "a tie that's partly split starts again among those who are left" with scen
 
   // Among the three, Cy lost 3 games, and Ben and Dee lost 5. Dee then has the match against Ben.
   expect run_with(rules, results) == printed("""
-    Place  Player  Settled by                      Figure
-    1      Ana     highest matches_won among tied  3
-    2      Cy      lowest games_lost among tied    3
-    3      Dee     highest matches_won among tied  1
-    4      Ben     highest matches_won among tied  0
+    Place  Player  Settled by                      Figure  Tie
+    1      Ana     highest matches_won among tied  3       everyone
+    2      Cy      lowest games_lost among tied    3       Ben, Cy, Dee
+    3      Dee     highest matches_won among tied  1       Ben, Dee
+    4      Ben     highest matches_won among tied  0       Ben, Dee
     """)
 }
 
 test "a ratio counts only the games among the tied players" with scenarios {
   expect run_with(club_rules, circle) == printed("""
-    Place  Player  Settled by                      Figure
-    1      Ana     highest matches_won among tied  3
-    2      Ben     highest game_ratio among tied   5/3 (1.667)
-    3      Dee     highest game_ratio among tied   4/5 (0.800)
-    4      Cy      highest game_ratio among tied   3/4 (0.750)
+    Place  Player  Settled by                      Figure       Tie
+    1      Ana     highest matches_won among tied  3            everyone
+    2      Ben     highest game_ratio among tied   5/3 (1.667)  Ben, Cy, Dee
+    3      Dee     highest game_ratio among tied   4/5 (0.800)  Ben, Cy, Dee
+    4      Cy      highest game_ratio among tied   3/4 (0.750)  Ben, Cy, Dee
     """)
 }
 
@@ -59,10 +59,10 @@ test "players whom nothing separates are tied, in any order of input" with scena
   lines.swap(0, each(0..3))
   lines.swap(1, each(1..3))
   expect run_with("rank by highest matches_won", lines.join("\n")) == printed("""
-    Place  Player  Settled by                         Figure
-    1=     ana     tied: no criterion separates them
-    1=     Ben     tied: no criterion separates them
-    1=     Cy      tied: no criterion separates them
+    Place  Player  Settled by                         Figure  Tie
+    1=     ana     tied: no criterion separates them          everyone
+    1=     Ben     tied: no criterion separates them          everyone
+    1=     Cy      tied: no criterion separates them          everyone
     """)
 }
 
@@ -118,10 +118,10 @@ test "a figure that's undefined for only some stops the run, until the rules say
       1 | rank by highest games_won / games_lost
     """)
   expect run_with("rank by highest games_won / games_lost else 1", results) == printed("""
-    Place  Player  Settled by                             Figure
-    1      B       highest games_won / games_lost else 1  infinity
-    2      A       highest games_won / games_lost else 1  1
-    3      C       highest games_won / games_lost else 1  0
+    Place  Player  Settled by                             Figure    Tie
+    1      B       highest games_won / games_lost else 1  infinity  everyone
+    2      A       highest games_won / games_lost else 1  1         everyone
+    3      C       highest games_won / games_lost else 1  0         everyone
     """)
 }
 

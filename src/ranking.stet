@@ -6,8 +6,12 @@ import ./results { Player }
 import ./rules { Best, Criterion }
 import ./value { Value }
 
-// `settled_by` is none for a player who shares the place.
-pub data Standing { player: Player, place: Int, settled_by: Decision? }
+pub data Standing {
+  player: Player,
+  place: Int,
+  last_tie: List<Player>,  // the smallest tie that the player was in
+  settled_by: Decision?,   // none if nothing could split that tie
+}
 
 // `criterion` is a position in the chain.
 pub data Decision { criterion: Size, figure: Value }
@@ -27,7 +31,7 @@ pub fn rank<E>(
   figure: fn(Criterion, Player, [Player]) -> Value? fails E,
 ) -> List<Standing> {
   split = first_split(chain, tied, figure)
-    else return tied.map(player => Standing { player, place, settled_by: none })
+    else return tied.map(player => Standing { player, place, last_tie: tied, settled_by: none })
 
   // Players are level exactly when the same number of others are ahead of them.
   best = chain[split.criterion].best
@@ -41,7 +45,12 @@ pub fn rank<E>(
     level = ahead.filter(each => each.0 == count).map(each => each.1)
     if level is [alone] {
       settled_by = Decision { criterion: split.criterion, figure: alone.figure }
-      standings.push(Standing { player: alone.player, place: place + count, settled_by })
+      standings.push(Standing {
+        player: alone.player,
+        place: place + count,
+        last_tie: tied,
+        settled_by,
+      })
     } else if not level.is_empty() {
       standings.append(rank(chain, level.map(entrant => entrant.player), place + count, figure))
     }
