@@ -2,6 +2,8 @@
 //
 // This module knows nothing of matches. Its caller passes `figure`, which says what a criterion
 // comes to for a player, given who is tied at that moment, or none if it's undefined.
+part ranking_spec, proofs/ranking
+
 import ./results { Player }
 import ./rules { Best, Criterion }
 import ./value { Value }
@@ -30,33 +32,99 @@ pub fn rank<E>(
   place: Int,
   figure: fn(Criterion, Player, [Player]) -> Value? fails E,
 ) -> List<Standing> {
-  split = first_split(chain, tied, figure)
-    else return tied.map(player => Standing { player, place, last_tie: tied, settled_by: none })
+  claim if succeeds {
+    every standing in result { is_earned(standing, chain, tied, place, figure) }
+  }
 
-  // Players are level exactly when the same number of others are ahead of them.
-  best = chain[split.criterion].best
-  entrants = split.entrants
-  ahead = entrants.map(
-    entrant => (entrants.count(rival => best.prefers(rival.figure, entrant.figure)), entrant)
-  )
-
-  var standings = List<Standing>()
-  for count in 0..tied.size {
-    level = ahead.filter(each => each.0 == count).map(each => each.1)
-    if level is [alone] {
-      settled_by = Decision { criterion: split.criterion, figure: alone.figure }
-      standings.push(Standing {
-        player: alone.player,
-        place: place + count,
-        last_tie: tied,
-        settled_by,
-      })
-    } else if not level.is_empty() {
-      standings.append(rank(chain, level.map(entrant => entrant.player), place + count, figure))
+  // Nobody is left out or listed twice.
+  claim if succeeds { result.size == tied.size }
+  claim if succeeds {
+    every player: Player {
+      result.count(standing => standing.player == player) == tied.count(each => each == player)
     }
   }
 
+  claim if succeeds {
+    every standing in result { tied.has(standing.player) }
+  }
+
+  claim if succeeds { are_numbered_from(result, place) }
+
+  // Nobody is left in a tie that some criterion would have split.
+  claim if succeeds {
+    every standing in result {
+      if standing.settled_by is none { is_deadlocked(chain, standing.last_tie, figure) }
+    }
+  }
+
+  split = first_split(chain, tied, figure)
+    else return tied.map(player => Standing { player, place, last_tie: tied, settled_by: none })
+
+  spec criterion = chain[split.criterion]
+  levels = by_number_ahead(chain[split.criterion].best, split.entrants)
+  var standings = List<Standing>()
+  for ahead in 0..tied.size {
+    invariant every standing in standings { is_earned(standing, chain, tied, place, figure) }
+    invariant standings.size == tied.count(each => ahead_of(criterion, each, tied, figure) < ahead)
+    invariant every player: Player {
+      standings.count(standing => standing.player == player)
+        == if ahead_of(criterion, player, tied, figure) < ahead {
+          tied.count(each => each == player)
+        } else {
+          0
+        }
+    }
+
+    invariant every standing in standings { tied.has(standing.player) }
+    invariant are_numbered_from(standings, place)
+    invariant every standing in standings {
+      if standing.settled_by is none { is_deadlocked(chain, standing.last_tie, figure) }
+    }
+
+    level = levels[ahead]
+    players = level.map(entrant => entrant.player)
+    proof level_of_entrants(criterion, tied, figure, split.entrants, ahead)
+    prove players == tied.filter(each => ahead_of(criterion, each, tied, figure) == ahead)
+    proof facts_of_level(criterion, tied, figure, ahead, players)
+    if level is [alone] {
+      settled_by = Decision { criterion: split.criterion, figure: alone.figure }
+      standing = Standing { player: alone.player, place: place + ahead, last_tie: tied, settled_by }
+      prove players[0] == alone.player
+      prove is_earned(standing, chain, tied, place, figure)
+      standings.push(standing)
+    } else if not level.is_empty() {
+      below = rank(chain, players, place + ahead, figure)
+      prove every standing in below { players.has(standing.player) }
+      prove every standing in below { is_earned(standing, chain, tied, place, figure) }
+      standings.append(below)
+    }
+  }
+
+  proof all_are_reached(criterion, tied, figure)
   standings
+}
+
+// Entrants are level exactly when the same number of others are ahead of them. The result has a
+// list for each such number, which is empty if nobody has it.
+fn by_number_ahead(best: Best, entrants: [Entrant]) -> List<List<Entrant>> {
+  claim result.size == entrants.size
+  claim every ahead, level in result {
+    level == entrants.filter(entrant => number_ahead(best, entrant, entrants) == ahead)
+  }
+
+  var levels = List.filled(entrants.size, List<Entrant>())
+  for at, entrant in entrants {
+    invariant levels.size == entrants.size
+    invariant every ahead, level in levels {
+      level == entrants[..at].filter(each => number_ahead(best, each, entrants) == ahead)
+    }
+
+    ahead = entrants.count(rival => best.prefers(rival.figure, entrant.figure))
+    prove ahead == number_ahead(best, entrant, entrants)
+    levels[ahead].push(entrant)
+  }
+
+  levels
 }
 
 // Finds the first criterion in the chain that tells any of the players apart.
@@ -65,17 +133,36 @@ fn first_split<E>(
   tied: [Player],
   figure: fn(Criterion, Player, [Player]) -> Value? fails E,
 ) -> Split? {
+  claim if succeeds and result is none {
+    every criterion in chain { not separates(criterion, tied, figure) }
+  }
+
+  claim if succeeds and result is some(split) {
+    chain.find_where(criterion => separates(criterion, tied, figure)) == some(split.criterion)
+      and split.criterion < chain.size
+      and separates(chain[split.criterion], tied, figure)
+      and are_entrants(split.entrants, chain[split.criterion], tied, figure)
+  }
+
   for position, criterion in chain {
+    invariant every earlier in chain[..position] { not separates(earlier, tied, figure) }
+
     if not criterion.applies_to(tied.size) { continue }
     figures = tied.map(player => figure(criterion, player, tied))
     if figures.all(found => found is none) { continue }
 
     var entrants = List<Entrant>()
     for at, player in tied {
+      invariant entrants.size == at and every i, entrant in entrants {
+        entrant.player == tied[i] and figures[i] == some(entrant.figure)
+      }
+
       found = figures[at] else fail Incomparable { criterion: position, player, tied }
       entrants.push(Entrant { player, figure: found })
     }
 
+    prove entrants.map(entrant => entrant.player) == tied
+    prove are_entrants(entrants, criterion, tied, figure)
     first = entrants[0].figure
     if entrants.any(other => other.figure.is_above(first) or first.is_above(other.figure)) {
       return Split { criterion: position, entrants }
