@@ -16,10 +16,35 @@ pub type Reason =
 
 // Returns two outcomes for each match that counts, one from each side.
 pub fn outcomes(written: Rules, matches: [Match]) -> List<Outcome> {
+  // No retirement gets through without a rule that covers it.
+  claim if succeeds {
+    every played in matches {
+      if played.retired is some(side) { is_covered(written, played, side) }
+    }
+  }
+
+  // A run is only stopped for a retirement, and the line is that match's.
+  claim if fails Uncovered(stop) {
+    any played in matches { played.line == stop.line and played.retired is not none }
+  }
+
   matches.flat_map(played => count(written, played))
 }
 
+spec fn is_covered(written: Rules, played: Match, retired: results.Side) -> Bool {
+  from_their_side = if retired is :first { played } else { played.flipped() }
+  any rule in written.retirements { covers(written, rule, from_their_side) returns true }
+}
+
 fn count(written: Rules, played: Match) -> List<Outcome> {
+  // Whatever the rules say, nobody wins or draws a match by quitting it.
+  claim if succeeds and played.retired is some(side) {
+    every outcome in result {
+      outcome.verdict is :retired and outcome.player == played.player_on(side)
+        or outcome.verdict is :won and outcome.opponent == played.player_on(side)
+    }
+  }
+
   outcome = match played.retired {
     none => count_finished(played)
     some(:first) => count_retirement(written, played) else return []

@@ -7,7 +7,15 @@ import ./value { Value }
 
 pub type Crosstable { by_player: Map<Player, List<Outcome>> }
 
+pub spec fn Crosstable.row(self, player: Player) -> [Outcome] {
+  if @by_player.get(player) is some(own) { own } else { [] }
+}
+
 pub fn Crosstable.new(outcomes: [Outcome]) -> Crosstable {
+  claim every player: Player {
+    result.row(player) == outcomes.filter(outcome => outcome.player == player)
+  }
+
   Crosstable { by_player: outcomes.group_by(outcome => outcome.player) }
 }
 
@@ -23,6 +31,9 @@ pub fn Crosstable.figure(
 }
 
 fn Crosstable.in_scope(self, scope: Scope, player: Player, tied: [Player]) -> List<Outcome> {
+  claim result
+    == @row(player).filter(outcome => scope is :whole_group or tied.has(outcome.opponent))
+
   own = @by_player.get(player) else return []
   match scope {
     :whole_group => own

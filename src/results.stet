@@ -13,6 +13,10 @@ pub type Side = first | second
 
 pub data Match { line: Int, first: Player, second: Player, score: Score, retired: Side? }
 
+pub spec fn Match.player_on(self, side: Side) -> Player {
+  if side is :first { @first } else { @second }
+}
+
 // Returns the same match, with the other player named first.
 pub fn Match.flipped(self) -> Match {
   Match {

@@ -74,6 +74,9 @@ pub fn Treatment.apply(self, stood: Score) -> Tally? {
 }
 
 fn Format.play_out(self, stood: Score) -> Tally {
+  // The player who retired keeps their games, and the opponent ends up with more.
+  claim if succeeds { result.games.won == stood.games.won < result.games.lost }
+
   if max(stood.games.won, stood.games.lost) >= @games_to_win { fail AlreadyOver {} }
   games = Pair { won: stood.games.won, lost: @games_to_win }
   (some(game), some(so_far)) = (@game, stood.tally().points)

@@ -48,6 +48,11 @@ fn Outcome.amount(self, statistic: Statistic) -> Int? {
 }
 
 pub fn total(statistic: Statistic, outcomes: [Outcome]) -> i128 {
+  claim succeeds == outcomes.all(outcome => outcome.amount(statistic) is not none)
+  claim if succeeds {
+    result == outcomes.sum(outcome => outcome.amount(statistic) else 0)
+  }
+
   var sum: i128 = 0
   for outcome in outcomes {
     amount = outcome.amount(statistic) else fail MissingPoints { line: outcome.line }
@@ -55,4 +60,11 @@ pub fn total(statistic: Statistic, outcomes: [Outcome]) -> i128 {
   }
 
   sum
+}
+
+pub proof fn order_is_ignored(statistic: Statistic, a: [Outcome], b: [Outcome]) {
+  require is_permutation(a, b)
+  claim if total(statistic, a) returns first and total(statistic, b) returns second {
+    first == second
+  }
 }
