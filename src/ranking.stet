@@ -114,7 +114,6 @@ fn by_number_ahead(best: Best, entrants: [Entrant]) -> List<List<Entrant>> {
 
   var levels = List.filled(entrants.size, List<Entrant>())
   for at, entrant in entrants {
-    invariant levels.size == entrants.size
     invariant every ahead, level in levels {
       level == entrants[..at].filter(each => number_ahead(best, each, entrants) == ahead)
     }

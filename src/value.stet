@@ -72,10 +72,6 @@ fn fraction(numerator: Integer, denominator: Integer) -> Value? {
   top = divide_exactly(numerator, factor)
   prove if denominator.value() == 0 { denominator.is_zero() }
   prove if denominator.value() == 0 { not denominator.negative }
-  prove if not denominator.negative { not factor.negative }
-  prove if not factor.negative { factor.value() >= 0 }
-  prove if denominator.value() == 0 { factor.value() > 0 }
-  prove if factor.value() > 0 { (top.value() > 0) == (numerator.value() > 0) }
   Value { numerator: top, denominator: divide_exactly(denominator, factor) }
 }
 

@@ -61,12 +61,6 @@ proof fn level_of_entrants<E>(
       other => beats(criterion, other, entrant.player, tied, figure),
     )
   }
-
-  same_test(
-    entrants,
-    entrant => number_ahead(criterion.best, entrant, entrants) == ahead,
-    each => ahead_of(criterion, each, tied, figure) == ahead,
-  )
 }
 
 // Those with the same number of players ahead of them are a smaller tie, at the next free place.
@@ -153,6 +147,4 @@ proof fn all_are_reached<E>(
 ) {
   claim every player in tied { ahead_of(criterion, player, tied, figure) < tied.size }
   claim tied.count(each => ahead_of(criterion, each, tied, figure) < tied.size) == tied.size
-
-  prove every player in tied { not beats(criterion, player, player, tied, figure) }
 }
