@@ -23,3 +23,16 @@ SPEC.md is silent on these. Each has the answer that the program gives today.
 6. A retirement is counted only as the rules say. If they don't cover it, there are no standings,
    and the message points to the match.
 7. Nobody gains or loses a place by rounding.
+
+## Other rules that a user would notice
+- Names are case-sensitive, so `ana` and `Ana` are two players. Extra spaces, and how an accent was
+  typed, make no difference. A name can't hold `#`, `:`, ` vs ` or a control character.
+- A number in a score or a match format is a whole number below a billion.
+- Listed points have to agree with the games score, and a finished game can't be level.
+- A retirement at `0-0` with no points listed has unknown points. `0-0 (0-0)` says none were played.
+- A retirement's condition that's undefined, or needs points that aren't given, stops the run. So
+  does `play out`, if by its format the match or the unfinished game was already over.
+- An `on retirement` line below one with no conditions is refused, since it could never apply.
+- A `let` name has ASCII letters, digits and underscores. It can't be defined twice, or be a
+  statistic, `among`, `and`, `else` or `when`.
+- `else` binds more loosely than any other operator. Parentheses nest about 250 deep.

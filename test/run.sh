@@ -18,14 +18,23 @@ expect_text() {
   grep -qF -- "$2" "$1" || { echo "expected '$2' in $1, but got: $(cat "$1")"; exit 1; }
 }
 
-echo 'rank by highest matches_won' > rules
-echo 'Ana vs Ben: 1-3' > results
+# The example in README.md.
+cp "$(dirname "$0")/../examples/table_tennis.rules" rules
+cp "$(dirname "$0")/../examples/group_a.results" results
+cat > expected <<'END'
+Place  Player  Settled by                       Figure         Tie
+1      Ana     highest match_points among tied  8              everyone
+2      Dee     highest match_points among tied  2              Ben, Dee
+3      Ben     highest match_points among tied  1              Ben, Dee
+4      Cy      highest point_ratio among tied   23/25 (0.920)  Ben, Cy, Dee
+5      Eli     highest match_points among tied  3              everyone
+END
 expect_exit 0 "$PROGRAM" rules results
-expect_text out '1      Ben     highest matches_won  1'
+diff expected out
 
-echo 'Ana vs Ben: 1-1, Ben retired' > results
-expect_exit 1 "$PROGRAM" rules results
-expect_text err 'results:1: Ben retired'
+grep -v '^on retirement' rules > strict
+expect_exit 1 "$PROGRAM" strict results
+expect_text err 'results:11: Eli retired, and no rule says how to count this match'
 test ! -s out
 
 expect_exit 2 "$PROGRAM" rules missing

@@ -1,0 +1,27 @@
+#!/bin/sh
+# Runs groups that are far larger than real ones through the built program, $PROGRAM.
+set -eu
+
+# Prints a group in which each player beats all those with a higher number.
+ladder() {
+  awk -v n="$1" 'BEGIN {
+    for (i = 1; i <= n; i++) for (j = 1; j < i; j++) print "P" i " vs P" j ": 0-1"
+  }'
+}
+
+# Checks that place N went to player PN, for all N up to $1.
+expect_ladder_order() {
+  awk -v n="$1" 'NR > 1 && ($1 != NR - 1 || $2 != "P" $1) { bad = 1 } END { exit bad || NR != n + 1 }' out
+}
+
+# Half a million matches.
+ladder 1000 > results
+echo 'rank by highest matches_won' > rules
+"$PROGRAM" rules results > out
+expect_ladder_order 1000
+
+# The most restarts there can be: this criterion only ever picks out the one unbeaten player.
+ladder 300 > results
+echo 'rank by highest 0 / matches_lost else 1 among tied' > rules
+"$PROGRAM" rules results > out
+expect_ladder_order 300
