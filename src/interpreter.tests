@@ -26,22 +26,32 @@ table Measure | text: Str {
 
 const definitions = """
   let game_ratio = games_won / games_lost else 1
-  let point_ratio = points_won / points_lost else 1
+  let point_ratio = points_won / points_lost
   """
 
 data Link { measure: Measure, among_tied: Bool, tie_size: Int? }
 
-table Policy | text: Str {
-  silent     | ""
-  void       | "on retirement: void"
-  keep       | "on retirement: keep the score"
-  award      | "on retirement: award 3-0 (4-0, 4-1, 4-0)"
-  play_out   | "on retirement: play out to 3 games of 4 points"
-  win_by_two | "on retirement: play out to 3 games of 4 points, win by 2"
-  if_level   | "on retirement when games_won = games_lost: void"
+table When       | text: Str {
+  always         | ""
+  is_level       | " when games_won = games_lost"
+  is_just_behind | " when games_won < games_lost and games_lost < 2"
+  has_scored     | " when points_won > 0"
+  is_ahead       | " when games_won / games_lost > 1"
 }
 
-data Event { players: List<Text>, matches: List<Played>, chain: List<Link>, policy: Policy }
+table Treatment | text: Str {
+  void          | "void"
+  keep          | "keep the score"
+  award         | "award 3-0 (4-0, 4-1, 4-0)"
+  award_games   | "award 3-0"
+  play_out      | "play out to 3 games of 4 points"
+  win_by_two    | "play out to 3 games of 4 points, win by 2"
+  play_to_two   | "play out to 2 games"
+}
+
+data Policy { when: When, treatment: Treatment }
+
+data Event { players: List<Text>, matches: List<Played>, chain: List<Link>, policies: List<Policy> }
 
 fn Tally.swapped(self) -> Tally { Tally { own: @other, other: @own } }
 
@@ -76,8 +86,12 @@ fn Link.text(self) -> Text {
 
 fn Event.rules_text(self) -> Text {
   chain = @chain.map(link => link.text()).join("\nthen by ")
-  "{definitions}\nrank by {chain}\n{@policy.text}"
+  policies = @policies.map(policy => "on retirement{policy.when.text}: {policy.treatment.text}")
+  "{definitions}\nrank by {chain}\n{policies.join("\n")}"
 }
+
+fn link_line(position: Int) -> Int { definitions.lines().size + 1 + position }
+fn Event.policy_line(self, position: Int) -> Int { link_line(@chain.size) + position }
 
 fn Event.results_text(self) -> Text { @matches.map(played => played.text()).join("\n") }
 
@@ -87,12 +101,17 @@ fn random_match(edit rng: random.Rng, a: Str, b: Str, most_games: Int) -> Played
   for _ in 0..rng.below(most_games + 1) { games.push(Tally { own: rng.below(2), other: 4 }) }
 
   if rng.below(12) > 0 {
-    return Played { a, b, games, unfinished: none, has_points: true, quitter: "" }
+    has_points = games.is_empty() or rng.below(60) > 0
+    return Played { a, b, games, unfinished: none, has_points, quitter: "" }
   }
 
   stood = Tally { own: rng.below(4), other: rng.below(4) }
   unfinished = if games.is_empty() or rng.below(3) > 0 { some(stood) } else { none }
-  Played { a, b, games, unfinished, has_points: true, quitter: b }
+  Played { a, b, games, unfinished, has_points: rng.below(10) > 0, quitter: b }
+}
+
+fn random_policy(edit rng: random.Rng, when: When) -> Policy {
+  Policy { when, treatment: Treatment.all[rng.below(Treatment.all.size)] }
 }
 
 fn random_event(edit rng: random.Rng) -> Event {
@@ -112,7 +131,14 @@ fn random_event(edit rng: random.Rng) -> Event {
     chain.push(Link { measure, among_tied: rng.below(3) > 0, tie_size })
   }
 
-  var event = Event { players, matches, chain, policy: Policy.all[rng.below(Policy.all.size)] }
+  var policies = List<Policy>()
+  for _ in 0..rng.below(3) {
+    policies.push(random_policy(edit rng, When.all[1 + rng.below(When.all.size - 1)]))
+  }
+
+  if rng.below(5) > 0 { policies.push(random_policy(edit rng, :always)) }
+
+  var event = Event { players, matches, chain, policies }
   event.shuffle(edit rng)
   event
 }
@@ -124,16 +150,27 @@ fn Event.shuffle(edit self, edit rng: random.Rng) {
   }
 }
 
-fn Event.is_uncovered(self, played: Played) -> Bool {
-  if played.quitter == "" { return false }
-  score = games_score(played.games)
-  @policy is :silent or (@policy is :if_level and score.own != score.other)
+// The rules don't say how to count a retirement.
+data Uncountable { problem: Text }
+
+fn When.holds(self, stood: Played, rule_line: Int) -> Bool {
+  score = games_score(stood.games)
+  condition = "the condition on line {rule_line} of the rules"
+  match self {
+    :always => true
+    :is_level => score.own == score.other
+    :is_just_behind => score.own == 0 and score.other == 1
+    :has_scored if stood.has_points => stood.all_games().any(game => game.own > 0)
+    :has_scored => fail Uncountable { problem: "{condition} needs this match's points" }
+    :is_ahead if not stood.games.is_empty() => score.own > score.other
+    :is_ahead => fail Uncountable { problem: "{condition} is undefined for this match" }
+  }
 }
 
-// Gives the second player one point at a time, until they have three games.
-fn Played.played_out(self, margin: Int) -> Played {
+// Gives the second player one point at a time, until they have won the match.
+fn Played.played_out(self, games_to_win: Int, margin: Int) -> Played {
   var games = @games, game = @unfinished else Tally { own: 0, other: 0 }
-  while games_score(games).other < 3 {
+  while games_score(games).other < games_to_win {
     game.other += 1
     if game.other >= 4 and game.other - game.own >= margin {
       games.push(game)
@@ -148,15 +185,33 @@ fn Played.played_out(self, margin: Int) -> Played {
 fn Event.counted(self, played: Played) -> Played? {
   if played.quitter == "" { return played }
   stood = if played.quitter == played.a { played } else { played.swapped() }
-  match @policy {
-    :silent | :void | :if_level => none
-    :keep => stood
-    :award => {
-      games = [0, 1, 0].map(own => Tally { own, other: 4 })
-      Played { ..stood, games, unfinished: none }
+  for at, policy in @policies {
+    if policy.when.holds(stood, @policy_line(at)) {
+      return policy.treatment.apply(stood, @policy_line(at))
     }
-    :play_out => stood.played_out(1)
-    :win_by_two => stood.played_out(2)
+  }
+
+  fail Uncountable { problem: "no rule says how to count this match" }
+}
+
+fn Treatment.apply(self, stood: Played, rule_line: Int) -> Played? {
+  score = games_score(stood.games)
+  match self {
+    :void => none
+    :keep => stood
+    :award | :award_games => {
+      games = [0, 1, 0].map(own => Tally { own, other: 4 })
+      Played { ..stood, games, unfinished: none, has_points: self is :award }
+    }
+    :play_out => stood.played_out(3, 1)
+    :win_by_two => stood.played_out(3, 2)
+    :play_to_two if score.own < 2 and score.other < 2 => Played {
+      ..stood.played_out(2, 1),
+      has_points: false,
+    }
+    :play_to_two => fail Uncountable {
+      problem: "by line {rule_line} of the rules, the match or its last game was already over",
+    }
   }
 }
 
@@ -165,8 +220,8 @@ data Ratio { top: Int, bottom: Int }
 
 fn whole(number: Int) -> Ratio { Ratio { top: number, bottom: 1 } }
 
-fn ratio_or(top: Int, bottom: Int, fallback: Int) -> Ratio {
-  if top == 0 and bottom == 0 { whole(fallback) } else { Ratio { top, bottom } }
+fn ratio(top: Int, bottom: Int) -> Ratio? {
+  if top == 0 and bottom == 0 { none } else { Ratio { top, bottom } }
 }
 
 // Only whole numbers are ever negative here.
@@ -178,13 +233,22 @@ fn Ratio.text(self) -> Text {
   "{@top / common}/{@bottom / common} ({thousandths / 1000}.{(thousandths % 1000).zero_pad(3)})"
 }
 
-fn Event.figure(self, link: Link, player: Str, tied: [Text]) -> Ratio {
+fn points_mistake(link: Link, played: Played, line: Int) -> Mistake {
+  hint = if played.quitter == "" { "" } else { " (check the rule for its retirement too)" }
+  message = "'{link.text()}' needs the points of this match, and they aren't given{hint}"
+  Mistake { file: :results, line, message }
+}
+
+fn Event.figure(self, link: Link, player: Str, tied: [Text]) -> Ratio? {
   var wins = 0, draws = 0, losses = 0, quits = 0, games = List<Tally>(), points = List<Tally>()
-  for listed in @matches {
+  for at, listed in @matches {
     if listed.a != player and listed.b != player { continue }
-    counted = @counted(listed) else continue
+    counted = (@counted(listed) catch _ { panic("retirements are checked first") }) else continue
     played = if counted.a == player { counted } else { counted.swapped() }
     if link.among_tied and not tied.has(played.b) { continue }
+    if link.measure is :point_lead | :point_ratio and not played.has_points {
+      fail points_mistake(link, played, at + 1)
+    }
 
     score = games_score(played.games)
     if played.quitter == player {
@@ -206,16 +270,19 @@ fn Event.figure(self, link: Link, player: Str, tied: [Text]) -> Ratio {
   match link.measure {
     :wins => whole(wins)
     :league => whole(3 * wins + draws - quits)
-    :loss_rate => ratio_or(losses, wins + draws + losses, 0)
+    :loss_rate => ratio(losses, wins + draws + losses) else whole(0)
     :games_lost => whole(games_score(games).other)
-    :game_ratio => ratio_or(games_score(games).own, games_score(games).other, 1)
+    :game_ratio => ratio(games_score(games).own, games_score(games).other) else whole(1)
     :point_lead => whole(scored - conceded)
-    :point_ratio => ratio_or(scored, conceded, 1)
+    :point_ratio => ratio(scored, conceded)
   }
 }
 
 // `settled_by` is the criterion and the figure, or none if the place is shared.
 data Row { place: Int, player: Text, settled_by: (Link, Ratio)?, tie: Text, needed_restart: Bool }
+
+// A player's ranking can't go on from a tie for this place.
+data Stop { place: Int, mistake: Mistake }
 
 // Follows one player down through smaller and smaller ties.
 fn Event.row(self, player: Str) -> Row {
@@ -228,14 +295,29 @@ fn Event.row(self, player: Str) -> Row {
       continue
     }
 
-    own = @figure(link, player, tied)
+    figures = tied.map(other => @figure(link, other, tied)) catch mistake {
+      fail Stop { place, mistake }
+    }
+
+    if figures.all(figure => figure is none) {
+      at += 1
+      continue
+    }
+
+    if figures.find_where(figure => figure is none) is some(undefined) {
+      message = "this is undefined (as 0 / 0 is) for {tied[undefined]}, but not for all of "
+        + "{tied.join(", ")}; use 'else' to say what it's worth"
+      fail Stop { place, mistake: Mistake { file: :rules, line: link_line(at), message } }
+    }
+
+    known = figures.filter_map(figure => figure)
+    own = known[tied.find(player) else panic("a player is in their own tie")]
     direction = if link.measure.text.starts_with("highest") { 1 } else { -1 }
     var level = List<Text>(), ahead = 0
-    for other in tied {
-      theirs = @figure(link, other, tied)
+    for position, theirs in known {
       lead = direction * (theirs.top * own.bottom - own.top * theirs.bottom)
       if lead > 0 { ahead += 1 }
-      if lead == 0 { level.push(other) }
+      if lead == 0 { level.push(tied[position]) }
     }
 
     if level == tied {
@@ -268,27 +350,53 @@ fn columns(output: Str) -> List<Text> {
   })
 }
 
-// Runs an event in two orders, checks both against the model, and says what came up in it.
-fn check(drawn: Event, edit rng: random.Rng) -> Set<Text> {
-  var seen = Set<Text>(), event = copy drawn
-  if event.matches.find_where(played => event.is_uncovered(played)) is some(at) {
-    expect run(event.rules_text(), event.results_text()) fails Mistake {
-      file: :results,
-      line: at + 1,
-      message: "{event.matches[at].quitter} retired, and no rule says how to count this match",
+// Fails with the first retirement that can't be counted, or else with the highest tie's problem.
+fn Event.rows(self) -> List<Row> {
+  for at, played in @matches {
+    _ = @counted(played) catch e {
+      message = "{played.quitter} retired, and {e.problem}"
+      fail Mistake { file: :results, line: at + 1, message }
     }
-
-    seen.add("uncovered")
-    return seen
   }
 
-  rows = event.players.map(player => event.row(player)).sorted_by(row => row.place)
+  var rows = List<Row>(), stops = List<Stop>()
+  for player in @players {
+    rows.push(@row(player)) catch stop { stops.push(stop) }
+  }
+
+  if stops.min_by(stop => stop.place) is some(stop) { fail stop.mistake }
+  rows.sorted_by(row => row.place)
+}
+
+// A few words from each message that refuses a group.
+const refusals: List<Text> = [
+  "no rule says",
+  "is undefined for this match",
+  "needs this match's points",
+  "was already over",
+  "needs the points of this match",
+  "check the rule for its retirement",
+  "but not for all of",
+]
+
+// Runs an event in two orders, checks both against the model, and says what came up in it.
+fn check(event: Event, edit rng: random.Rng) -> Set<Text> {
+  var shuffled = copy event
+  shuffled.shuffle(edit rng)
+
+  rows = event.rows() catch mistake {
+    expect run(event.rules_text(), event.results_text()) fails Mistake(found) and found == mistake
+
+    // If there are several problems, the order may decide which is mentioned.
+    expect run(event.rules_text(), shuffled.results_text()) fails Mistake { .. }
+    return Set.of(refusals.filter(words => mistake.message.contains(words)))
+  }
+
   output = run(event.rules_text(), event.results_text())
   expect columns(output) == rows.map(row => row.text())
+  expect run(event.rules_text(), shuffled.results_text()) == output
 
-  event.shuffle(edit rng)
-  expect run(event.rules_text(), event.results_text()) == output
-
+  var seen = Set<Text>()
   has_retirement = event.matches.any(played => played.quitter != "")
   for row in rows {
     if row.needed_restart { seen.add("restart") }
@@ -300,8 +408,8 @@ fn check(drawn: Event, edit rng: random.Rng) -> Set<Text> {
     seen.add(link.measure.name)
     if figure.bottom == 0 { seen.add("infinity") }
     if link.tie_size is some(size) { seen.add("when {size} tied") }
-    if has_retirement and link.measure is :point_lead | :point_ratio {
-      seen.add("points after {event.policy.name}")
+    if has_retirement and link.measure is :point_lead | :point_ratio and event.policies is [only] {
+      seen.add("points after {only.treatment.name}")
     }
   }
 
@@ -310,13 +418,14 @@ fn check(drawn: Event, edit rng: random.Rng) -> Set<Text> {
 
 test "standings match the model's, whatever order the results are in" {
   var rng = random.new(2027), seen = Map<Text, Int>()
-  for _ in 0..3000 {
+  for _ in 0..10_000 {
     for kind in check(random_event(edit rng), edit rng) { seen.increment(kind) }
   }
 
   // The cases that matter do come up.
-  for kind in ["shared", "uncovered"] { expect (seen.get(kind) else 0) >= 100 }
+  for kind in ["shared", "no rule says"] { expect (seen.get(kind) else 0) >= 100 }
   var kinds: List<Text> = ["restart", "infinity", "when 2 tied", "when 3 tied", "when 4 tied"]
+  kinds.extend(refusals)
   for measure in Measure.all { kinds.push(measure.name) }
   for policy in ["void", "keep", "award", "play_out", "win_by_two"] {
     kinds.push("points after {policy}")
