@@ -57,6 +57,18 @@ pub fn rank<E>(
     }
   }
 
+  // It refuses exactly when the chain brings some player to a criterion whose figure fails, or is
+  // undefined for only part of their tie. So a criterion that no tie gets to can't stop it.
+  claim if succeeds {
+    every player in tied { fate_of(player, chain, tied, figure) is :placed }
+  }
+
+  claim if fails {
+    any player in tied { fate_of(player, chain, tied, figure) is :stopped }
+  }
+
+  claim if fails Incomparable(stop) { is_incomparable(stop, chain, figure) }
+
   split = first_split(chain, tied, figure)
     else return tied.map(player => Standing { player, place, last_tie: tied, settled_by: none })
 
@@ -81,11 +93,22 @@ pub fn rank<E>(
       if standing.settled_by is none { is_deadlocked(chain, standing.last_tie, figure) }
     }
 
+    invariant every player in tied {
+      if ahead_of(criterion, player, tied, figure) < ahead {
+        fate_of(player, chain, tied, figure) is :placed
+      }
+    }
+
     level = levels[ahead]
     players = level.map(entrant => entrant.player)
     proof level_of_entrants(criterion, tied, figure, split.entrants, ahead)
     prove players == tied.filter(each => ahead_of(criterion, each, tied, figure) == ahead)
     proof facts_of_level(criterion, tied, figure, ahead, players)
+    prove every player in players {
+      fate_of(player, chain, tied, figure)
+        == if players.size == 1 { :placed } else { fate_of(player, chain, players, figure) }
+    }
+
     if level is [alone] {
       settled_by = Decision { criterion: split.criterion, figure: alone.figure }
       standing = Standing { player: alone.player, place: place + ahead, last_tie: tied, settled_by }
@@ -143,12 +166,37 @@ fn first_split<E>(
       and are_entrants(split.entrants, chain[split.criterion], tied, figure)
   }
 
+  spec decisive = chain.find_where(each => effect_of(each, tied, figure) is not :passed_over)
+  claim if succeeds and result is none { decisive is none }
+  claim if succeeds and result is some(split) {
+    decisive == some(split.criterion) and effect_of(chain[split.criterion], tied, figure) is :splits
+  }
+
+  claim if fails {
+    tied.size > 0 and decisive is some(at) and effect_of(chain[at], tied, figure) is :stops
+  }
+
+  claim if fails Incomparable(stop) { is_incomparable(stop, chain, figure) }
+
   for position, criterion in chain {
+    invariant every earlier in chain[..position] {
+      effect_of(earlier, tied, figure) is :passed_over
+    }
+
     invariant every earlier in chain[..position] { not separates(earlier, tied, figure) }
 
     if not criterion.applies_to(tied.size) { continue }
     figures = tied.map(player => figure(criterion, player, tied))
-    if figures.all(found => found is none) { continue }
+    prove every at, player in tied {
+      figure(criterion, player, tied) returns own and own == figures[at]
+    }
+
+    prove every player in tied { figure(criterion, player, tied) returns _ }
+    prove not any player in tied { figure(criterion, player, tied) fails _ }
+    if figures.all(found => found is none) {
+      prove effect_of(criterion, tied, figure) is :passed_over
+      continue
+    }
 
     var entrants = List<Entrant>()
     for at, player in tied {
@@ -166,6 +214,9 @@ fn first_split<E>(
     if entrants.any(other => other.figure.is_above(first) or first.is_above(other.figure)) {
       return Split { criterion: position, entrants }
     }
+
+    prove not separates(criterion, tied, figure)
+    prove effect_of(criterion, tied, figure) is :passed_over
   }
 
   none

@@ -14,15 +14,18 @@ spec fn beats<E>(
     and if criterion.best is :highest { own.exceeds(theirs) } else { theirs.exceeds(own) }
 }
 
+spec fn applies(criterion: Criterion, tied: [Player]) -> Bool {
+  criterion.tie_size is none or criterion.tie_size is some(size) and size == tied.size
+}
+
 spec fn separates<E>(
   criterion: Criterion,
   tied: [Player],
   figure: fn(Criterion, Player, [Player]) -> Value? fails E,
 ) -> Bool {
-  (criterion.tie_size is none or criterion.tie_size is some(size) and size == tied.size)
-    and any player in tied {
-      any other in tied { beats(criterion, player, other, tied, figure) }
-    }
+  applies(criterion, tied) and any player in tied {
+    any other in tied { beats(criterion, player, other, tied, figure) }
+  }
 }
 
 spec fn is_deadlocked<E>(
@@ -80,6 +83,55 @@ spec fn is_earned<E>(
     and decision.criterion == position
     and figure(chain[position], standing.player, tied) returns some(own)
     and own == decision.figure
+}
+
+// What a criterion does to a tie. It's `unknown` only if working out a figure panics or never ends.
+spec type Effect = passed_over | splits | stops | unknown
+
+spec fn effect_of<E>(
+  criterion: Criterion,
+  tied: [Player],
+  figure: fn(Criterion, Player, [Player]) -> Value? fails E,
+) -> Effect {
+  if not applies(criterion, tied) { return :passed_over }
+  if any player in tied { figure(criterion, player, tied) fails _ } { return :stops }
+  if not every player in tied { figure(criterion, player, tied) returns _ } { return :unknown }
+
+  if every player in tied { figure(criterion, player, tied) returns none } { return :passed_over }
+  if any player in tied { figure(criterion, player, tied) returns none } { return :stops }
+  if separates(criterion, tied, figure) { :splits } else { :passed_over }
+}
+
+// The figure really is undefined for the player who's named, and defined for another in the tie.
+spec fn is_incomparable<E>(
+  stop: Incomparable,
+  chain: [Criterion],
+  figure: fn(Criterion, Player, [Player]) -> Value? fails E,
+) -> Bool {
+  chain.get(stop.criterion) is some(criterion)
+    and stop.tied.has(stop.player)
+    and figure(criterion, stop.player, stop.tied) returns none
+    and any other in stop.tied { figure(criterion, other, stop.tied) returns some(_) }
+}
+
+pub spec type Fate = placed | stopped | unknown
+
+// Whether the procedure gets a player to a place, or first comes to a criterion that stops the run.
+pub spec fn fate_of<E>(
+  player: Player,
+  chain: [Criterion],
+  tied: [Player],
+  figure: fn(Criterion, Player, [Player]) -> Value? fails E,
+) -> Fate {
+  decreases tied.size
+
+  position = chain.find_where(criterion => effect_of(criterion, tied, figure) is not :passed_over)
+    else return :placed
+  effect = effect_of(chain[position], tied, figure)
+  if effect is :stops { return :stopped }
+  level = level_with(chain[position], player, tied, figure)
+  if effect is :unknown or level.size >= tied.size { return :unknown }
+  if level.size == 1 { :placed } else { fate_of(player, chain, level, figure) }
 }
 
 // Places are listed in order, with no gaps, and are only shared within one unresolved tie.
