@@ -1,6 +1,8 @@
 // Arithmetic on the statistics, such as `2 * matches_won + matches_drawn`.
+part formula_spec
+
 import ./source { Line }
-import ./statistics { MissingPoints, Outcome, Statistic }
+import ./statistics { Counted, MissingPoints, Outcome, Statistic, as_counted }
 import ./value { Value }
 
 // Operators of one precedence form a flat chain, so only parentheses make a formula deep.
@@ -104,8 +106,15 @@ type Answer = known(Value?) | unknown(MissingPoints)
 
 // Works a formula out over some of one player's matches. It's none if it's undefined.
 pub fn Formula.evaluate(self, definitions: [Definition], outcomes: [Outcome]) -> Value? {
+  spec meant = @worth(definitions, as_counted(outcomes))
+  claim if succeeds { identical(meant, :known(result)) }
+  claim if fails MissingPoints(missing) { meant is :needs_points and missing.is_among(outcomes) }
+
   var answers = List<Answer>()
-  for definition in definitions {
+  for at, definition in definitions {
+    invariant identical(as_worths(answers), worths(definitions[..at], as_counted(outcomes)))
+    invariant are_honest(answers, outcomes)
+
     answer = Answer.known(definition.formula.value(answers, outcomes)) catch missing {
       Answer.unknown(missing)
     }
@@ -117,6 +126,11 @@ pub fn Formula.evaluate(self, definitions: [Definition], outcomes: [Outcome]) ->
 }
 
 fn Formula.value(self, answers: [Answer], outcomes: [Outcome]) -> Value? {
+  proved require are_honest(answers, outcomes)
+  spec meant = @worth_given(as_worths(answers), as_counted(outcomes))
+  claim if succeeds { identical(meant, :known(result)) }
+  claim if fails MissingPoints(missing) { meant is :needs_points and missing.is_among(outcomes) }
+
   match self {
     :number(number) => number
     :statistic(statistic) => Value.whole(statistics.total(statistic, outcomes))
@@ -127,7 +141,12 @@ fn Formula.value(self, answers: [Answer], outcomes: [Outcome]) -> Value? {
     :negated(inner) => inner.value(answers, outcomes)?.negated()
     :chain(first, rest) => {
       var so_far = first.value(answers, outcomes)
-      for operation in rest {
+      for at, operation in rest {
+        invariant identical(
+          meant,
+          continued(so_far, rest, at, as_worths(answers), as_counted(outcomes)),
+        )
+
         if operation.operator is :fallback and so_far is not none { break }
         so_far = operation.operator.apply(so_far, operation.operand.value(answers, outcomes))
       }
@@ -138,6 +157,16 @@ fn Formula.value(self, answers: [Answer], outcomes: [Outcome]) -> Value? {
 }
 
 fn Operator.apply(self, left: Value?, right: Value?) -> Value? {
+  claim if self is :fallback {
+    identical(result, if left is none { right } else { left })
+  } else {
+    if left is none or right is none { result is none }
+  }
+
+  claim if left is some(a) and right is some(b) and a.bottom() > 0 and b.bottom() > 0 {
+    @is_exact(a, b, result)
+  }
+
   match self {
     :fallback => left else right
     :plus => (try left).plus(try right)

@@ -10,6 +10,12 @@ pub data Score {
   unfinished: Pair? = none,  // the points of the game in which a player retired
 }
 
+// A Pair and a Tally as claims see them, with numbers that can't overflow.
+pub spec data ExactPair { won: Int, lost: Int }
+pub spec data ExactTally { games: ExactPair, points: ExactPair? }
+
+pub spec fn Pair.exact(self) -> ExactPair { ExactPair { won: @won, lost: @lost } }
+
 pub fn Pair.flipped(self) -> Pair { Pair { won: @lost, lost: @won } }
 
 pub fn Score.flipped(self) -> Score {

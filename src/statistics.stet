@@ -1,6 +1,6 @@
 // The built-in statistics, and how they add up over a player's matches.
 import ./results { Player }
-import ./score { Pair }
+import ./score { ExactTally, Pair }
 
 pub type Statistic =
   | matches_played
@@ -26,8 +26,43 @@ pub data Outcome {
   points: Pair?,  // none if they weren't recorded
 }
 
+// All that a figure may depend on, which is an Outcome without its line.
+pub spec data Counted { player: Player, opponent: Player, verdict: Verdict, tally: ExactTally }
+
+pub spec fn Outcome.counted(self) -> Counted {
+  tally = ExactTally { games: @games.exact(), points: @points?.exact() }
+  Counted { player: @player, opponent: @opponent, verdict: @verdict, tally }
+}
+
+pub spec fn as_counted(outcomes: [Outcome]) -> [Counted] {
+  outcomes.map(outcome => outcome.counted())
+}
+
+// What each statistic means. It's none if it needs points that some match doesn't give.
+pub spec fn meaning(statistic: Statistic, matches: [Counted]) -> Int? {
+  if statistic is :points_won | :points_lost and matches.any(each => each.tally.points is none) {
+    return none
+  }
+
+  match statistic {
+    :matches_played => matches.size
+    :matches_won => matches.count(each => each.verdict is :won)
+    :matches_drawn => matches.count(each => each.verdict is :drawn)
+    :matches_lost => matches.count(each => each.verdict is :lost | :retired)
+    :games_won => matches.sum(each => each.tally.games.won)
+    :games_lost => matches.sum(each => each.tally.games.lost)
+    :points_won => matches.sum(each => each.tally.points?.won else 0)
+    :points_lost => matches.sum(each => each.tally.points?.lost else 0)
+    :retirements => matches.count(each => each.verdict is :retired)
+  }
+}
+
 // Points were asked for, and the match on this line doesn't give them.
 pub data MissingPoints { line: Int }
+
+pub spec fn MissingPoints.is_among(self, outcomes: [Outcome]) -> Bool {
+  any outcome in outcomes { outcome.line == @line and outcome.points is none }
+}
 
 fn one_if(condition: Bool) -> Int {
   if condition { 1 } else { 0 }
@@ -51,6 +86,14 @@ pub fn total(statistic: Statistic, outcomes: [Outcome]) -> i128 {
   claim succeeds == outcomes.all(outcome => outcome.amount(statistic) is not none)
   claim if succeeds {
     result == outcomes.sum(outcome => outcome.amount(statistic) else 0)
+  }
+
+  claim if succeeds {
+    meaning(statistic, as_counted(outcomes)) is some(exact) and result == exact
+  }
+
+  claim if fails MissingPoints(missing) {
+    meaning(statistic, as_counted(outcomes)) is none and missing.is_among(outcomes)
   }
 
   var sum: i128 = 0
