@@ -1,7 +1,7 @@
 // The conditions on a retirement's rule, such as `games_won + games_lost = 0`.
 import ./formula { Definition, Formula }
 import ./source { Line }
-import ./statistics { Outcome }
+import ./statistics { Counted, Outcome }
 
 pub data Condition { left: Formula, relation: Relation, right: Formula }
 
@@ -27,8 +27,39 @@ pub fn read(edit line: Line, definitions: [Definition]) -> Condition {
   fail line.expected("=, !=, <, <=, > or >=")
 }
 
+pub spec type Truth = holds | does_not_hold | undefined | needs_points
+
+// What a condition comes to for one match. The left side is worked out first.
+pub spec fn Condition.truth(self, definitions: [Definition], stood: Counted) -> Truth {
+  :known(left) = @left.worth(definitions, [stood]) else return :needs_points
+  a = left else return :undefined
+  :known(right) = @right.worth(definitions, [stood]) else return :needs_points
+  b = right else return :undefined
+  is_true = match @relation {
+    :at_most => not a.exceeds(b)
+    :at_least => not b.exceeds(a)
+    :unequal => a.exceeds(b) or b.exceeds(a)
+    :less => b.exceeds(a)
+    :greater => a.exceeds(b)
+    :equal => not a.exceeds(b) and not b.exceeds(a)
+  }
+
+  if is_true { :holds } else { :does_not_hold }
+}
+
 // Returns none if either side is undefined for this match.
 pub fn Condition.holds(self, definitions: [Definition], outcome: Outcome) -> Bool? {
+  spec meant = @truth(definitions, outcome.counted())
+  claim if fails { meant is :needs_points }
+  claim if succeeds {
+    meant == match result {
+      none => :undefined
+      some(true) => :holds
+      some(false) => :does_not_hold
+    }
+  }
+
+  prove identical(statistics.as_counted([outcome]), [outcome.counted()])
   left = try @left.evaluate(definitions, [outcome])
   right = try @right.evaluate(definitions, [outcome])
   if right.is_above(left) { return @relation.if_less }

@@ -1,6 +1,6 @@
 // The rules for counting a retirement, such as `on retirement: keep the score`. Every score here is
 // from the side of the player who retired.
-import ./score { Pair, Score, Tally }
+import ./score { ExactPair, ExactScore, ExactTally, Pair, Score, Tally }
 import ./source { Line }
 
 pub type Treatment =
@@ -63,8 +63,56 @@ fn read_positive(edit line: Line, what: Str) -> Positive {
 // By the format in the rule, the match or its last game was over before the player retired.
 pub data AlreadyOver {}
 
+pub spec type Treated = void | counts_as(ExactTally) | already_over
+
+// The table of treatments in README.md.
+pub spec fn Treatment.meaning(self, stood: ExactScore) -> Treated {
+  match self {
+    :void => :void
+    :keep_the_score => :counts_as(stood.tally)
+    :award(awarded) => :counts_as(awarded.exact().tally)
+    :play_out(format) => format.played_out(stood)
+  }
+}
+
+spec fn Format.played_out(self, stood: ExactScore) -> Treated {
+  before = stood.tally.games
+  if before.won >= @games_to_win or before.lost >= @games_to_win { return :already_over }
+  games = ExactPair { won: before.won, lost: @games_to_win }
+  (some(game), some(points)) =
+    (@game, stood.tally.points) else return :counts_as(ExactTally { games, points: none })
+
+  current = stood.unfinished else ExactPair { won: 0, lost: 0 }
+  if game.is_won(current.won, current.lost) or game.is_won(current.lost, current.won) {
+    return :already_over
+  }
+
+  lost = points.lost
+    - current.lost
+    + game.winning_score(current.won)
+    + (@games_to_win - before.lost - 1) * game.winning_score(0)
+  :counts_as(ExactTally { games, points: ExactPair { won: points.won, lost } })
+}
+
+spec fn GameFormat.is_won(self, own: Int, other: Int) -> Bool {
+  own >= @points_to_win and own >= other + @margin
+}
+
+spec fn GameFormat.winning_score(self, other: Int) -> Int {
+  // It wins the game, and one point fewer wouldn't have.
+  claim @is_won(result, other) and not @is_won(result - 1, other)
+
+  max(@points_to_win, other + @margin)
+}
+
 // Returns none if the match doesn't count.
 pub fn Treatment.apply(self, stood: Score) -> Tally? {
+  spec meant = @meaning(stood.exact())
+  claim if fails { meant is :already_over }
+  claim if succeeds {
+    meant == if result is some(tally) { :counts_as(tally.exact()) } else { :void }
+  }
+
   match self {
     :void => none
     :keep_the_score => stood.tally()

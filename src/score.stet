@@ -19,6 +19,8 @@ pub spec fn Pair.exact(self) -> ExactPair { ExactPair { won: @won, lost: @lost }
 pub fn Pair.flipped(self) -> Pair { Pair { won: @lost, lost: @won } }
 
 pub fn Score.flipped(self) -> Score {
+  claim result.exact() == @exact().flipped()
+
   Score {
     games: @games.flipped(),
     points: @points.map(games => games.map(game => game.flipped())),
@@ -29,7 +31,41 @@ pub fn Score.flipped(self) -> Score {
 // The games and points that a match counts as.
 pub data Tally { games: Pair, points: Pair? }
 
-pub fn Score.tally(self) -> Tally { Tally { games: @games, points: @total_points() } }
+pub spec fn Tally.exact(self) -> ExactTally {
+  ExactTally { games: @games.exact(), points: @points?.exact() }
+}
+
+// All that the rules can see of a score. The points in `tally` include the unfinished game's.
+pub spec data ExactScore { tally: ExactTally, unfinished: ExactPair? }
+
+pub spec fn Score.exact(self) -> ExactScore {
+  last = @unfinished?.exact() else ExactPair { won: 0, lost: 0 }
+  points = @points.map(games => ExactPair {
+    won: games.sum(game => game.won) + last.won,
+    lost: games.sum(game => game.lost) + last.lost,
+  })
+
+  ExactScore {
+    tally: ExactTally { games: @games.exact(), points },
+    unfinished: @unfinished?.exact(),
+  }
+}
+
+pub spec fn ExactPair.flipped(self) -> ExactPair { ExactPair { won: @lost, lost: @won } }
+
+pub spec fn ExactTally.flipped(self) -> ExactTally {
+  ExactTally { games: @games.flipped(), points: @points?.flipped() }
+}
+
+pub spec fn ExactScore.flipped(self) -> ExactScore {
+  ExactScore { tally: @tally.flipped(), unfinished: @unfinished?.flipped() }
+}
+
+pub fn Score.tally(self) -> Tally {
+  claim result.exact() == @exact().tally
+
+  Tally { games: @games, points: @total_points() }
+}
 
 // Includes the points of an unfinished game.
 fn Score.total_points(self) -> Pair? {
