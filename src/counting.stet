@@ -1,9 +1,12 @@
 // Decides what each match counts as, for each of its players.
-import ./results { Match, Player }
+part counting_spec
+
+import ./condition { Truth }
+import ./results { Match, Player, View }
 import ./retirement
 import ./rules { RetirementRule, Rules }
-import ./score { Tally }
-import ./statistics { Outcome, Verdict }
+import ./score { ExactTally, Tally }
+import ./statistics { Counted, Outcome, Verdict, as_counted }
 
 // The rules don't say how to count the retirement on this line.
 pub data Uncovered { line: Int, player: Player, reason: Reason }
@@ -16,6 +19,23 @@ pub type Reason =
 
 // Returns two outcomes for each match that counts, one from each side.
 pub fn outcomes(written: Rules, matches: [Match]) -> List<Outcome> {
+  // Each match is counted once from each side, as the rules say, and nothing else is.
+  claim if succeeds { as_counted(result) == all_counted(written, matches) }
+
+  // An outcome has the line of a match between its two players.
+  claim if succeeds {
+    every outcome in result {
+      any played in matches { is_from(outcome, played) }
+    }
+  }
+
+  // It stops exactly when the rules can't count some match, and points to the first such match.
+  claim succeeds == are_countable(written, matches)
+  claim if fails Uncovered(stop) {
+    matches.first_where(played => problem_with(written, played) is not none) is some(played)
+      and problem_with(written, played) == stop
+  }
+
   // No retirement gets through without a rule that covers it.
   claim if succeeds {
     every played in matches {
@@ -37,6 +57,25 @@ spec fn is_covered(written: Rules, played: Match, retired: results.Side) -> Bool
 }
 
 fn count(written: Rules, played: Match) -> List<Outcome> {
+  claim if succeeds {
+    as_counted(result) == played.views().flat_map(view => counted(written, view))
+  }
+
+  claim if succeeds {
+    every outcome in result { is_from(outcome, played) }
+  }
+
+  claim succeeds == (problem_with(written, played) is none)
+  claim if fails Uncovered(stop) { problem_with(written, played) == stop }
+
+  // A match that was finished always counts for both players, whatever the rules are.
+  claim if played.retired is none {
+    succeeds
+      and result is [own, theirs]
+      and own.player == played.first
+      and theirs.player == played.second
+  }
+
   // Whatever the rules say, nobody wins or draws a match by quitting it.
   claim if succeeds and played.retired is some(side) {
     every outcome in result {
@@ -69,6 +108,18 @@ fn count_finished(played: Match) -> Outcome {
 
 // It's the first player who retired. Returns none if the match is void.
 fn count_retirement(written: Rules, played: Match) -> Outcome? {
+  spec meant = ruling(written, played.view())
+  claim if fails Uncovered(stop) {
+    meant == :refused(stop.reason) and stop.line == played.line and stop.player == played.first
+  }
+
+  claim if succeeds and result is none { meant is :void }
+  claim if succeeds and result is some(outcome) {
+    meant is :counts_as(tally)
+      and outcome.counted() == counted_as(played.view(), :retired, tally)
+      and outcome.line == played.line
+  }
+
   rule = written.retirements.first_where(rule => covers(written, rule, played))
     else fail uncovered(played, :no_rule)
   tally = rule.treatment.apply(played.score) catch retirement.AlreadyOver {} {
@@ -81,6 +132,18 @@ fn count_retirement(written: Rules, played: Match) -> Outcome? {
 // A condition sees this one match as it stood, from the side of the player who retired. One that
 // can't be worked out stops the run, since going on to the next rule would be a guess.
 fn covers(written: Rules, rule: RetirementRule, played: Match) -> Bool {
+  spec meant = coverage(written, rule, played.view())
+  claim if succeeds {
+    meant == if result { :holds } else { :does_not_hold }
+  }
+
+  claim if fails Uncovered(stop) {
+    stop.line == played.line
+      and stop.player == played.first
+      and (meant is :undefined and stop.reason == :undefined(rule.line)
+        or meant is :needs_points and stop.reason == :needs_points(rule.line))
+  }
+
   stood = for_first_player(played, :retired, played.score.tally())
   rule.conditions.all(condition => {
     holds = condition.holds(written.definitions, stood) catch statistics.MissingPoints(_) {

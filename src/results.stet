@@ -3,7 +3,7 @@
 //     Ana vs Ben: 2-1 (11-7, 9-11, 11-5)
 //     Ana vs Cy: 0-1, Cy retired
 import unicode
-import ./score { Score }
+import ./score { ExactScore, Score }
 import ./source { Line, Mistake }
 
 // A position in the group's list of names.
@@ -17,8 +17,45 @@ pub spec fn Match.player_on(self, side: Side) -> Player {
   if side is :first { @first } else { @second }
 }
 
+// A match as one of its players saw it. It doesn't say which line it's on, or who was named first.
+pub spec data View { player: Player, opponent: Player, score: ExactScore, ending: Ending }
+pub spec type Ending = finished | player_retired | opponent_retired
+
+pub spec fn Match.view(self) -> View {
+  ending: Ending = match @retired {
+    none => :finished
+    some(:first) => :player_retired
+    some(:second) => :opponent_retired
+  }
+
+  View { player: @first, opponent: @second, score: @score.exact(), ending }
+}
+
+pub spec fn View.flipped(self) -> View {
+  ending: Ending = match @ending {
+    :finished => :finished
+    :player_retired => :opponent_retired
+    :opponent_retired => :player_retired
+  }
+
+  View { player: @opponent, opponent: @player, score: @score.flipped(), ending }
+}
+
+// Both players' views. If one of them retired, theirs is first.
+pub spec fn Match.views(self) -> [View] {
+  if @retired is some(:second) {
+    [@view().flipped(), @view()]
+  } else {
+    [@view(), @view().flipped()]
+  }
+}
+
+pub spec fn all_views(matches: [Match]) -> [View] { matches.flat_map(played => played.views()) }
+
 // Returns the same match, with the other player named first.
 pub fn Match.flipped(self) -> Match {
+  claim result.line == @line and result.view() == @view().flipped()
+
   Match {
     line: @line,
     first: @second,

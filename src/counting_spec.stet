@@ -1,0 +1,70 @@
+// What a match has to count as, in the terms that claims use. None of this is run.
+part of counting
+
+// A rule's conditions are tried from left to right, and the first that doesn't hold decides.
+spec fn coverage(written: Rules, rule: RetirementRule, stood: View) -> Truth {
+  seen = counted_as(stood, :retired, stood.score.tally)
+  at = rule.conditions.find_where(each => each.truth(written.definitions, seen) is not :holds)
+    else return :holds
+  rule.conditions[at].truth(written.definitions, seen)
+}
+
+spec type Ruling = void | counts_as(ExactTally) | refused(Reason)
+
+// What the rules make of a retirement, from the side of the player who retired. A rule is only
+// passed over if it's known not to cover the match.
+spec fn ruling(written: Rules, stood: View) -> Ruling {
+  at = written.retirements.find_where(rule => coverage(written, rule, stood) is not :does_not_hold)
+    else return :refused(:no_rule)
+  rule = written.retirements[at]
+  if coverage(written, rule, stood) is :undefined { return :refused(:undefined(rule.line)) }
+  if coverage(written, rule, stood) is :needs_points { return :refused(:needs_points(rule.line)) }
+  match rule.treatment.meaning(stood.score) {
+    :void => :void
+    :counts_as(tally) => :counts_as(tally)
+    :already_over => :refused(:already_over(rule.line))
+  }
+}
+
+spec fn counted_as(view: View, verdict: Verdict, tally: ExactTally) -> Counted {
+  Counted { player: view.player, opponent: view.opponent, verdict, tally }
+}
+
+// What a match counts as for one of its players. The list is empty if it doesn't count.
+spec fn counted(written: Rules, view: View) -> [Counted] {
+  games = view.score.tally.games
+  match view.ending {
+    :finished if games.won > games.lost => [counted_as(view, :won, view.score.tally)]
+    :finished if games.won < games.lost => [counted_as(view, :lost, view.score.tally)]
+    :finished => [counted_as(view, :drawn, view.score.tally)]
+    :player_retired => {
+      :counts_as(tally) = ruling(written, view) else return []
+      [counted_as(view, :retired, tally)]
+    }
+    :opponent_retired => {
+      :counts_as(tally) = ruling(written, view.flipped()) else return []
+      [counted_as(view, :won, tally.flipped())]
+    }
+  }
+}
+
+pub spec fn all_counted(written: Rules, matches: [Match]) -> [Counted] {
+  results.all_views(matches).flat_map(view => counted(written, view))
+}
+
+spec fn problem_with(written: Rules, played: Match) -> Uncovered? {
+  side = try played.retired
+  stood = if side is :first { played.view() } else { played.view().flipped() }
+  :refused(reason) = ruling(written, stood) else return none
+  Uncovered { line: played.line, player: stood.player, reason }
+}
+
+pub spec fn are_countable(written: Rules, matches: [Match]) -> Bool {
+  every played in matches { problem_with(written, played) is none }
+}
+
+pub spec fn is_from(outcome: Outcome, played: Match) -> Bool {
+  outcome.line == played.line
+    and (outcome.player == played.first and outcome.opponent == played.second
+      or outcome.player == played.second and outcome.opponent == played.first)
+}
