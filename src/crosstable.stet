@@ -1,20 +1,48 @@
 // Every player's outcomes, and the figures that come from them.
-import ./formula { Definition }
+import ./formula { Definition, Worth }
 import ./results { Player }
 import ./rules { Criterion, Scope }
-import ./statistics { Outcome }
+import ./statistics { Counted, MissingPoints, Outcome, as_counted }
 import ./value { Value }
 
 pub type Crosstable { by_player: Map<Player, List<Outcome>> }
+  claim every player, row in @by_player {
+    every outcome in row { outcome.player == player }
+  }
 
 pub spec fn Crosstable.row(self, player: Player) -> [Outcome] {
   if @by_player.get(player) is some(own) { own } else { [] }
+}
+
+// Whether the table has exactly these matches, each in its player's row.
+pub spec fn Crosstable.holds(self, matches: [Counted]) -> Bool {
+  every player: Player {
+    as_counted(@row(player)) == matches.filter(each => each.player == player)
+  }
+}
+
+// What a criterion comes to for a player in a tie. A head-to-head figure is worked out from just
+// their matches against the others in that tie.
+pub spec fn worth_in_tie(
+  matches: [Counted],
+  definitions: [Definition],
+  criterion: Criterion,
+  player: Player,
+  tied: [Player],
+) -> Worth {
+  own = matches.filter(each => each.player == player)
+  criterion.formula.worth(
+    definitions,
+    own.filter(each => criterion.scope is :whole_group or tied.has(each.opponent)),
+  )
 }
 
 pub fn Crosstable.new(outcomes: [Outcome]) -> Crosstable {
   claim every player: Player {
     result.row(player) == outcomes.filter(outcome => outcome.player == player)
   }
+
+  claim result.holds(as_counted(outcomes))
 
   Crosstable { by_player: outcomes.group_by(outcome => outcome.player) }
 }
@@ -27,6 +55,13 @@ pub fn Crosstable.figure(
   player: Player,
   tied: [Player],
 ) -> Value? {
+  spec meant = worth_in_tie(as_counted(@row(player)), definitions, criterion, player, tied)
+  claim if succeeds { identical(meant, :known(result)) }
+  claim if fails MissingPoints(missing) {
+    meant is :needs_points and missing.is_among(@row(player))
+  }
+
+  proof in_scope_is_counted(@row(player), criterion.scope, player, tied)
   criterion.formula.evaluate(definitions, @in_scope(criterion.scope, player, tied))
 }
 
@@ -42,4 +77,11 @@ fn Crosstable.in_scope(self, scope: Scope, player: Player, tied: [Player]) -> Li
       own.filter(outcome => rivals.has(outcome.opponent))
     }
   }
+}
+
+proof fn in_scope_is_counted(row: [Outcome], scope: Scope, player: Player, tied: [Player]) {
+  require every outcome in row { outcome.player == player }
+  claim as_counted(row).filter(each => each.player == player) == as_counted(row)
+  claim as_counted(row.filter(outcome => scope is :whole_group or tied.has(outcome.opponent)))
+    == as_counted(row).filter(each => scope is :whole_group or tied.has(each.opponent))
 }

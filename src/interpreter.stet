@@ -1,15 +1,27 @@
 // Runs a rule file against a results file. It uses no ports, and only fails with a Mistake.
+part interpreter_spec
+
 import ./counting
 import ./crosstable { Crosstable }
-import ./ranking
+import ./ranking { NoFigure, Standing }
 import ./report
 import ./results { Group, Player }
 import ./round_robin
 import ./rules { Criterion, Rules }
 import ./source { Mistake }
 import ./statistics { MissingPoints }
+import ./value { Value }
 
 pub fn run(rules_text: Str, results_text: Str) -> Text {
+  // What's printed is the standings that the chain gives, by figures that are worked out afresh for
+  // each tie, from the matches as the rules count them.
+  claim if succeeds {
+    rules.parse(rules_text) returns written
+      and results.parse(results_text) returns group
+      and counting.are_countable(written, group.matches)
+      and shows_standings_of(result, written, group)
+  }
+
   written = rules.parse(rules_text)
   group = results.parse(results_text)
   round_robin.check(group)
@@ -17,6 +29,9 @@ pub fn run(rules_text: Str, results_text: Str) -> Text {
 }
 
 fn count_matches(written: Rules, group: Group) -> Crosstable {
+  claim succeeds == counting.are_countable(written, group.matches)
+  claim if succeeds { result.holds(counting.all_counted(written, group.matches)) }
+
   Crosstable.new(counting.outcomes(written, group.matches)) catch e {
     problem = match e.reason {
       :no_rule => "no rule says how to count this match"
@@ -34,16 +49,56 @@ fn count_matches(written: Rules, group: Group) -> Crosstable {
   }
 }
 
-fn rank(written: Rules, group: Group, played: Crosstable) -> List<ranking.Standing> {
-  everyone = List.filled_by(group.names.size, player => Player(player))
-  ranking.rank(written.chain, everyone, 1, (criterion, player, tied) => {
-    played.figure(written.definitions, criterion, player, tied) catch MissingPoints(missing) {
-      fail lacks_points(group, criterion, missing.line)
-    }
+fn rank(written: Rules, group: Group, played: Crosstable) -> List<Standing> {
+  proved require played.holds(counting.all_counted(written, group.matches))
+  claim if succeeds { are_standings_of(result, written, group) }
+  claim if fails { cannot_be_ranked(written, group) }
+
+  rank_everyone(written, group, (criterion, player, tied) => {
+    figure_in(written, group, played, criterion, player, tied)
   }) catch ranking.Incomparable(e) {
     message = "this is undefined (as 0 / 0 is) for {group.names[e.player]}, but not for all of "
       + "{report.names(group, e.tied)}; use 'else' to say what it's worth"
     fail Mistake { file: :rules, line: written.chain[e.criterion].line, message }
+  }
+}
+
+// This is apart from `rank` so that the proof has a name for the closure.
+fn rank_everyone<E>(
+  written: Rules,
+  group: Group,
+  figure: fn(Criterion, Player, [Player]) -> Value? fails E,
+) -> List<Standing> {
+  spec is_true = gives_true_figures(written, group, figure)
+  claim if is_true and succeeds { are_standings_of(result, written, group) }
+  claim if is_true and fails { cannot_be_ranked(written, group) }
+
+  everyone = List.filled_by(group.names.size, player => Player(player))
+  prove everyone == players_of(group)
+  proof if is_true {
+    ranking.same_answer(written.chain, everyone, figure, (criterion, player, tied) => {
+      true_figure(written, group, criterion, player, tied)
+    })
+  }
+
+  ranking.rank(written.chain, everyone, 1, figure)
+}
+
+fn figure_in(
+  written: Rules,
+  group: Group,
+  played: Crosstable,
+  criterion: Criterion,
+  player: Player,
+  tied: [Player],
+) -> Value? {
+  spec matches = counting.all_counted(written, group.matches)
+  spec meant = crosstable.worth_in_tie(matches, written.definitions, criterion, player, tied)
+  claim if played.holds(matches) and succeeds { identical(meant, :known(result)) }
+  claim if played.holds(matches) and fails { meant is :needs_points }
+
+  played.figure(written.definitions, criterion, player, tied) catch MissingPoints(missing) {
+    fail lacks_points(group, criterion, missing.line)
   }
 }
 

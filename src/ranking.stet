@@ -2,7 +2,7 @@
 //
 // This module knows nothing of matches. Its caller passes `figure`, which says what a criterion
 // comes to for a player, given who is tied at that moment, or none if it's undefined.
-part ranking_spec, proofs/ranking
+part ranking_spec, proofs/ranking, proofs/ranking_figures
 
 import ./results { Player }
 import ./rules { Best, Criterion }
@@ -59,15 +59,12 @@ pub fn rank<E>(
 
   // It refuses exactly when the chain brings some player to a criterion whose figure fails, or is
   // undefined for only part of their tie. So a criterion that no tie gets to can't stop it.
-  claim if succeeds {
-    every player in tied { fate_of(player, chain, tied, figure) is :placed }
-  }
-
-  claim if fails {
-    any player in tied { fate_of(player, chain, tied, figure) is :stopped }
-  }
-
+  claim fails == must_stop(chain, tied, figure)
   claim if fails Incomparable(stop) { is_incomparable(stop, chain, figure) }
+
+  // These let a caller apply its own claims about `figure`, which only cover calls that end.
+  claim if succeeds { were_all_followed(chain, tied, figure) }
+  claim if fails { was_followed_to_a_stop(chain, tied, figure) }
 
   split = first_split(chain, tied, figure)
     else return tied.map(player => Standing { player, place, last_tie: tied, settled_by: none })
@@ -95,7 +92,7 @@ pub fn rank<E>(
 
     invariant every player in tied {
       if ahead_of(criterion, player, tied, figure) < ahead {
-        fate_of(player, chain, tied, figure) is :placed
+        not is_stopped(player, chain, tied, figure) and was_followed(player, chain, tied, figure)
       }
     }
 
@@ -105,17 +102,24 @@ pub fn rank<E>(
     prove players == tied.filter(each => ahead_of(criterion, each, tied, figure) == ahead)
     proof facts_of_level(criterion, tied, figure, ahead, players)
     prove every player in players {
-      fate_of(player, chain, tied, figure)
-        == if players.size == 1 { :placed } else { fate_of(player, chain, players, figure) }
+      is_stopped(player, chain, tied, figure)
+        == (players.size != 1 and is_stopped(player, chain, players, figure))
+    }
+
+    prove every player in players {
+      was_followed(player, chain, tied, figure)
+        == (players.size == 1 or was_followed(player, chain, players, figure))
     }
 
     if level is [alone] {
       settled_by = Decision { criterion: split.criterion, figure: alone.figure }
       standing = Standing { player: alone.player, place: place + ahead, last_tie: tied, settled_by }
       prove players[0] == alone.player
+      prove figure(criterion, alone.player, tied) returns some(own) and own == alone.figure
       prove is_earned(standing, chain, tied, place, figure)
       standings.push(standing)
     } else if not level.is_empty() {
+      proof stop_is_passed_up(chain, tied, players, figure)
       below = rank(chain, players, place + ahead, figure)
       prove every standing in below { players.has(standing.player) }
       prove every standing in below { is_earned(standing, chain, tied, place, figure) }
@@ -178,7 +182,12 @@ fn first_split<E>(
 
   claim if fails Incomparable(stop) { is_incomparable(stop, chain, figure) }
 
+  claim every criterion in chain[..(decisive.map(at => at + 1) else chain.size)] {
+    was_answered(criterion, tied, figure)
+  }
+
   for position, criterion in chain {
+    invariant every earlier in chain[..position] { was_answered(earlier, tied, figure) }
     invariant every earlier in chain[..position] {
       effect_of(earlier, tied, figure) is :passed_over
     }
@@ -186,12 +195,12 @@ fn first_split<E>(
     invariant every earlier in chain[..position] { not separates(earlier, tied, figure) }
 
     if not criterion.applies_to(tied.size) { continue }
-    figures = tied.map(player => figure(criterion, player, tied))
+    figures = tied.map(player => ask(criterion, player, tied, figure))
     prove every at, player in tied {
       figure(criterion, player, tied) returns own and own == figures[at]
     }
 
-    prove every player in tied { figure(criterion, player, tied) returns _ }
+    prove every player in tied { ask(criterion, player, tied, figure) returns _ }
     prove not any player in tied { figure(criterion, player, tied) fails _ }
     if figures.all(found => found is none) {
       prove effect_of(criterion, tied, figure) is :passed_over
@@ -220,4 +229,15 @@ fn first_split<E>(
   }
 
   none
+}
+
+// `figure` is only called through this, since a claim can ask whether a named function's call came
+// to an end, but not a closure's.
+fn ask<E>(
+  criterion: Criterion,
+  player: Player,
+  tied: [Player],
+  figure: fn(Criterion, Player, [Player]) -> Value? fails E,
+) -> Value? {
+  figure(criterion, player, tied)
 }

@@ -1,6 +1,58 @@
 // What a ranking has to be, in the terms that `rank`'s claims use. None of this is run.
 part of ranking
 
+// How a specification's figure fails, where the code's would say why.
+pub spec data NoFigure {}
+
+// These two are `are_standings` and `must_stop` for a specification's figures. The prover only
+// matches them with `same_answer`'s claims if `figure` is declared just as it is there.
+pub spec fn are_standings_by(
+  standings: [Standing],
+  chain: [Criterion],
+  players: [Player],
+  figure: fn(Criterion, Player, [Player]) -> Value? fails NoFigure,
+) -> Bool {
+  are_standings(standings, chain, players, figure)
+}
+
+pub spec fn must_stop_by(
+  chain: [Criterion],
+  players: [Player],
+  figure: fn(Criterion, Player, [Player]) -> Value? fails NoFigure,
+) -> Bool {
+  must_stop(chain, players, figure)
+}
+
+// Everything that `rank` promises of a whole group's standings.
+spec fn are_standings<E>(
+  standings: [Standing],
+  chain: [Criterion],
+  players: [Player],
+  figure: fn(Criterion, Player, [Player]) -> Value? fails E,
+) -> Bool {
+  lists_each_once(standings, players)
+    and are_numbered_from(standings, 1)
+    and not must_stop(chain, players, figure)
+    and every standing in standings { is_earned(standing, chain, players, 1, figure) }
+}
+
+spec fn lists_each_once(standings: [Standing], players: [Player]) -> Bool {
+  standings.size == players.size
+    and every standing in standings { players.has(standing.player) }
+    and every player: Player {
+      standings.count(standing => standing.player == player)
+        == players.count(each => each == player)
+    }
+}
+
+spec fn must_stop<E>(
+  chain: [Criterion],
+  players: [Player],
+  figure: fn(Criterion, Player, [Player]) -> Value? fails E,
+) -> Bool {
+  any player in players { is_stopped(player, chain, players, figure) }
+}
+
 // Whether a criterion puts `player` above `other`, when both are in `tied`.
 spec fn beats<E>(
   criterion: Criterion,
@@ -85,8 +137,8 @@ spec fn is_earned<E>(
     and own == decision.figure
 }
 
-// What a criterion does to a tie. It's `unknown` only if working out a figure panics or never ends.
-spec type Effect = passed_over | splits | stops | unknown
+// What a criterion does to a tie.
+spec type Effect = passed_over | splits | stops
 
 spec fn effect_of<E>(
   criterion: Criterion,
@@ -95,8 +147,6 @@ spec fn effect_of<E>(
 ) -> Effect {
   if not applies(criterion, tied) { return :passed_over }
   if any player in tied { figure(criterion, player, tied) fails _ } { return :stops }
-  if not every player in tied { figure(criterion, player, tied) returns _ } { return :unknown }
-
   if every player in tied { figure(criterion, player, tied) returns none } { return :passed_over }
   if any player in tied { figure(criterion, player, tied) returns none } { return :stops }
   if separates(criterion, tied, figure) { :splits } else { :passed_over }
@@ -114,24 +164,20 @@ spec fn is_incomparable<E>(
     and any other in stop.tied { figure(criterion, other, stop.tied) returns some(_) }
 }
 
-pub spec type Fate = placed | stopped | unknown
-
-// Whether the procedure gets a player to a place, or first comes to a criterion that stops the run.
-pub spec fn fate_of<E>(
+// Whether the procedure brings a player to a criterion that stops the run, before it places them.
+spec fn is_stopped<E>(
   player: Player,
   chain: [Criterion],
   tied: [Player],
   figure: fn(Criterion, Player, [Player]) -> Value? fails E,
-) -> Fate {
+) -> Bool {
   decreases tied.size
 
   position = chain.find_where(criterion => effect_of(criterion, tied, figure) is not :passed_over)
-    else return :placed
-  effect = effect_of(chain[position], tied, figure)
-  if effect is :stops { return :stopped }
+    else return false
+  if effect_of(chain[position], tied, figure) is :stops { return true }
   level = level_with(chain[position], player, tied, figure)
-  if effect is :unknown or level.size >= tied.size { return :unknown }
-  if level.size == 1 { :placed } else { fate_of(player, chain, level, figure) }
+  level.size != 1 and level.size < tied.size and is_stopped(player, chain, level, figure)
 }
 
 // Places are listed in order, with no gaps, and are only shared within one unresolved tie.

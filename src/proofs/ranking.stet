@@ -46,6 +46,10 @@ proof fn level_of_entrants<E>(
       .map(entrant => entrant.player)
     == tied.filter(each => ahead_of(criterion, each, tied, figure) == ahead)
   claim every player in tied { figure(criterion, player, tied) returns some(_) }
+  claim if entrants.filter(entrant => number_ahead(criterion.best, entrant, entrants) == ahead)
+      is [alone] {
+    figure(criterion, alone.player, tied) returns some(own) and own == alone.figure
+  }
 
   prove every entrant in entrants {
     number_ahead(criterion.best, entrant, entrants)
@@ -103,6 +107,15 @@ proof fn facts_of_level<E>(
   } by {
     fewer_are_ahead(criterion, tied, figure, a, b)
   }
+
+  if level.first() is some(first) {
+    prove tied.has(first) and ahead_of(criterion, first, tied, figure) == ahead
+    count_same(
+      tied,
+      each => ahead_of(criterion, each, tied, figure) < ahead,
+      each => beats(criterion, each, first, tied, figure),
+    )
+  }
 }
 
 proof fn fewer_are_ahead<E>(
@@ -147,4 +160,21 @@ proof fn all_are_reached<E>(
 ) {
   claim every player in tied { ahead_of(criterion, player, tied, figure) < tied.size }
   claim tied.count(each => ahead_of(criterion, each, tied, figure) < tied.size) == tied.size
+}
+
+proof fn stop_is_passed_up<E>(
+  chain: [Criterion],
+  tied: [Player],
+  level: [Player],
+  figure: fn(Criterion, Player, [Player]) -> Value? fails E,
+) {
+  require every player in level {
+    tied.has(player)
+      and is_stopped(player, chain, tied, figure) == is_stopped(player, chain, level, figure)
+      and was_followed(player, chain, tied, figure) == was_followed(player, chain, level, figure)
+  }
+
+  claim if was_followed_to_a_stop(chain, level, figure) {
+    was_followed_to_a_stop(chain, tied, figure) and must_stop(chain, tied, figure)
+  }
 }
