@@ -69,25 +69,79 @@ pub fn Match.flipped(self) -> Match {
 pub data Group { names: List<Text>, matches: List<Match> }
 
 // A match whose players have yet to be numbered.
-data Entry { line: Int, first: Text, second: Text, score: Score, retired: Side? }
+type Entry { line: Int, first: Text, second: Text, score: Score, retired: Side? }
+  claim @first != @second
+
+// The names are just those of the matches, once each and in order, and nobody plays themselves.
+pub spec fn Group.is_well_formed(self) -> Bool {
+  @names.strictly_sorted((a, b) => is_listed_before(a, b))
+    and @has_real_opponents()
+    and every player in 0..@names.size {
+      any played in @matches { played.first == player or played.second == player }
+    }
+}
+
+pub spec fn Group.has_real_opponents(self) -> Bool {
+  every played in @matches {
+    played.first < @names.size and played.second < @names.size and played.first != played.second
+  }
+}
+
+spec fn is_listed_before(a: Text, b: Text) -> Bool {
+  (unicode.name_key(a), a) < (unicode.name_key(b), b)
+}
 
 pub fn parse(text: Str) -> Group {
-  var entries = List<Entry>(), seen = Set<Text>()
-  var lines = source.lines(:results, text)
-  for edit line in lines {
-    entry = read_entry(edit line)
-    seen.add(entry.first)
-    seen.add(entry.second)
-    entries.push(entry)
-  }
+  claim if succeeds { result.is_well_formed() }
 
+  var entries = List<Entry>(), lines = source.lines(:results, text)
+  for edit line in lines { entries.push(read_entry(edit line)) }
   if entries.is_empty() {
     fail Mistake { file: :results, line: none, message: "there are no matches" }
   }
 
-  names = seen.keys().sorted_by(name => (unicode.name_key(name), name))
+  number_players(entries)
+}
+
+fn names_in(entries: [Entry]) -> List<Text> {
+  claim result.strictly_sorted((a, b) => is_listed_before(a, b))
+  claim every name: Text {
+    result.has(name) == any entry in entries { entry.first == name or entry.second == name }
+  }
+
+  var seen = Set<Text>()
+  for at, entry in entries {
+    invariant every name: Text {
+      seen.has(name) == any done in entries[..at] { done.first == name or done.second == name }
+    }
+
+    seen.add(entry.first)
+    seen.add(entry.second)
+  }
+
+  seen.keys().sorted_by(name => (unicode.name_key(name), name))
+}
+
+fn number_players(entries: [Entry]) -> Group {
+  claim result.is_well_formed()
+
+  // Each match is kept as it was written, and its numbers stand for its own two names.
+  claim result.matches.size == entries.size
+  claim every at, played in result.matches {
+    result.names.get(played.first) == entries[at].first
+      and result.names.get(played.second) == entries[at].second
+      and played.line == entries[at].line
+      and played.score == entries[at].score
+      and played.retired == entries[at].retired
+  }
+
+  names = names_in(entries)
   var numbers = Map<Text, Player>()
-  for player, name in names { numbers[name] = player }
+  for player, name in names {
+    invariant every known, number in numbers { names.get(number) == known }
+
+    numbers[name] = player
+  }
 
   matches = entries.map(entry => Match {
     line: entry.line,
