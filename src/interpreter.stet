@@ -18,8 +18,18 @@ pub fn run(rules_text: Str, results_text: Str) -> Text {
   claim if succeeds {
     rules.parse(rules_text) returns written
       and results.parse(results_text) returns group
+      and round_robin.is_complete(group)
       and counting.are_countable(written, group.matches)
       and shows_standings_of(result, written, group)
+  }
+
+  // Files that can be read are only refused for one of these reasons.
+  claim if fails
+      and rules.parse(rules_text) returns written
+      and results.parse(results_text) returns group {
+    not round_robin.is_complete(group)
+      or not counting.are_countable(written, group.matches)
+      or cannot_be_ranked(written, group)
   }
 
   written = rules.parse(rules_text)
