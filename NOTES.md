@@ -26,7 +26,7 @@ SPEC.md is silent on these. Each has the answer that the program gives today.
 
 ## Other rules that a user would notice
 - Names are case-sensitive, so `ana` and `Ana` are two players. Extra spaces, and how an accent was
-  typed, make no difference. A name can't hold `#`, `:`, ` vs ` or a control character.
+  typed, make no difference. A name can't hold `#`, `:`, the word `vs` or a control character.
 - A number in a score or a match format is a whole number below a billion.
 - Listed points have to agree with the games score, and a finished game can't be level.
 - A retirement at `0-0` with no points listed has unknown points. `0-0 (0-0)` says none were played.

@@ -163,8 +163,9 @@ fn read_entry(edit line: Line) -> Entry {
     fail line.mistake("a name has a control character in it")
   }
 
+  // With a second `vs`, as in `A vs vs B`, the names would depend on which is written first.
   names = players.split_text(" vs ").list()
-  if names.size != 2 or not line.eat_symbol(":") {
+  if names.size != 2 or names.any(name => name.words().has("vs")) or not line.eat_symbol(":") {
     fail line.mistake("expected a match such as 'Ana vs Ben: 3-1'")
   }
 

@@ -39,6 +39,12 @@ test "a line that isn't a match is refused" {
     == "1: expected 'A retired' or 'B retired' after the comma"
 }
 
+test "a name can't have the word vs, whether it's written first or second" {
+  expect mistake_in(each("A vs vs B", "B vs A vs", "vs B vs A", "vs vs A", "A vs vs") + ": 3-1")
+    == "1: expected a match such as 'Ana vs Ben: 3-1'"
+  expect parse("Evs vs vsB: 3-1").names == ["Evs", "vsB"]
+}
+
 test "a score that's malformed or contradicts itself is refused" {
   expect mistake_in("A vs B:") == "1: expected a score such as 3-1, but the line ends"
   expect mistake_in("A vs B: 3:1") == "1: expected '-', but found ':1'"
