@@ -2,7 +2,7 @@
 //
 // This module knows nothing of matches. Its caller passes `figure`, which says what a criterion
 // comes to for a player, given who is tied at that moment, or none if it's undefined.
-part ranking_spec, proofs/ranking, proofs/ranking_figures
+part ranking_spec, proofs/ranking, proofs/ranking_figures, proofs/ranking_uniqueness
 
 import ./results { Player }
 import ./rules { Best, Criterion }
@@ -50,6 +50,9 @@ pub fn rank<E>(
 
   claim if succeeds { are_numbered_from(result, place) }
 
+  claim if succeeds { has_places_from(result, place) }
+  claim if succeeds and is_ascending(tied) { are_in_order(result) }
+
   // Nobody is left in a tie that some criterion would have split.
   claim if succeeds {
     every standing in result {
@@ -86,6 +89,8 @@ pub fn rank<E>(
 
     invariant every standing in standings { tied.has(standing.player) }
     invariant are_numbered_from(standings, place)
+    invariant has_places_from(standings, place)
+    invariant if is_ascending(tied) { are_in_order(standings) }
     invariant every standing in standings {
       if standing.settled_by is none { is_deadlocked(chain, standing.last_tie, figure) }
     }
@@ -117,12 +122,15 @@ pub fn rank<E>(
       prove players[0] == alone.player
       prove figure(criterion, alone.player, tied) returns some(own) and own == alone.figure
       prove is_earned(standing, chain, tied, place, figure)
+      proof stay_in_order(standings, [standing], place)
       standings.push(standing)
     } else if not level.is_empty() {
       proof stop_is_passed_up(chain, tied, players, figure)
+      proof filter_is_ascending(tied, each => ahead_of(criterion, each, tied, figure) == ahead)
       below = rank(chain, players, place + ahead, figure)
       prove every standing in below { players.has(standing.player) }
       prove every standing in below { is_earned(standing, chain, tied, place, figure) }
+      proof stay_in_order(standings, below, place)
       standings.append(below)
     }
   }

@@ -32,6 +32,7 @@ spec fn are_standings<E>(
 ) -> Bool {
   lists_each_once(standings, players)
     and are_numbered_from(standings, 1)
+    and are_in_order(standings)
     and not must_stop(chain, players, figure)
     and every standing in standings { is_earned(standing, chain, players, 1, figure) }
 }
@@ -189,4 +190,25 @@ spec fn are_numbered_from(standings: [Standing], place: Int) -> Bool {
 
 spec fn share_a_place(a: Standing, b: Standing) -> Bool {
   a.place == b.place and a.last_tie == b.last_tie and a.settled_by is none and b.settled_by is none
+}
+
+spec fn is_ascending(players: [Player]) -> Bool {
+  every j in 0..players.size {
+    every i in 0..j { players[i] < players[j] }
+  }
+}
+
+// Those who share a place are listed by their numbers, which is alphabetically.
+spec fn are_in_order(standings: [Standing]) -> Bool {
+  every j in 0..standings.size {
+    every i in 0..j { is_listed_before(standings[i], standings[j]) }
+  }
+}
+
+spec fn is_listed_before(a: Standing, b: Standing) -> Bool {
+  a.place < b.place or a.place == b.place and a.player < b.player
+}
+
+spec fn has_places_from(standings: [Standing], place: Int) -> Bool {
+  every standing in standings { place <= standing.place < place + standings.size }
 }

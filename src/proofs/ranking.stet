@@ -178,3 +178,13 @@ proof fn stop_is_passed_up<E>(
     was_followed_to_a_stop(chain, tied, figure) and must_stop(chain, tied, figure)
   }
 }
+
+proof fn filter_is_ascending(players: [Player], keep: fn(Player) -> Bool) {
+  claim if is_ascending(players) { is_ascending(players.filter(keep)) }
+}
+
+proof fn stay_in_order(above: [Standing], below: [Standing], place: Int) {
+  require has_places_from(above, place), has_places_from(below, place + above.size)
+  claim has_places_from(above + below, place)
+  claim if are_in_order(above) and are_in_order(below) { are_in_order(above + below) }
+}
