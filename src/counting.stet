@@ -1,5 +1,5 @@
 // Decides what each match counts as, for each of its players.
-part counting_spec
+part counting_spec, proofs/counting
 
 import ./condition { Truth }
 import ./results { Match, Player, View }

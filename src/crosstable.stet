@@ -1,4 +1,6 @@
 // Every player's outcomes, and the figures that come from them.
+part proofs/crosstable
+
 import ./formula { Definition, Worth }
 import ./results { Player }
 import ./rules { Criterion, Scope }
@@ -30,11 +32,12 @@ pub spec fn worth_in_tie(
   player: Player,
   tied: [Player],
 ) -> Worth {
+  criterion.formula.worth(definitions, selected(matches, criterion.scope, player, tied))
+}
+
+spec fn selected(matches: [Counted], scope: Scope, player: Player, tied: [Player]) -> [Counted] {
   own = matches.filter(each => each.player == player)
-  criterion.formula.worth(
-    definitions,
-    own.filter(each => criterion.scope is :whole_group or tied.has(each.opponent)),
-  )
+  own.filter(each => scope is :whole_group or tied.has(each.opponent))
 }
 
 pub fn Crosstable.new(outcomes: [Outcome]) -> Crosstable {
@@ -77,11 +80,4 @@ fn Crosstable.in_scope(self, scope: Scope, player: Player, tied: [Player]) -> Li
       own.filter(outcome => rivals.has(outcome.opponent))
     }
   }
-}
-
-proof fn in_scope_is_counted(row: [Outcome], scope: Scope, player: Player, tied: [Player]) {
-  require every outcome in row { outcome.player == player }
-  claim as_counted(row).filter(each => each.player == player) == as_counted(row)
-  claim as_counted(row.filter(outcome => scope is :whole_group or tied.has(outcome.opponent)))
-    == as_counted(row).filter(each => scope is :whole_group or tied.has(each.opponent))
 }

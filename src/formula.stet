@@ -1,5 +1,5 @@
 // Arithmetic on the statistics, such as `2 * matches_won + matches_drawn`.
-part formula_spec
+part formula_spec, proofs/formula
 
 import ./source { Line }
 import ./statistics { Counted, MissingPoints, Outcome, Statistic, as_counted }

@@ -1,5 +1,5 @@
 // Runs a rule file against a results file. It uses no ports, and only fails with a Mistake.
-part interpreter_spec
+part interpreter_spec, proofs/interpreter
 
 import ./counting
 import ./crosstable { Crosstable }
@@ -35,7 +35,27 @@ pub fn run(rules_text: Str, results_text: Str) -> Text {
   written = rules.parse(rules_text)
   group = results.parse(results_text)
   round_robin.check(group)
-  report.standings(written, group, rank(written, group, count_matches(written, group)))
+  report.standings(written, group.names, rank(written, group, count_matches(written, group)))
+}
+
+// The order of the results, and of the two names in a match, never changes the standings: if one
+// file gives standings, the other isn't refused, and gives the same text.
+pub proof fn order_is_ignored(rules_text: Str, one: Str, another: Str) {
+  claim if results.parse(one) returns a
+      and results.parse(another) returns b
+      and a.has_same_results(b)
+      and run(rules_text, one) returns output {
+    (if run(rules_text, another) returns other_output { other_output == output })
+      and (if run(rules_text, another) fails _ { false })
+  }
+
+  if rules.parse(rules_text) returns written
+      and results.parse(one) returns a
+      and results.parse(another) returns b
+      and a.has_same_results(b)
+      and run(rules_text, one) returns output {
+    same_output(output, written, a, b)
+  }
 }
 
 fn count_matches(written: Rules, group: Group) -> Crosstable {
@@ -68,7 +88,7 @@ fn rank(written: Rules, group: Group, played: Crosstable) -> List<Standing> {
     figure_in(written, group, played, criterion, player, tied)
   }) catch ranking.Incomparable(e) {
     message = "this is undefined (as 0 / 0 is) for {group.names[e.player]}, but not for all of "
-      + "{report.names(group, e.tied)}; use 'else' to say what it's worth"
+      + "{report.list_players(group.names, e.tied)}; use 'else' to say what it's worth"
     fail Mistake { file: :rules, line: written.chain[e.criterion].line, message }
   }
 }

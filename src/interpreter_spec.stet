@@ -49,6 +49,6 @@ spec fn cannot_be_ranked(written: Rules, group: Group) -> Bool {
 spec fn shows_standings_of(output: Text, written: Rules, group: Group) -> Bool {
   any standings: List<Standing> {
     are_standings_of(standings, written, group)
-      and report.standings(written, group, standings) == output
+      and report.standings(written, group.names, standings) == output
   }
 }

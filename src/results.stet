@@ -2,6 +2,8 @@
 //
 //     Ana vs Ben: 2-1 (11-7, 9-11, 11-5)
 //     Ana vs Cy: 0-1, Cy retired
+part proofs/results
+
 import unicode
 import ./score { ExactScore, Score }
 import ./source { Line, Mistake }
@@ -84,6 +86,32 @@ pub spec fn Group.is_well_formed(self) -> Bool {
 pub spec fn Group.has_real_opponents(self) -> Bool {
   every played in @matches {
     played.first < @names.size and played.second < @names.size and played.first != played.second
+  }
+}
+
+// Whether two groups have the same matches, in any order and with either player named first.
+pub spec fn Group.has_same_results(self, other: Group) -> Bool {
+  is_permutation(@named_views(), other.named_views())
+}
+
+// That does let a match move to any line, and have its names the other way around.
+pub proof fn either_name_may_be_first(a: Match, b: Match) {
+  require b.view() == a.view() or b.view() == a.view().flipped()
+  claim is_permutation(a.views(), b.views())
+}
+
+spec data NamedView { player: Text?, opponent: Text?, score: ExactScore, ending: Ending }
+
+spec fn Group.named_views(self) -> [NamedView] {
+  all_views(@matches).map(view => named(view, @names))
+}
+
+spec fn named(view: View, names: [Text]) -> NamedView {
+  NamedView {
+    player: names.get(view.player),
+    opponent: names.get(view.opponent),
+    score: view.score,
+    ending: view.ending,
   }
 }
 

@@ -1,5 +1,7 @@
 // Checks that everyone has played everyone. This is also what catches a line that was left out or
 // typed twice, and a name that was misspelled.
+part proofs/round_robin
+
 import ./results { Group, Match, Player }
 import ./source { Mistake }
 
@@ -113,23 +115,4 @@ fn check_met_equally_often(group: Group) {
 fn describe(group: Group, matches: [Match]) -> Text {
   (first, second) = pairing(matches[0])
   "{group.names[first]} and {group.names[second]} have {matches.size.with_noun("result", "results")}"
-}
-
-// A player has met all the others exactly when they've met as many as there are.
-proof fn has_all_if_largest(met: Set<Player>, player: Int, count: Size) {
-  require 0 <= player < count, every other in met { other < count and other != player }
-  claim (met.size >= count - 1)
-    == every other in 0..count { other == player or met.has(Player(other)) }
-
-  others = range_list(0, count).filter(other => other != player)
-  prove others.size == count - 1
-  opponents = met.keys().map(other => Int(other))
-  prove every other in opponents { 0 <= other < count and other != player }
-  prove every other in 0..count { range_list(0, count)[other] == other }
-  prove every other in 0..count { others.has(other) == (other != player) }
-  prove every other in 0..count { opponents.has(other) == met.has(Player(other)) }
-  pigeonhole(opponents, other => other, others)
-  if every other in 0..count { other == player or met.has(Player(other)) } {
-    pigeonhole(others, other => other, opponents)
-  }
 }

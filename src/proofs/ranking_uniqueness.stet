@@ -77,7 +77,7 @@ proof fn equal_effects(
   figure: fn(Criterion, Player, [Player]) -> Value? fails NoFigure,
   other: fn(Criterion, Player, [Player]) -> Value? fails NoFigure,
 ) {
-  require are_equal(figure, other)
+  require are_equal(figure, other), tied.size <= Size.max_items()
   claim separates(criterion, tied, other) == separates(criterion, tied, figure)
   claim effect_of(criterion, tied, other) == effect_of(criterion, tied, figure)
 
@@ -91,7 +91,7 @@ proof fn equal_levels(
   figure: fn(Criterion, Player, [Player]) -> Value? fails NoFigure,
   other: fn(Criterion, Player, [Player]) -> Value? fails NoFigure,
 ) {
-  require are_equal(figure, other)
+  require are_equal(figure, other), tied.size <= Size.max_items()
   claim are_equal_on(criterion, player, tied, figure, other)
   claim level_with(criterion, player, tied, other) == level_with(criterion, player, tied, figure)
   claim ahead_of(criterion, player, tied, other) == ahead_of(criterion, player, tied, figure)
@@ -104,6 +104,14 @@ proof fn equal_levels(
     prove are_equal_on(criterion, each, tied, figure, other)
     prove are_equal_on(criterion, player, tied, figure, other)
   }
+
+  filter_same(
+    tied,
+    each => not beats(criterion, each, player, tied, other)
+      and not beats(criterion, player, each, tied, other),
+    each => not beats(criterion, each, player, tied, figure)
+      and not beats(criterion, player, each, tied, figure),
+  )
 }
 
 proof fn equal_stops(
@@ -114,7 +122,7 @@ proof fn equal_stops(
   other: fn(Criterion, Player, [Player]) -> Value? fails NoFigure,
 ) {
   decreases tied.size
-  require are_equal(figure, other)
+  require are_equal(figure, other), tied.size <= Size.max_items()
   claim is_stopped(player, chain, tied, other) == is_stopped(player, chain, tied, figure)
 
   prove every criterion in chain {
