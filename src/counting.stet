@@ -31,10 +31,7 @@ pub fn outcomes(written: Rules, matches: [Match]) -> List<Outcome> {
 
   // It stops exactly when the rules can't count some match, and points to the first such match.
   claim succeeds == are_countable(written, matches)
-  claim if fails Uncovered(stop) {
-    matches.first_where(played => problem_with(written, played) is not none) is some(played)
-      and problem_with(written, played) == stop
-  }
+  claim if fails Uncovered(stop) { first_problem(written, matches) == stop }
 
   // No retirement gets through without a rule that covers it.
   claim if succeeds {

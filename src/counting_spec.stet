@@ -59,6 +59,13 @@ spec fn problem_with(written: Rules, played: Match) -> Uncovered? {
   Uncovered { line: played.line, player: stood.player, reason }
 }
 
+pub spec fn first_problem(written: Rules, matches: [Match]) -> Uncovered? {
+  problem_with(
+    written,
+    try matches.first_where(played => problem_with(written, played) is not none),
+  )
+}
+
 pub spec fn are_countable(written: Rules, matches: [Match]) -> Bool {
   every played in matches { problem_with(written, played) is none }
 }

@@ -32,6 +32,15 @@ pub fn run(rules_text: Str, results_text: Str) -> Text {
       or cannot_be_ranked(written, group)
   }
 
+  // If the rules can't count a retirement, the mistake has the line of the first such match.
+  claim if fails Mistake(mistake)
+      and rules.parse(rules_text) returns written
+      and results.parse(results_text) returns group
+      and round_robin.is_complete(group)
+      and not counting.are_countable(written, group.matches) {
+    points_to_retirement(mistake, written, group)
+  }
+
   written = rules.parse(rules_text)
   group = results.parse(results_text)
   round_robin.check(group)
@@ -60,6 +69,7 @@ pub proof fn order_is_ignored(rules_text: Str, one: Str, another: Str) {
 
 fn count_matches(written: Rules, group: Group) -> Crosstable {
   claim succeeds == counting.are_countable(written, group.matches)
+  claim if fails Mistake(mistake) { points_to_retirement(mistake, written, group) }
   claim if succeeds { result.holds(counting.all_counted(written, group.matches)) }
 
   Crosstable.new(counting.outcomes(written, group.matches)) catch e {

@@ -52,3 +52,9 @@ spec fn shows_standings_of(output: Text, written: Rules, group: Group) -> Bool {
       and report.standings(written, group.names, standings) == output
   }
 }
+
+spec fn points_to_retirement(mistake: Mistake, written: Rules, group: Group) -> Bool {
+  counting.first_problem(written, group.matches) is some(stop)
+    and mistake.file is :results
+    and mistake.line == stop.line
+}
