@@ -17,6 +17,17 @@ test "decimals are read exactly" {
   expect Value.parse(each("", ".", "1.", ".5", "1.2.3", "-1", "x")) is none
 }
 
+test "any decimal with nine places is read without rounding" (whole: u32, digits: u32) {
+  billionths = Int(digits) % 1_000_000_000
+  expect Value.parse("{whole}.{billionths.zero_pad(9)}")
+    == of(Int(whole) * 1_000_000_000 + billionths, 1_000_000_000)
+}
+
+test "a decimal's last digit counts, however long it is" {
+  longer = Value.parse("1." + "0".repeat(60) + "1") else panic("it's a number")
+  expect longer.is_above(of(1, 1))
+}
+
 test "fractions that floats can't tell apart are in order" {
   large = 1_000_000_000_000_000_000
   expect of(large, large - 1).is_above(of(large + 1, large))

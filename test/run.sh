@@ -40,5 +40,11 @@ test ! -s out
 expect_exit 2 "$PROGRAM" rules missing
 expect_text err 'no such file or folder'
 
+# Standings that couldn't be written aren't reported as a success.
+if [ -w /dev/full ]; then
+  expect_exit 3 sh -c '"$PROGRAM" rules results > /dev/full'
+  expect_text err 'the output is incomplete'
+fi
+
 expect_exit 0 "$PROGRAM" --help
 expect_text out usage
