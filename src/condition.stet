@@ -59,7 +59,6 @@ pub fn Condition.holds(self, definitions: [Definition], outcome: Outcome) -> Boo
     }
   }
 
-  prove identical(statistics.as_counted([outcome]), [outcome.counted()])
   left = try @left.evaluate(definitions, [outcome])
   right = try @right.evaluate(definitions, [outcome])
   if right.is_above(left) { return @relation.if_less }

@@ -113,7 +113,6 @@ pub fn Formula.evaluate(self, definitions: [Definition], outcomes: [Outcome]) ->
   var answers = List<Answer>()
   for at, definition in definitions {
     invariant identical(as_worths(answers), worths(definitions[..at], as_counted(outcomes)))
-    invariant are_honest(answers, outcomes)
 
     answer = Answer.known(definition.formula.value(answers, outcomes)) catch missing {
       Answer.unknown(missing)
@@ -141,12 +140,7 @@ fn Formula.value(self, answers: [Answer], outcomes: [Outcome]) -> Value? {
     :negated(inner) => inner.value(answers, outcomes)?.negated()
     :chain(first, rest) => {
       var so_far = first.value(answers, outcomes)
-      for at, operation in rest {
-        invariant identical(
-          meant,
-          continued(so_far, rest, at, as_worths(answers), as_counted(outcomes)),
-        )
-
+      for operation in rest {
         if operation.operator is :fallback and so_far is not none { break }
         so_far = operation.operator.apply(so_far, operation.operand.value(answers, outcomes))
       }

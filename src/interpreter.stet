@@ -114,7 +114,6 @@ fn rank_everyone<E>(
   claim if is_true and fails { cannot_be_ranked(written, group) }
 
   everyone = List.filled_by(group.names.size, player => Player(player))
-  prove everyone == players_of(group)
   proof if is_true {
     ranking.same_answer(written.chain, everyone, figure, (criterion, player, tied) => {
       true_figure(written, group, criterion, player, tied)

@@ -49,7 +49,6 @@ pub fn rank<E>(
   }
 
   claim if succeeds { are_numbered_from(result, place) }
-
   claim if succeeds { has_places_from(result, place) }
   claim if succeeds and is_ascending(tied) { are_in_order(result) }
 

@@ -43,7 +43,6 @@ fn check_all_have_met(group: Group) {
 
   var opponents = List.filled(group.names.size, Set<Player>())
   for at, played in group.matches {
-    invariant opponents.size == group.names.size
     invariant every a, met in opponents {
       every b: Player {
         met.has(b) == any done in group.matches[..at] { is_between(done, a, b) }

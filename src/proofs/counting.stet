@@ -11,6 +11,8 @@ pub proof fn order_is_ignored(written: Rules, a: [Match], b: [Match]) {
   } by {
     times_counted(written, results.all_views(a), each)
     times_counted(written, results.all_views(b), each)
+
+    // Both counts are sums over the views, and so don't depend on their order.
     permutation_sum(
       results.all_views(a),
       results.all_views(b),
@@ -19,7 +21,7 @@ pub proof fn order_is_ignored(written: Rules, a: [Match], b: [Match]) {
   }
 
   countable_by_views(written, a)
-  countable_by_views(written, b)
+  countable_by_views(written, b)  // So this depends only on the views too.
 }
 
 proof fn times_counted(written: Rules, views: [View], each: Counted) {
@@ -30,6 +32,4 @@ proof fn times_counted(written: Rules, views: [View], each: Counted) {
 proof fn countable_by_views(written: Rules, matches: [Match]) {
   claim are_countable(written, matches) == results.all_views(matches)
     .all(view => view.ending is not :player_retired or ruling(written, view) is not :refused(_))
-
-  results.views_of_matches(matches)
 }

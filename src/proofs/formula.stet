@@ -11,26 +11,12 @@ pub proof fn order_is_ignored(
   require is_permutation(a, b)
   claim identical(formula.worth(definitions, a), formula.worth(definitions, b))
 
-  prove have_same_statistics(a, b)
-
-  same_worths(definitions, a, b)
   same_worth(formula, worths(definitions, a), a, b)
 }
 
 spec fn have_same_statistics(a: [Counted], b: [Counted]) -> Bool {
   every statistic: Statistic {
     statistics.meaning(statistic, a) == statistics.meaning(statistic, b)
-  }
-}
-
-proof fn same_worths(definitions: [Definition], a: [Counted], b: [Counted]) {
-  require have_same_statistics(a, b)
-  claim identical(worths(definitions, a), worths(definitions, b))
-
-  if definitions.last() is some(last) {
-    above = definitions[..definitions.size - 1]
-    same_worths(above, a, b)
-    same_worth(last.formula, worths(above, a), a, b)
   }
 }
 

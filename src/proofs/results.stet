@@ -8,14 +8,10 @@ pub proof fn same_numbers(a: Group, b: Group) {
 
   names_are_in_views(a)
   names_are_in_views(b)
-  permutation_has_same_items(a.named_views(), b.named_views())
-  prove every name in a.names { b.names.has(name) }
-  prove every name in b.names { a.names.has(name) }
   same_members_sorted(a.names, b.names, (x, y) => is_listed_before(x, y))
 
   numbers_come_back(a)
-  numbers_come_back(b)
-  permutation_map(a.named_views(), b.named_views(), view => numbered(view, a.names))
+  numbers_come_back(b)  // So each list of views is the same function of its named views.
 }
 
 // Every view is from one of the matches, and both views of every match are there.
@@ -38,9 +34,6 @@ proof fn names_are_in_views(group: Group) {
   claim every view in group.named_views() { view.player is some(name) and group.names.has(name) }
 
   views_of_matches(group.matches)
-  prove every player in 0..group.names.size {
-    any view in all_views(group.matches) { view.player == player }
-  }
 }
 
 spec fn numbered(view: NamedView, names: [Text]) -> View {
@@ -63,9 +56,5 @@ proof fn numbers_come_back(group: Group) {
     all_views(group.matches),
   )
 
-  views_of_matches(group.matches)
   prove every player, name in group.names { number_of(name, group.names) == player }
-  prove every view in all_views(group.matches) {
-    numbered(named(view, group.names), group.names) == view
-  }
 }

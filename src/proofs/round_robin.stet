@@ -29,7 +29,7 @@ pub proof fn order_is_ignored(a: Group, b: Group) {
     every y in 0..a.names.size { x == y or meetings(a, x, y) == meetings(b, x, y) }
   } by {
     meetings_are_views(a.matches, x, y)
-    meetings_are_views(b.matches, x, y)
+    meetings_are_views(b.matches, x, y)  // So both sides count the same views.
   }
 }
 
