@@ -78,21 +78,43 @@ joined by `and`. They see that one match as it stood, from the side of the playe
     on retirement when games_lost >= 2 and games_won = 0: keep the score
 
 ## What's proved, and what's tested
-Proved, for any run that produces standings:
+The proofs start from the rules and the matches as they were read, and end with the list of
+standings that's laid out as a table. They don't cover a run that crashes or never ends.
 
-- Given the players' figures, each place and the criterion that settled it are the ones that the
-  chain gives, with a restart for every tie that's left. Each player is ranked once, and places are
-  in order with no gaps.
-- Players share a place only if no criterion that applies to their tie separates them.
-- `among tied` selects exactly a player's matches against the others in the tie. A statistic is the
-  sum over the selected matches, whatever their order.
-- Adding, subtracting, multiplying, dividing and comparing fractions is exact. (That a fraction was
-  reduced without a remainder is checked on every call.)
-- Every retirement was covered by some rule's conditions, and nobody wins or draws a match by
-  retiring from it.
+Proved:
 
-Only tested: reading the two files, the check that everyone has played everyone, evaluating formulas
-and conditions, arithmetic on infinities, which retirement rule is chosen, what each match adds to
-each statistic, the code that joins these parts, and all that's printed. That the whole output is
-the same for any order of the results is tested too, on over a thousand random groups that are also
-compared with a separate, slow model.
+- **The chain.** Each place, with the criterion, the figure and the tie that settled it, is the one
+  that the chain gives, with a restart for every tie that's left. Each player is ranked once, and
+  places are in order with no gaps. Players share a place exactly when no criterion that applies to
+  their tie separates them.
+- **Figures.** A figure `among tied` is worked out from just the player's matches against those who
+  are level at that moment, and any other from all their matches. Each statistic counts what its
+  name says, and a formula applies its operators, its `let` names and `else` to those counts.
+- **Arithmetic.** Adding, subtracting, multiplying, dividing and comparing finite fractions is
+  exact. (That a fraction was reduced without a remainder is checked on every call.)
+- **Matches.** Each is counted once for each of its players, unless it's a void retirement. A
+  retirement is counted by the first rule whose conditions hold, as the table above says, and nobody
+  wins or draws a match by retiring from it.
+- **Refusals.** Once both files have been read, a group is refused in just these cases: not every
+  pair has met, and equally often; the rules can't count a retirement; or a tie comes to a criterion
+  that needs missing points, or is undefined for only some of its players. In the second case, the
+  mistake has the line of the first such match.
+- **Order.** If two results files are read as the same matches between the same names, in any order
+  and with either name first, then both give the same text, or both are refused. If there are
+  several problems, the order may decide which is mentioned.
+
+Only tested:
+
+- Reading the two files, which includes the operators' precedence, decimal numbers, whose side an
+  `award` is for, and that a match is read the same way on any line and with either name first.
+- Division by zero in a formula, and arithmetic on infinities.
+- The table's layout and its figures' digits, the words of each message, and the line of any mistake
+  but a retirement that can't be counted.
+- The command itself: opening the files, printing and the exit codes.
+
+Whole runs are compared with a separate, slow model on 10,000 random groups, which have points,
+retirements and missing points. That covers every cell of the standings and the message of each
+refusal, and each group is run again in another order.
+
+The claims on `run` in src/interpreter.stet sum the proofs up. The files named `*_spec.stet` define
+most of their terms, and src/proofs/ has the lemmas.
