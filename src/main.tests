@@ -134,6 +134,18 @@ test "a mistake names its file, and its line if it has one" with scenarios {
     == stopped("results: B has no result against C")
 }
 
+test "a comment doesn't swallow the lines after an unusual line break" with scenarios {
+  expect run_with(club_rules, "A vs B: 1-0 # table 1\rB vs C: 1-0\rC vs A: 1-0\r") == stopped("""
+    results:1: this has an unusual line break in it; end each line with LF or CR LF
+      1 | A vs B: 1-0 # table 1\\x0dB vs C: 1-0\\x0dC vs A: 1-0
+    """)
+  expect run_with("rank by highest 1 # ours\u{2028}then by highest games_won", circle)
+    == stopped("""
+      rules:1: this has an unusual line break in it; end each line with LF or CR LF
+        1 | rank by highest 1 # ours\\xe2\\x80\\xa8then by highest games_won
+      """)
+}
+
 test "the command line, files that can't be read and a reader that goes away" with scenarios {
   scenarios.run(main, autostart: false, files: [("rules", club_rules), ("results", circle)], () => {
     expect run_command("rules x")
