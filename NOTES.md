@@ -27,6 +27,8 @@ SPEC.md is silent on these. Each has the answer that the program gives today.
 ## Other rules that a user would notice
 - Names are case-sensitive, so `ana` and `Ana` are two players. Extra spaces, and how an accent was
   typed, make no difference. A name can't hold `#`, `:`, the word `vs` or a control character.
+- A line ends with LF or CR LF. Any other line break in the middle of a line, such as a lone CR, is
+  refused, even in a comment.
 - A number in a score or a match format is a whole number below a billion.
 - Listed points have to agree with the games score, and a finished game can't be level.
 - A retirement at `0-0` with no points listed has unknown points. `0-0 (0-0)` says none were played.

@@ -1,6 +1,7 @@
 // What the rule file and the results file have in common: they're read a line at a time, a # starts
 // a comment, and a mistake is reported by its line.
 import scan
+import unicode
 
 pub type File = rules | results
 
@@ -17,6 +18,12 @@ const numeral_bytes = ascii_set("0123456789.")
 pub fn lines(file: File, text: Str) -> List<Line> {
   var found = List<Line>()
   for index, line in text.lines() {
+    // Editors differ on whether these end a line, so where a comment stops would be a guess.
+    if unicode.trim(line).chars.any(c => is_unusual_line_break(c)) {
+      message = "this has an unusual line break in it; end each line with LF or CR LF"
+      fail Mistake { file, line: index + 1, message }
+    }
+
     content = line.cut('#').0.trim()
     if not content.is_empty() {
       found.push(Line { file, number: index + 1, input: scan.new(content) })
@@ -24,6 +31,10 @@ pub fn lines(file: File, text: Str) -> List<Line> {
   }
 
   found
+}
+
+fn is_unusual_line_break(c: Char) -> Bool {
+  c is '\r' | '\u{b}' | '\u{c}' | '\u{85}' | '\u{2028}' | '\u{2029}'
 }
 
 pub fn Line.rest(self) -> Str { @input.rest.trim() }
