@@ -146,6 +146,18 @@ test "a comment doesn't swallow the lines after an unusual line break" with scen
       """)
 }
 
+test "files that were saved with a byte order mark can be joined" with scenarios {
+  joined = "\u{feff}" + circle.replace("Ben vs Cy", "\u{feff}Ben vs Cy")
+  expect run_with(club_rules, joined) == run_with(club_rules, circle)
+}
+
+test "an invisible character doesn't make a second player" with scenarios {
+  expect run_with(club_rules, circle.replace("Cy vs Dee", "Cy\u{200b} vs Dee")) == stopped("""
+    results:5: Cy has an invisible character here that's not on line 2; type the name again
+      5 | Cy\u{200b} vs Dee: 3-1
+    """)
+}
+
 test "the command line, files that can't be read and a reader that goes away" with scenarios {
   scenarios.run(main, autostart: false, files: [("rules", club_rules), ("results", circle)], () => {
     expect run_command("rules x")
