@@ -1,3 +1,4 @@
+import unicode
 import ./interpreter
 
 // No line can be left out of either file without changing the standings, or being refused.
@@ -27,18 +28,19 @@ fn plain_lines(file: File) -> List<Text> {
 }
 
 // All that Unicode says must end a line (classes BK, CR, LF and NL), and the usual mix-ups of them.
-table Ending          | text: Str  | must_be_read: Bool {
-  lf                  | "\n"       | true
-  cr_lf               | "\r\n"     | true
-  cr_cr_lf            | "\r\r\n"   | true
-  lf_cr               | "\n\r"     | true
-  page_break          | "\n\u{c}"  | true
-  cr                  | "\r"       | false
-  vertical_tab        | "\u{b}"    | false
-  form_feed           | "\u{c}"    | false
-  next_line           | "\u{85}"   | false
-  line_separator      | "\u{2028}" | false
-  paragraph_separator | "\u{2029}" | false
+table Ending          | text: Str      | must_be_read: Bool {
+  lf                  | "\n"           | true
+  cr_lf               | "\r\n"         | true
+  cr_cr_lf            | "\r\r\n"       | true
+  lf_cr               | "\n\r"         | true
+  page_break          | "\n\u{c}"      | true
+  joined_files        | "\r\n\u{feff}" | true
+  cr                  | "\r"           | false
+  vertical_tab        | "\u{b}"        | false
+  form_feed           | "\u{c}"        | false
+  next_line           | "\u{85}"       | false
+  line_separator      | "\u{2028}"     | false
+  paragraph_separator | "\u{2029}"     | false
 }
 
 test "however lines end, all of them count or the file is refused at the line" {
@@ -59,4 +61,28 @@ test "however lines end, all of them count or the file is refused at the line" {
   }
 
   expect output == run_with(file, plain.join("\n"))
+}
+
+test "an invisible character in a name changes nothing, or is refused at its line" {
+  plain = run_with(:results, result_lines.join("\n"))
+  invisible = List
+    .filled_by(0x110000, code => u32(code))
+    .filter_map(code => Char.of(code))
+    .filter(c => unicode.is_default_ignorable(c))
+
+  for changed, line in result_lines {
+    names = line.cut(':').0
+    for at in 0..=names.size {
+      for c in invisible {
+        var lines = copy result_lines
+        lines[changed].insert(at, "{c}")
+        output = run_with(:results, lines.join("\n")) catch mistake {
+          expect mistake.file is :results and mistake.line == changed + 1
+          continue
+        }
+
+        expect output == plain
+      }
+    }
+  }
 }
