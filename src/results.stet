@@ -128,7 +128,34 @@ pub fn parse(text: Str) -> Group {
     fail Mistake { file: :results, line: none, message: "there are no matches" }
   }
 
-  number_players(entries)
+  group = number_players(entries)
+  check_names_look_different(group)
+  group
+}
+
+// Invisible characters aren't just dropped, since some scripts need them to shape their letters.
+fn check_names_look_different(group: Group) {
+  var by_look = Map<Text, Player>()
+  for player, name in group.names {
+    look = tidy_name(unicode.split_where(name, c => unicode.is_default_ignorable(c)).join(""))
+    twin = by_look.get_or_insert(look, player)
+    if twin == player { continue }
+
+    (longer, shorter) = if name.size > group.names[twin].size {
+      (player, twin)
+    } else {
+      (twin, player)
+    }
+
+    message = "{look} has an invisible character here that's not on line "
+      + "{group.first_line_of(shorter)}; type the name again"
+    fail Mistake { file: :results, line: group.first_line_of(longer), message }
+  }
+}
+
+fn Group.first_line_of(self, player: Player) -> Int {
+  @matches.first_where(played => played.first == player or played.second == player)?.line
+    else panic("every player has a match")
 }
 
 fn names_in(entries: [Entry]) -> List<Text> {
@@ -182,7 +209,7 @@ fn number_players(entries: [Entry]) -> Group {
   Group { names, matches }
 }
 
-// Spellings that look the same on a screen are the same name.
+// Extra spaces, and how an accent was typed, make no difference to a name.
 fn tidy_name(text: Str) -> Text { unicode.nfc(unicode.words(text).join(" ")) }
 
 fn read_entry(edit line: Line) -> Entry {

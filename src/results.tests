@@ -28,6 +28,11 @@ test "names may have spaces, commas and accents, however they were typed" {
   expect group.matches[0].retired == :second
 }
 
+test "a name keeps its invisible characters, if it always has them" {
+  alireza = "\u{639}\u{644}\u{6cc}\u{200c}\u{631}\u{636}\u{627}"
+  expect parse("Al vs {alireza}: 1-0\n{alireza} vs Al: 1-0").names == ["Al", alireza]
+}
+
 test "a line that isn't a match is refused" {
   expect mistake_in("# nothing\n") == "0: there are no matches"
   expect mistake_in("\n" + each("A B: 3-1", "A vs B 3-1", "A vs : 3-1", "A vs B vs C: 3-1"))

@@ -24,7 +24,8 @@ pub fn lines(file: File, text: Str) -> List<Line> {
       fail Mistake { file, line: index + 1, message }
     }
 
-    content = line.cut('#').0.trim()
+    // Where two files were joined, a byte order mark may start any line.
+    content = line.trim_prefix("\u{feff}").cut('#').0.trim()
     if not content.is_empty() {
       found.push(Line { file, number: index + 1, input: scan.new(content) })
     }
