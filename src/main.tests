@@ -66,6 +66,16 @@ test "players whom nothing separates are tied, in any order of input" with scena
     """)
 }
 
+test "players who share a place are in alphabetical order, even with accents" with scenarios {
+  results = "Zoe vs Émile: 1-1\nZoe vs Łukasz: 1-1\nŁukasz vs Émile: 1-1"
+  expect run_with("rank by highest matches_won", results) == printed("""
+    Place  Player  Settled by                         Figure  Tie
+    1=     Émile   tied: no criterion separates them          everyone
+    1=     Łukasz  tied: no criterion separates them          everyone
+    1=     Zoe     tied: no criterion separates them          everyone
+    """)
+}
+
 test "a retirement that the rules don't cover is pointed to" with scenarios {
   expect run_with(club_rules, circle.replace("3-1", "2-1, Cy retired")) == stopped("""
     results:5: Cy retired, and no rule says how to count this match
