@@ -27,6 +27,7 @@ SPEC.md is silent on these. Each has the answer that the program gives today.
 ## Other rules that a user would notice
 - Names are case-sensitive, so `ana` and `Ana` are two players. Extra spaces, and how an accent was
   typed, make no difference. A name can't hold `#`, `:`, the word `vs` or a control character.
+- Alphabetical order ignores case and accents, so `Å` is listed with `A` in any language.
 - Two names that differ only by invisible characters, such as a zero-width space, are refused. A
   byte order mark at the start of any line is ignored, so files can be joined.
 - A line ends with LF or CR LF. Any other line break in the middle of a line, such as a lone CR, is

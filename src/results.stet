@@ -4,6 +4,7 @@
 //     Ana vs Cy: 0-1, Cy retired
 part proofs/results
 
+import text_search
 import unicode
 import ./score { ExactScore, Score }
 import ./source { Line, Mistake }
@@ -116,7 +117,7 @@ spec fn named(view: View, names: [Text]) -> NamedView {
 }
 
 spec fn is_listed_before(a: Text, b: Text) -> Bool {
-  (unicode.name_key(a), a) < (unicode.name_key(b), b)
+  (text_search.fold(a), a) < (text_search.fold(b), b)
 }
 
 pub fn parse(text: Str) -> Group {
@@ -174,7 +175,7 @@ fn names_in(entries: [Entry]) -> List<Text> {
     seen.add(entry.second)
   }
 
-  seen.keys().sorted_by(name => (unicode.name_key(name), name))
+  seen.keys().sorted_by(name => (text_search.fold(name), name))
 }
 
 fn number_players(entries: [Entry]) -> Group {
