@@ -4,12 +4,21 @@
 SPEC.md is silent on these. Each has the answer that the program gives today.
 
 - **May a group be ranked before it's finished?** No. Every pair has to have met, and equally
-  often, so a double round robin is fine, but a lost, repeated or misspelled line is refused.
+  often, so a double round robin is fine.
+- **Should the results say who is in the group, and how often they meet?** They don't, so a lost,
+  repeated or misspelled line is only noticed if what's left isn't a round robin. A file that's
+  pasted in twice is ranked as a double round robin. A player with no lines at all is left out
+  without warning, as is a seed written `#1 Ana vs Ben: 3-0` on every line, since that's a comment.
 - **What is a ratio with nothing lost?** `3 / 0` is infinite: above every number, and level with
   `6 / 0`. `0 / 0` is undefined. If it's undefined for all the tied players, they stay level. If it's
   undefined for only some, the program stops, and the rules have to say what it's worth.
 - **Is a walkover a retirement?** It's written as one, at `0-0 (0-0)`. A rule's condition can tell
   it from a match that was started.
+- **Should scores be checked against the sport's format?** Only `play out` checks, and only that the
+  match and its last game weren't over. So under `keep the score`, `Ana vs Ben: 3-0, Ana retired` is
+  a loss for Ana, and a game that was mistyped as `111-7` counts in full.
+- **Should a figure's size be limited?** It isn't, and every `let` is worked out, even if it's not
+  used. So 30 `let` lines that each square the one above keep a run busy for over half a minute.
 
 ## Rules that must always hold
 1. Every player is in the standings exactly once, and their place is one more than the number of

@@ -108,8 +108,8 @@ Only tested:
 - Reading the two files, which includes the operators' precedence, decimal numbers, whose side an
   `award` is for, and that a match is read the same way on any line and with either name first.
 - Division by zero in a formula, and arithmetic on infinities.
-- The table's layout and its figures' digits, the words of each message, and the line of any mistake
-  but a retirement that can't be counted.
+- The table's layout and its figures' digits, the alphabetical order of names, the words of each
+  message, and the line of any mistake but a retirement that can't be counted.
 - The command itself: opening the files, printing and the exit codes.
 
 Whole runs are compared with a separate, slow model on 10,000 random groups, which have points,
