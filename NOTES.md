@@ -1,24 +1,7 @@
 # Notes
 
 ## Open questions
-SPEC.md is silent on these. Each has the answer that the program gives today.
-
-- **May a group be ranked before it's finished?** No. Every pair has to have met, and equally
-  often, so a double round robin is fine.
-- **Should the results say who is in the group, and how often they meet?** They don't, so a lost,
-  repeated or misspelled line is only noticed if what's left isn't a round robin. A file that's
-  pasted in twice is ranked as a double round robin. A player with no lines at all is left out
-  without warning, as is a seed written `#1 Ana vs Ben: 3-0` on every line, since that's a comment.
-- **What is a ratio with nothing lost?** `3 / 0` is infinite: above every number, and level with
-  `6 / 0`. `0 / 0` is undefined. If it's undefined for all the tied players, they stay level. If it's
-  undefined for only some, the program stops, and the rules have to say what it's worth.
-- **Is a walkover a retirement?** It's written as one, at `0-0 (0-0)`. A rule's condition can tell
-  it from a match that was started.
-- **Should scores be checked against the sport's format?** Only `play out` checks, and only that the
-  match and its last game weren't over. So under `keep the score`, `Ana vs Ben: 3-0, Ana retired` is
-  a loss for Ana, and a game that was mistyped as `111-7` counts in full.
-- **Should a figure's size be limited?** It isn't, and every `let` is worked out, even if it's not
-  used. So 30 `let` lines that each square the one above keep a run busy for over half a minute.
+None.
 
 ## Rules that must always hold
 1. Every player is in the standings exactly once, and their place is one more than the number of
@@ -32,8 +15,24 @@ SPEC.md is silent on these. Each has the answer that the program gives today.
 6. A retirement is counted only as the rules say. If they don't cover it, there are no standings,
    and the message points to the match.
 7. Nobody gains or loses a place by rounding.
+8. With a format line, no standings come from a score that couldn't have been played in that format.
+9. The format check never refuses a score that could have been played, and never changes the
+   standings of a group that passes it. Without a format line, there's no such check.
 
 ## Other rules that a user would notice
+- Only one problem is reported. A mistake in reading either file comes first, then the first score
+  that doesn't fit the format line, then a group that isn't a round robin, then a retirement that
+  can't be counted, and last a tie that can't be ranked.
+- If a score breaks the format in several ways, the message is about its games score, or else its
+  first wrong game, or else who took the last game.
+- An unfinished group is refused. Every pair has to have met, and equally often, so a double round
+  robin is fine.
+- `3 / 0` is above every number, and level with `6 / 0`.
+- A walkover is a retirement at `0-0`. A rule's condition can tell it from a match that was started.
+- A figure's size has no limit, and every `let` is worked out, even if it's not used. So 30 `let`
+  lines that each square the one above keep a run busy for over half a minute.
+- The group is whoever the results name. A lost, repeated or misspelled line is only noticed if
+  what's left isn't a round robin.
 - Names are case-sensitive, so `ana` and `Ana` are two players. Extra spaces, and how an accent was
   typed, make no difference. A name can't hold `#`, `:`, the word `vs` or a control character.
 - Alphabetical order ignores case and accents, so `Å` is listed with `A` in any language.
