@@ -1,0 +1,48 @@
+// The format of a match, such as `3 games of 11 points, win by 2`.
+import ./score { Pair }
+import ./source { Line }
+
+pub data Format { games_to_win: Positive, game: GameFormat? }
+pub data GameFormat { points_to_win: Positive, margin: Positive }
+pub type Positive = Int where 1 <= it <= source.max_count
+
+// Reads `3 games`, `3 games of 11 points` or `3 games of 11 points, win by 2`.
+pub fn read(edit line: Line) -> Format {
+  games_to_win = read_positive(edit line, "the number of games that wins a match")
+  if not line.eat_keyword("game") { line.expect_keywords("games") }
+  if not line.eat_keyword("of") { return Format { games_to_win, game: none } }
+
+  points_to_win = read_positive(edit line, "the number of points that wins a game")
+  line.expect_keywords("points")
+  var margin: Positive = 1
+  if line.eat_symbol(",") {
+    line.expect_keywords("win by")
+    margin = read_positive(edit line, "the lead that wins a game")
+  }
+
+  Format { games_to_win, game: GameFormat { points_to_win, margin } }
+}
+
+fn read_positive(edit line: Line, what: Str) -> Positive {
+  Positive.of(line.read_count(what)) else fail line.mistake("{what} can't be 0")
+}
+
+pub spec fn GameFormat.is_won(self, own: Int, other: Int) -> Bool {
+  own >= @points_to_win and own >= other + @margin
+}
+
+pub spec fn GameFormat.winning_score(self, other: Int) -> Int {
+  // It wins the game, and one point fewer wouldn't have.
+  claim @is_won(result, other) and not @is_won(result - 1, other)
+
+  max(@points_to_win, other + @margin)
+}
+
+pub fn GameFormat.is_over(self, points: Pair) -> Bool {
+  max(points.won, points.lost) >= @points_to_win and (points.won - points.lost).abs() >= @margin
+}
+
+// How many more points the opponent needs.
+pub fn GameFormat.points_to_lose(self, points: Pair) -> Int {
+  max(@points_to_win, points.won + @margin) - points.lost
+}
