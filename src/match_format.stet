@@ -27,6 +27,26 @@ fn read_positive(edit line: Line, what: Str) -> Positive {
   Positive.of(line.read_count(what)) else fail line.mistake("{what} can't be 0")
 }
 
+pub Format is Shown {
+  fn text(self) -> Text {
+    games = @games_to_win.with_noun("game", "games")
+    if @game is some(game) { "{games} of {game}" } else { games }
+  }
+}
+
+pub GameFormat is Shown {
+  fn text(self) -> Text {
+    points = @points_to_win.with_noun("point", "points")
+    if @margin == 1 { points } else { "{points}, win by {@margin}" }
+  }
+}
+
+// A format that gives no points agrees with any points.
+pub fn Format.agrees_with(self, other: Format) -> Bool {
+  @games_to_win == other.games_to_win
+    and (@game is none or other.game is none or @game == other.game)
+}
+
 pub spec fn GameFormat.is_won(self, own: Int, other: Int) -> Bool {
   own >= @points_to_win and own >= other + @margin
 }

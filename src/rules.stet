@@ -1,5 +1,6 @@
 // Reads a rule file:
 //
+//     matches are to 3 games
 //     let game_ratio = games_won / games_lost
 //     rank by highest matches_won
 //     then by highest matches_won among tied when 2 tied
@@ -8,15 +9,20 @@
 //     on retirement: keep the score
 import ./condition { Condition }
 import ./formula { Definition, Formula }
+import ./match_format { Format }
 import ./retirement { Treatment }
 import ./source { Line, Mistake }
 import ./value { Value }
 
 pub data Rules {
+  format_line: FormatLine? = none,
   definitions: List<Definition> = [],
   chain: List<Criterion> = [],
   retirements: List<RetirementRule> = [],
 }
+
+// The format that every match was played in.
+pub data FormatLine { line: Int, format: Format }
 
 pub data Criterion {
   line: Int,
@@ -53,6 +59,7 @@ pub fn parse(text: Str) -> Rules {
     line.expect_end()
   }
 
+  rules.check_formats_agree()
   if rules.chain.is_empty() {
     fail Mistake { file: :rules, line: none, message: "there's no 'rank by' line" }
   }
@@ -74,8 +81,27 @@ fn Rules.read_statement(edit self, edit line: Line) {
     }
 
     @retirements.push(read_retirement_rule(edit line, @definitions))
+  } else if line.eat_keyword("matches") {
+    line.expect_keywords("are to")
+    if @format_line is some(above) {
+      fail line.mistake("line {above.line} already gives the format of a match")
+    }
+
+    @format_line = FormatLine { line: line.number, format: match_format.read(edit line) }
   } else {
-    fail line.expected("'let', '{link} by' or 'on retirement'")
+    fail line.expected("'matches are to', 'let', '{link} by' or 'on retirement'")
+  }
+}
+
+// This waits for the whole file, since the format line may be below a `play out`.
+fn Rules.check_formats_agree(self) {
+  given = @format_line else return
+  for rule in @retirements {
+    if rule.treatment is :play_out(format) and not format.agrees_with(given.format) {
+      message =
+        "this plays out to {format}, but by line {given.line}, " + "matches are to {given.format}"
+      fail Mistake { file: :rules, line: rule.line, message }
+    }
   }
 }
 

@@ -1,3 +1,5 @@
+import ./match_format { GameFormat }
+
 fn mistake_in(text: Str) -> Text {
   _ = parse(text) catch e { return "{e.line else 0}: {e.message}" }
   "no mistake"
@@ -33,9 +35,9 @@ test "a chain is read in order, with the referee's words as its labels" {
 test "a chain starts once, with 'rank by'" {
   expect mistake_in("let a = 1") == "0: there's no 'rank by' line"
   expect mistake_in("then by highest 1")
-    == "1: expected 'let', 'rank by' or 'on retirement', but found 'then'"
+    == "1: expected 'matches are to', 'let', 'rank by' or 'on retirement', but found 'then'"
   expect mistake_in("rank by highest 1\nrank by highest 2")
-    == "2: expected 'let', 'then by' or 'on retirement', but found 'rank'"
+    == "2: expected 'matches are to', 'let', 'then by' or 'on retirement', but found 'rank'"
 }
 
 test "mistakes in a criterion are explained" {
@@ -60,4 +62,60 @@ test "mistakes in a retirement's rule are explained" {
     == "1: expected =, !=, <, <=, > or >=, but found ':'"
   expect mistake_in("on retirement: void\non retirement: keep the score")
     == "2: this would never apply, since line 1 covers every retirement"
+}
+
+test "a format line has three forms, and may be anywhere" {
+  (ending, game) = each(
+    ("", none),
+    (" of 11 points", some(GameFormat { points_to_win: 11, margin: 1 })),
+    (" of 11 points, win by 2", some(GameFormat { points_to_win: 11, margin: 2 })),
+  )
+  var lines: List<Text> = ["rank by highest 1", "then by highest 2", "on retirement: void"]
+  at = each(0..4)
+  lines.insert(at, "matches are to 3 games{ending}")
+  expect parse(lines.join("\n")).format_line
+    == FormatLine { line: at + 1, format: Format { games_to_win: 3, game } }
+}
+
+test "a format line is optional, and a figure can still be named matches" {
+  expect parse("let matches = matches_played\nrank by highest matches").format_line is none
+}
+
+test "mistakes in a format line are explained" {
+  expect mistake_in("matches to 3 games") == "1: expected 'are', but found 'to'"
+  expect mistake_in("matches are to 0 games")
+    == "1: the number of games that wins a match can't be 0"
+  expect mistake_in("matches are to 3 games, win by 2")
+    == "1: expected the end of the line, but found ','"
+  expect mistake_in("matches are to 3 games\nrank by highest 1\nmatches are to {each(2, 3)} games")
+    == "3: line 1 already gives the format of a match"
+}
+
+test "a play out that disagrees with the format line is a mistake, above it or below it" {
+  format = "matches are to 3 games of 11 points, win by 2"
+  other = each(
+    "1 game",
+    "4 games of 11 points, win by 2",
+    "3 games of 21 points, win by 2",
+    "3 games of 11 points, win by 3",
+    "3 games of 11 points",
+  )
+  rest = """
+    rank by highest 1
+    on retirement when games_won = 0: play out to 3 games
+    on retirement: play out to {other}
+    """
+  expect mistake_in("{format}\n{rest}") == "4: this plays out to {other}, but by line 1, {format}"
+  expect mistake_in("{rest}\n{format}") == "3: this plays out to {other}, but by line 4, {format}"
+}
+
+test "points are only compared if both lines give them, and an award isn't compared at all" {
+  (format, treatment) = each(
+    ("3 games", "play out to 3 games of 11 points, win by 2"),
+    ("3 games of 11 points, win by 2", "play out to 3 games"),
+    ("3 games of 11 points", "play out to 3 games of 11 points, win by 1"),
+    ("3 games of 11 points", "award 1-0 (21-0)"),
+  )
+  expect mistake_in("matches are to {format}\nrank by highest 1\non retirement: {treatment}")
+    == "no mistake"
 }
