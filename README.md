@@ -33,7 +33,13 @@ The score is in finished games, and equal games are a draw. The points of each g
 and are only asked for if the ranking comes to need them. After a retirement, they may end with the
 unfinished game. Every pair of players has to have met, and equally often.
 
+The group is whoever the results name. So a player with no lines is left out without a warning, and
+a file that's pasted in twice is a double round robin. Don't write a seed as `#1 Ana`: that begins a
+comment, so the line `#1 Ana vs Ben: 3-0` is ignored.
+
 ## Rules
+    matches are to 3 games of 11 points, win by 2
+
     # Two match points for a win, one for a loss, and none for a retirement.
     let match_points = 2 * matches_won + matches_lost - retirements
     let game_ratio = games_won / games_lost
@@ -44,6 +50,22 @@ unfinished game. Every pair of players has to have met, and equally often.
     then by highest point_ratio among tied
 
     on retirement: play out to 3 games of 11 points, win by 2
+
+**The format line** is optional, and there may be one, anywhere in the file. With it, a score that
+play couldn't have reached is refused, and the message points to the first. Without it, a game
+that's mistyped as `111-9` counts in full.
+
+| The line | What it asks of each score |
+|-|-|
+| `matches are to 3 games` | A finished match has 3 games for one player and fewer for the other, so it's never a draw. If points are listed, its winner took the last game. At a retirement, neither player has 3 games |
+| `matches are to 3 games of 11 points` | That, and a game ends as soon as a player has 11. `11-10` is finished, and `11-11` and `12-11` can't happen |
+| `matches are to 3 games of 11 points, win by 2` | The same, but a game goes on until the lead is 2. `11-9` and `14-12` are finished, and `11-10`, `10-8` and `13-10` aren't |
+
+A sport with a points cap or a shorter deciding game uses the first form. In the other two, a
+retirement's unfinished game has to stand at a score that can be reached and that doesn't end it.
+Points stay optional, but those that are listed are checked, even if the ranking never needs them or
+the match is void. A `play out` has to have the format line's games, and its points and lead if both
+give points. An `award` counts as written, and isn't checked.
 
 **The chain** is one `rank by` line and any number of `then by` lines. Each has `highest` or `lowest`
 and a formula, which may be followed by either or both of these, in this order:

@@ -1,3 +1,5 @@
+matches are to 3 games of 11 points, win by 2
+
 # Two match points for a win, one for a loss, and none for a retirement.
 let match_points = 2 * matches_won + matches_lost - retirements
 let game_ratio = games_won / games_lost

@@ -3,6 +3,7 @@ part interpreter_spec, proofs/interpreter
 
 import ./counting
 import ./crosstable { Crosstable }
+import ./playable
 import ./ranking { NoFigure, Standing }
 import ./report
 import ./results { Group, Player }
@@ -43,6 +44,7 @@ pub fn run(rules_text: Str, results_text: Str) -> Text {
 
   written = rules.parse(rules_text)
   group = results.parse(results_text)
+  if written.format_line is some(given) { playable.check(given.format, group.matches) }
   round_robin.check(group)
   report.standings(written, group.names, rank(written, group, count_matches(written, group)))
 }

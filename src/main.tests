@@ -135,6 +135,113 @@ test "a figure that's undefined for only some stops the run, until the rules say
     """)
 }
 
+const table_tennis = """
+  matches are to 3 games of 11 points, win by 2
+  # Two match points for a win, one for a loss, and none for a retirement.
+  let match_points = 2 * matches_won + matches_lost - retirements
+  let game_ratio = games_won / games_lost
+  let point_ratio = points_won / points_lost
+
+  rank by highest match_points among tied
+  then by highest game_ratio among tied
+  then by highest point_ratio among tied
+
+  on retirement: play out to 3 games of 11 points, win by 2
+  """
+
+test "a mistyped game is refused, but only if there's a format line" with scenarios {
+  results = """
+    Ben vs Cy: 3-0 (11-5, 11-5, 11-5)
+    Ana vs Ben: 3-0 (11-9, 111-9, 11-9)
+    Cy vs Ana: 3-0 (11-7, 11-7, 11-7)
+    """
+  expect run_with(table_tennis, results) == stopped("""
+    results:2: game 2 (111-9) would have ended before that score; games are to 11 points, win by 2
+      2 | Ana vs Ben: 3-0 (11-9, 111-9, 11-9)
+    """)
+  expect run_with("# " + table_tennis, results).stdout.contains("\n1      Ana ")
+}
+
+test "scores that fit the format are ranked, with or without their points" with scenarios {
+  results = """
+    Ana vs Ben: 3-1 (11-9, 10-12, 14-12, 11-0)
+    Cy vs Ben: 2-3
+    Cy vs Ana: 2-0 (11-7, 11-9, 11-10), Cy retired
+    """
+  expect run_with(table_tennis, results) == printed("""
+    Place  Player  Settled by                       Figure  Tie
+    1      Ana     highest match_points among tied  4       everyone
+    2      Ben     highest match_points among tied  3       everyone
+    3      Cy      highest match_points among tied  1       everyone
+    """)
+}
+
+test "nobody retires from a match that's over, whatever the rules make of a retirement"
+    with scenarios {
+  rules = "matches are to 3 games\nrank by highest matches_won\n"
+    + each("on retirement: keep the score", "on retirement: play out to 3 games", "")
+  results = "Ben vs Cy: 3-2\nCy vs Ana: 0-3\nAna vs Ben: 3-0, Ana retired"
+  expect run_with(rules, results) == stopped("""
+    results:3: the games score 3-0 leaves no match to retire from; a match ends as soon as a player has won 3 games
+      3 | Ana vs Ben: 3-0, Ana retired
+    """)
+}
+
+test "the first bad score is pointed to, even in an unfinished group" with scenarios {
+  results = "Ana vs Cy: 3-0\nAna vs Ben: 3-1 (11-5, 11-5, 11-5, 5-11)\nBen vs Dee: 31-1"
+  expect run_with("matches are to 3 games\nrank by highest matches_won", results) == stopped("""
+    results:2: game 4 (5-11) is after the match was won; the winner takes the last game
+      2 | Ana vs Ben: 3-1 (11-5, 11-5, 11-5, 5-11)
+    """)
+}
+
+test "a void match's score is checked too" with scenarios {
+  rules = "matches are to 2 games of 11 points\nrank by highest matches_won\non retirement: void"
+  results = """
+    Ana vs Ben: 2-0 (11-10, 11-0)
+    Ben vs Cy: 1-0 (11-3, 10-10), Ben retired
+    Cy vs Ana: 0-0 (11-11), Cy retired
+    """
+  expect run_with(rules, results) == stopped("""
+    results:3: game 1 (11-11) would have ended before that score; games are to 11 points
+      3 | Cy vs Ana: 0-0 (11-11), Cy retired
+    """)
+}
+
+test "an award counts as written, whatever the format" with scenarios {
+  rules = """
+    matches are to 2 games
+    rank by highest matches_won
+    then by highest games_won
+    on retirement: award 3-0
+    """
+  results = "Ana vs Ben: 2-1 (30-29, 19-21, 21-8)\nBen vs Cy: 0-0, Cy retired\nCy vs Ana: 2-1"
+  expect run_with(rules, results) == printed("""
+    Place  Player  Settled by         Figure  Tie
+    1      Ben     highest games_won  4       everyone
+    2      Ana     highest games_won  3       everyone
+    3      Cy      highest games_won  2       everyone
+    """)
+}
+
+test "rules that give two formats are refused" with scenarios {
+  rules = """
+    rank by highest matches_won
+    on retirement: play out to 3 games of 11 points
+    matches are to 3 games of 11 points, win by 2
+    """
+  expect run_with(rules, "Ana vs Ben: 3-0") == stopped("""
+    rules:2: this plays out to 3 games of 11 points, but by line 3, matches are to 3 games of 11 points, win by 2
+      2 | on retirement: play out to 3 games of 11 points
+    """)
+
+  twice = "matches are to 3 games\nrank by highest matches_won\nmatches are to 3 games"
+  expect run_with(twice, "Ana vs Ben: 3-0") == stopped("""
+    rules:3: line 1 already gives the format of a match
+      3 | matches are to 3 games
+    """)
+}
+
 test "a mistake names its file, and its line if it has one" with scenarios {
   expect run_with("\u{feff}# Ours\r\n\r\nrank by most games_won\r\n", circle) == stopped("""
     rules:3: expected 'highest' or 'lowest', but found 'most'

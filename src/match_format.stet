@@ -47,6 +47,24 @@ pub fn Format.agrees_with(self, other: Format) -> Bool {
     and (@game is none or other.game is none or @game == other.game)
 }
 
+// Where a score leaves a game or a match. It's unreachable if play would have stopped sooner.
+pub type Stage = in_play | finished | unreachable
+
+// Games win a match just as points win a game that needs a lead of 1.
+pub fn Format.stage(self, games: Pair) -> Stage {
+  GameFormat { points_to_win: @games_to_win, margin: 1 }.stage(games)
+}
+
+pub fn GameFormat.stage(self, points: Pair) -> Stage {
+  (leader, trailer) = (max(points.won, points.lost), min(points.won, points.lost))
+
+  // If a lead of 1 is enough, the game ends as soon as either player has the points.
+  if @margin == 1 and trailer >= @points_to_win { return :unreachable }
+
+  needed = max(@points_to_win, trailer + @margin)
+  if leader < needed { :in_play } else if leader == needed { :finished } else { :unreachable }
+}
+
 pub spec fn GameFormat.is_won(self, own: Int, other: Int) -> Bool {
   own >= @points_to_win and own >= other + @margin
 }

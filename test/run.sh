@@ -37,6 +37,11 @@ expect_exit 1 "$PROGRAM" strict results
 expect_text err 'results:11: Eli retired, and no rule says how to count this match'
 test ! -s out
 
+sed 's/(11-8,/(111-8,/' results > mistyped
+expect_exit 1 "$PROGRAM" rules mistyped
+expect_text err 'mistyped:7: game 1 (111-8) would have ended before that score'
+test ! -s out
+
 expect_exit 2 "$PROGRAM" rules missing
 expect_text err 'no such file or folder'
 
