@@ -439,3 +439,129 @@ test "standings match the model's for any seed" (seed: u64) {
   var rng = random.new(seed)
   _ = check(random_event(edit rng), edit rng)
 }
+
+// How a group's matches were played. Its format line may leave out the points and the lead.
+data Sport { games: Int, points: Int, lead: Int, gives_points: Bool }
+
+fn Sport.text(self) -> Text {
+  "matches are to {@games} games"
+    + if @gives_points { " of {@points} points, win by {@lead}" } else { "" }
+}
+
+fn Sport.ends_game(self, game: Tally) -> Bool {
+  [game, game.swapped()].any(side => side.own >= @points and side.own - side.other >= @lead)
+}
+
+fn Sport.ends_match(self, games: [Tally]) -> Bool {
+  games_score(games).own == @games or games_score(games).other == @games
+}
+
+// Tries every way to play that many points.
+fn Sport.can_reach(self, game: Tally) -> Bool {
+  var reached = Set.of([Tally { own: 0, other: 0 }])
+  for _ in 0..game.own + game.other {
+    var next = Set<Tally>()
+    for before in reached {
+      if @ends_game(before) { continue }
+      next.add(Tally { ..before, own: before.own + 1 })
+      next.add(Tally { ..before, other: before.other + 1 })
+    }
+
+    reached = next
+  }
+
+  reached.has(game)
+}
+
+fn Sport.allows(self, played: Played) -> Bool {
+  score = games_score(played.games)
+  (most, fewest) = (max(score.own, score.other), min(score.own, score.other))
+  if played.quitter == "" and not (most == @games and fewest < @games) { return false }
+  if played.quitter != "" and most >= @games { return false }
+  if not played.has_points { return true }
+
+  for at, game in played.games {
+    if @ends_match(played.games[..at]) { return false }
+    if @gives_points and not (@can_reach(game) and @ends_game(game)) { return false }
+  }
+
+  last = played.unfinished else return true
+  not @gives_points or @can_reach(last) and not @ends_game(last)
+}
+
+// Plays a match a point at a time.
+fn Sport.play(self, edit rng: random.Rng, a: Str, b: Str) -> Played {
+  has_points = rng.below(10) > 0
+  var games = List<Tally>(), game = Tally { own: 0, other: 0 }
+  while not @ends_match(games) {
+    if rng.below(60) == 0 {
+      quitter = if rng.below(2) == 0 { a } else { b }
+      return Played { a, b, games, unfinished: game, has_points, quitter }
+    }
+
+    if rng.below(2) == 0 { game.own += 1 } else { game.other += 1 }
+    if @ends_game(game) { games.push(replace(edit game, Tally { own: 0, other: 0 })) }
+  }
+
+  Played { a, b, games, unfinished: none, has_points, quitter: "" }
+}
+
+// The line can still be read, and may even still be one that could have been played.
+fn Played.mistype(edit self, edit rng: random.Rng) {
+  game = Tally { own: rng.below(7), other: rng.below(7) }
+  match rng.below(6) {
+    0 => rng.shuffle(edit @games)
+    1 => _ = @games.pop()
+    2 if game.own != game.other => @games.push(game)
+    3 if game.own != game.other and not @games.is_empty() => @games[rng.below(@games.size)] = game
+    4 => @quitter = @a
+    else => {
+      _ = @games.pop()
+      @quitter = @b
+      @unfinished = game
+    }
+  }
+}
+
+test "a format line refuses the first score that can't have been played, and changes nothing else" {
+  var rng = random.new(2027), ranked = 0, refused = 0, refused_anyway = 0
+  for _ in 0..3000 {
+    sport = Sport {
+      games: 1 + rng.below(3),
+      points: 1 + rng.below(4),
+      lead: 1 + rng.below(3),
+      gives_points: rng.below(4) > 0,
+    }
+
+    // The model's own formats for playing out would disagree with the sport's.
+    var event = random_event(edit rng)
+    event.policies.retain(policy => not policy.treatment.text.starts_with("play out"))
+    for edit played in event.matches {
+      played = sport.play(edit rng, played.a, played.b)
+      if rng.below(12) == 0 { played.mistype(edit rng) }
+    }
+
+    (plain, results_text) = (event.rules_text(), event.results_text())
+    strict = "{plain}\n{sport.text()}"
+    if event.matches.find_where(played => not sport.allows(played)) is some(at) {
+      expect run(strict, results_text) fails Mistake(found)
+        and found.file is :results
+        and found.line == at + 1
+        and (found.message.starts_with("the games score ") or found.message.starts_with("game "))
+      refused += 1
+      continue
+    }
+
+    output = run(plain, results_text) catch mistake {
+      expect run(strict, results_text) fails Mistake(found) and found == mistake
+      refused_anyway += 1
+      continue
+    }
+
+    expect run(strict, results_text) == output
+    expect columns(output) == event.rows().map(row => row.text())
+    ranked += 1
+  }
+
+  expect ranked >= 300 and refused >= 300 and refused_anyway >= 300
+}

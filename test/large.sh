@@ -20,6 +20,12 @@ echo 'rank by highest matches_won' > rules
 "$PROGRAM" rules results > out
 expect_ladder_order 1000
 
+# The same, with the points of every game checked against a format.
+sed 's/0-1$/2-3 (11-9, 9-11, 14-12, 0-11, 10-12)/' results > with_points
+echo 'matches are to 3 games of 11 points, win by 2' >> rules
+"$PROGRAM" rules with_points > out
+expect_ladder_order 1000
+
 # The most restarts there can be: this criterion only ever picks out the one unbeaten player.
 ladder 300 > results
 echo 'rank by highest 0 / matches_lost else 1 among tied' > rules
