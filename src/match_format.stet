@@ -1,4 +1,6 @@
 // The format of a match, such as `3 games of 11 points, win by 2`.
+part proofs/match_format
+
 import ./score { Pair }
 import ./source { Line }
 
@@ -56,6 +58,11 @@ pub fn Format.stage(self, games: Pair) -> Stage {
 }
 
 pub fn GameFormat.stage(self, points: Pair) -> Stage {
+  claim if points.won >= 0 and points.lost >= 0 {
+    result == @stage_by_play(points.won, points.lost)
+  }
+
+  proof reachable_scores(self, points.won, points.lost)
   (leader, trailer) = (max(points.won, points.lost), min(points.won, points.lost))
 
   // If a lead of 1 is enough, the game ends as soon as either player has the points.
@@ -63,6 +70,25 @@ pub fn GameFormat.stage(self, points: Pair) -> Stage {
 
   needed = max(@points_to_win, trailer + @margin)
   if leader < needed { :in_play } else if leader == needed { :finished } else { :unreachable }
+}
+
+pub spec fn GameFormat.stage_by_play(self, own: Int, other: Int) -> Stage {
+  if not @can_reach(own, other) { return :unreachable }
+  if @ends_at(own, other) { :finished } else { :in_play }
+}
+
+// A game starts at 0-0, and goes on a point at a time until it ends.
+spec fn GameFormat.can_reach(self, own: Int, other: Int) -> Bool {
+  decreases own + other
+
+  if own < 0 or other < 0 { return false }
+  if own == 0 and other == 0 { return true }
+  @can_reach(own - 1, other) and not @ends_at(own - 1, other)
+    or @can_reach(own, other - 1) and not @ends_at(own, other - 1)
+}
+
+spec fn GameFormat.ends_at(self, own: Int, other: Int) -> Bool {
+  @is_won(own, other) or @is_won(other, own)
 }
 
 pub spec fn GameFormat.is_won(self, own: Int, other: Int) -> Bool {
