@@ -1,13 +1,24 @@
 // Checks that each score is one that play could have reached, in the format that the rules give.
+part playable_spec
+
 import ./match_format { Format, GameFormat, Stage }
-import ./results { Match }
-import ./score { Pair, Score }
+import ./results { Match, View }
+import ./score { ExactPair, ExactScore, Pair, Score }
 import ./source { Mistake }
 
 // Why a score can't have been played.
 data Unplayable { message: Text }
 
 pub fn check(format: Format, matches: [Match]) {
+  // It refuses exactly when some score couldn't have been played, and points to the first.
+  proved require results.have_consistent_scores(matches)
+  claim succeeds == are_playable(format, matches)
+  claim if fails Mistake(mistake) {
+    mistake.file is :results
+      and first_unplayable(format, matches) is some(played)
+      and mistake.line == played.line
+  }
+
   for played in matches {
     check_match(format, played) catch e {
       fail Mistake { file: :results, line: played.line, message: e.message }
@@ -16,6 +27,9 @@ pub fn check(format: Format, matches: [Match]) {
 }
 
 fn check_match(format: Format, played: Match) {
+  proved require played.score.exact().is_consistent()
+  claim succeeds == could_be_played(format, played.view())
+
   is_finished = played.retired is none
   check_games_score(format, played.score.games, if is_finished { :finished } else { :in_play })
   if format.game is some(game) { check_points(game, played.score) }
@@ -39,6 +53,9 @@ fn check_games_score(format: Format, games: Pair, expected: Stage) {
 }
 
 fn check_points(format: GameFormat, given: Score) {
+  proved require given.exact().is_consistent()
+  claim succeeds == has_possible_points(format, given.exact())
+
   listed = given.points else return
   for at, points in listed { check_game(format, at + 1, points, :finished) }
   if given.unfinished is some(points) { check_game(format, listed.size + 1, points, :in_play) }

@@ -74,6 +74,7 @@ pub data Group { names: List<Text>, matches: List<Match> }
 // A match whose players have yet to be numbered.
 type Entry { line: Int, first: Text, second: Text, score: Score, retired: Side? }
   claim @first != @second
+  claim @score.exact().is_consistent()
 
 // The names are just those of the matches, once each and in order, and nobody plays themselves.
 pub spec fn Group.is_well_formed(self) -> Bool {
@@ -88,6 +89,10 @@ pub spec fn Group.has_real_opponents(self) -> Bool {
   every played in @matches {
     played.first < @names.size and played.second < @names.size and played.first != played.second
   }
+}
+
+pub spec fn have_consistent_scores(matches: [Match]) -> Bool {
+  every played in matches { played.score.exact().is_consistent() }
 }
 
 // Whether two groups have the same matches, in any order and with either player named first.
@@ -122,6 +127,7 @@ spec fn is_listed_before(a: Text, b: Text) -> Bool {
 
 pub fn parse(text: Str) -> Group {
   claim if succeeds { result.is_well_formed() }
+  claim if succeeds { have_consistent_scores(result.matches) }
 
   var entries = List<Entry>(), lines = source.lines(:results, text)
   for edit line in lines { entries.push(read_entry(edit line)) }

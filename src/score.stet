@@ -36,7 +36,7 @@ pub spec fn Tally.exact(self) -> ExactTally {
 }
 
 // All that the rules can see of a score. The points in `tally` include the unfinished game's.
-pub spec data ExactScore { tally: ExactTally, unfinished: ExactPair? }
+pub spec data ExactScore { tally: ExactTally, listed: List<ExactPair>?, unfinished: ExactPair? }
 
 pub spec fn Score.exact(self) -> ExactScore {
   last = @unfinished?.exact() else ExactPair { won: 0, lost: 0 }
@@ -47,6 +47,7 @@ pub spec fn Score.exact(self) -> ExactScore {
 
   ExactScore {
     tally: ExactTally { games: @games.exact(), points },
+    listed: @points.map(games => games.map(game => game.exact())),
     unfinished: @unfinished?.exact(),
   }
 }
@@ -58,7 +59,26 @@ pub spec fn ExactTally.flipped(self) -> ExactTally {
 }
 
 pub spec fn ExactScore.flipped(self) -> ExactScore {
-  ExactScore { tally: @tally.flipped(), unfinished: @unfinished?.flipped() }
+  ExactScore {
+    tally: @tally.flipped(),
+    listed: @listed.map(games => games.map(game => game.flipped())),
+    unfinished: @unfinished?.flipped(),
+  }
+}
+
+pub spec fn games_won(listed: [ExactPair]) -> Int { listed.count(game => game.won > game.lost) }
+pub spec fn games_lost(listed: [ExactPair]) -> Int { listed.count(game => game.won < game.lost) }
+
+spec fn ExactPair.has_no_negatives(self) -> Bool { @won >= 0 and @lost >= 0 }
+
+// Nothing is negative, and any points that are listed agree with the games score.
+pub spec fn ExactScore.is_consistent(self) -> Bool {
+  games = @tally.games
+  listed = @listed else return games.has_no_negatives() and @unfinished is none
+  games_won(listed) == games.won
+    and games_lost(listed) == games.lost
+    and every game in listed { game.has_no_negatives() and game.won != game.lost }
+    and (if @unfinished is some(game) { game.has_no_negatives() })
 }
 
 pub fn Score.tally(self) -> Tally {
@@ -82,11 +102,15 @@ fn read_pair(edit line: Line) -> Pair {
 
 // One more game may be listed than the games score counts, and it's taken as unfinished.
 pub fn read(edit line: Line) -> Score {
+  claim if succeeds { result.exact().is_consistent() }
+
   games = read_pair(edit line)
   if not line.eat_symbol("(") { return Score { games, points: none } }
 
   var listed: List<Pair> = [read_pair(edit line)]
   while not line.eat_symbol(")") {
+    invariant every game in listed { game.exact().has_no_negatives() }
+
     if not line.eat_symbol(",") { fail line.expected("',' or ')'") }
     listed.push(read_pair(edit line))
   }
