@@ -19,6 +19,7 @@ pub fn run(rules_text: Str, results_text: Str) -> Text {
   claim if succeeds {
     rules.parse(rules_text) returns written
       and results.parse(results_text) returns group
+      and fits_format(written, group)
       and round_robin.is_complete(group)
       and counting.are_countable(written, group.matches)
       and shows_standings_of(result, written, group)
@@ -28,15 +29,27 @@ pub fn run(rules_text: Str, results_text: Str) -> Text {
   claim if fails
       and rules.parse(rules_text) returns written
       and results.parse(results_text) returns group {
-    not round_robin.is_complete(group)
+    not fits_format(written, group)
+      or not round_robin.is_complete(group)
       or not counting.are_countable(written, group.matches)
       or cannot_be_ranked(written, group)
+  }
+
+  // If a score can't have been played, the mistake has the line of the first, whatever else is
+  // wrong.
+  claim if fails Mistake(mistake)
+      and rules.parse(rules_text) returns written
+      and results.parse(results_text) returns group
+      and not fits_format(written, group) {
+    written.format_line is some(given)
+      and playable.points_to_first(mistake, given.format, group.matches)
   }
 
   // If the rules can't count a retirement, the mistake has the line of the first such match.
   claim if fails Mistake(mistake)
       and rules.parse(rules_text) returns written
       and results.parse(results_text) returns group
+      and fits_format(written, group)
       and round_robin.is_complete(group)
       and not counting.are_countable(written, group.matches) {
     points_to_retirement(mistake, written, group)
@@ -65,7 +78,30 @@ pub proof fn order_is_ignored(rules_text: Str, one: Str, another: Str) {
       and results.parse(another) returns b
       and a.has_same_results(b)
       and run(rules_text, one) returns output {
-    same_output(output, written, a, b)
+    same_output(output, written, a, written, b)
+  }
+}
+
+// If the scores fit a format line, it makes no difference whether that line is there or is
+// commented out: if one rule file gives standings, the other isn't refused, and gives the same
+// text.
+pub proof fn format_only_refuses(one: Str, another: Str, results_text: Str) {
+  claim if rules.parse(one) returns a
+      and rules.parse(another) returns b
+      and a.differs_only_in_format(b)
+      and results.parse(results_text) returns group
+      and fits_format(b, group)
+      and run(one, results_text) returns output {
+    (if run(another, results_text) returns other_output { other_output == output })
+      and (if run(another, results_text) fails _ { false })
+  }
+
+  if rules.parse(one) returns a
+      and rules.parse(another) returns b
+      and a.differs_only_in_format(b)
+      and results.parse(results_text) returns group
+      and run(one, results_text) returns output {
+    same_output(output, a, group, b, group)
   }
 }
 

@@ -1,6 +1,11 @@
 // What a group's standings have to be, in the terms that claims use. None of this is run.
 part of interpreter
 
+// Any score fits rules that have no format line.
+spec fn fits_format(written: Rules, group: Group) -> Bool {
+  if written.format_line is some(given) { playable.are_playable(given.format, group.matches) }
+}
+
 spec fn players_of(group: Group) -> [Player] {
   range_list(0, group.names.size).map(number => Player(number))
 }

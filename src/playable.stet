@@ -1,5 +1,5 @@
 // Checks that each score is one that play could have reached, in the format that the rules give.
-part playable_spec
+part playable_spec, proofs/playable
 
 import ./match_format { Format, GameFormat, Stage }
 import ./results { Match, View }
@@ -13,11 +13,7 @@ pub fn check(format: Format, matches: [Match]) {
   // It refuses exactly when some score couldn't have been played, and points to the first.
   proved require results.have_consistent_scores(matches)
   claim succeeds == are_playable(format, matches)
-  claim if fails Mistake(mistake) {
-    mistake.file is :results
-      and first_unplayable(format, matches) is some(played)
-      and mistake.line == played.line
-  }
+  claim if fails Mistake(mistake) { points_to_first(mistake, format, matches) }
 
   for played in matches {
     check_match(format, played) catch e {

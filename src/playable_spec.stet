@@ -34,6 +34,8 @@ pub spec fn are_playable(format: Format, matches: [Match]) -> Bool {
   every played in matches { could_be_played(format, played.view()) }
 }
 
-pub spec fn first_unplayable(format: Format, matches: [Match]) -> Match? {
-  matches.first_where(played => not could_be_played(format, played.view()))
+pub spec fn points_to_first(mistake: Mistake, format: Format, matches: [Match]) -> Bool {
+  matches.first_where(played => not could_be_played(format, played.view())) is some(first)
+    and mistake.file is :results
+    and mistake.line == first.line
 }

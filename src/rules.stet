@@ -41,6 +41,10 @@ pub type Scope = whole_group | among_tied
 // It covers a retirement if all of its conditions hold.
 pub data RetirementRule { line: Int, conditions: List<Condition>, treatment: Treatment }
 
+pub spec fn Rules.differs_only_in_format(self, other: Rules) -> Bool {
+  identical(other, Rules { ..self, format_line: other.format_line })
+}
+
 pub fn Criterion.applies_to(self, tied_count: Int) -> Bool {
   @tie_size is none or @tie_size == tied_count
 }

@@ -61,7 +61,7 @@ pub spec fn ExactTally.flipped(self) -> ExactTally {
 pub spec fn ExactScore.flipped(self) -> ExactScore {
   ExactScore {
     tally: @tally.flipped(),
-    listed: @listed.map(games => games.map(game => game.flipped())),
+    listed: if @listed is some(games) { some(games.map(game => game.flipped())) } else { none },
     unfinished: @unfinished?.flipped(),
   }
 }

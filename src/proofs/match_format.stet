@@ -1,7 +1,7 @@
 // Which scores a game can reach, without playing it.
 part of match_format
 
-pub proof fn reachable_scores(format: GameFormat, own: Int, other: Int) {
+proof fn reachable_scores(format: GameFormat, own: Int, other: Int) {
   spec trailer = min(own, other)
   claim format.can_reach(own, other)
     == (trailer >= 0
@@ -13,5 +13,16 @@ pub proof fn reachable_scores(format: GameFormat, own: Int, other: Int) {
   if trailer >= 0 and own + other > 0 {
     reachable_scores(format, own - 1, other)
     reachable_scores(format, own, other - 1)
+  }
+}
+
+pub proof fn same_from_either_side(format: GameFormat) {
+  claim every own: Int {
+    every other: Int {
+      format.stage_by_play(own, other) == format.stage_by_play(other, own)
+    }
+  } by {
+    reachable_scores(format, own, other)
+    reachable_scores(format, other, own)
   }
 }
