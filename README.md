@@ -117,10 +117,15 @@ Proved:
 - **Matches.** Each is counted once for each of its players, unless it's a void retirement. A
   retirement is counted by the first rule whose conditions hold, as the table above says, and nobody
   wins or draws a match by retiring from it.
-- **Refusals.** Once both files have been read, a group is refused in just these cases: not every
-  pair has met, and equally often; the rules can't count a retirement; or a tie comes to a criterion
-  that needs missing points, or is undefined for only some of its players. In the second case, the
-  mistake has the line of the first such match.
+- **The format.** With a format line, there are no standings unless every score could have been
+  played. The proof judges a game by playing it from 0-0 a point at a time, and allows no game after
+  a match was won. A group whose scores pass gets the same text, or is refused, just as it would be
+  under the same rules with no format.
+- **Refusals.** Once both files have been read, a group is refused in just these cases: a score
+  couldn't have been played in the format line's format; not every pair has met, and equally often;
+  the rules can't count a retirement; or a tie comes to a criterion that needs missing points, or is
+  undefined for only some of its players. For a bad score, the mistake has the line of the first
+  such match. So it does for a retirement, if neither earlier case applies.
 - **Order.** If two results files are read as the same matches between the same names, in any order
   and with either name first, then both give the same text, or both are refused. If there are
   several problems, the order may decide which is mentioned.
@@ -129,14 +134,16 @@ Only tested:
 
 - Reading the two files, which includes the operators' precedence, decimal numbers, whose side an
   `award` is for, and that a match is read the same way on any line and with either name first.
+- Reading the format line, and refusing a second one or a `play out` that disagrees with it.
 - Division by zero in a formula, and arithmetic on infinities.
 - The table's layout and its figures' digits, the alphabetical order of names, the words of each
-  message, and the line of any mistake but a retirement that can't be counted.
+  message, and the line of any mistake but a bad score or a retirement that can't be counted.
 - The command itself: opening the files, printing and the exit codes.
 
 Whole runs are compared with a separate, slow model on 10,000 random groups, which have points,
 retirements and missing points. That covers every cell of the standings and the message of each
-refusal, and each group is run again in another order.
+refusal, and each group is run again in another order. Another 3,000 groups are played a point at a
+time, with some scores mistyped, to check what a format line refuses and that it changes no more.
 
 The claims on `run` in src/interpreter.stet sum the proofs up. The files named `*_spec.stet` define
 most of their terms, and src/proofs/ has the lemmas.
