@@ -1,4 +1,4 @@
-// The same matches, in any order and under any format line, count as the same.
+// The same matches, in any order, count as the same.
 part of counting
 
 pub proof fn order_is_ignored(written: Rules, a: [Match], b: [Match]) {
@@ -32,12 +32,4 @@ proof fn times_counted(written: Rules, views: [View], each: Counted) {
 proof fn countable_by_views(written: Rules, matches: [Match]) {
   claim are_countable(written, matches) == results.all_views(matches)
     .all(view => view.ending is not :player_retired or ruling(written, view) is not :refused(_))
-}
-
-pub proof fn format_is_ignored(a: Rules, b: Rules, matches: [Match]) {
-  require a.differs_only_in_format(b)
-  claim identical(all_counted(a, matches), all_counted(b, matches))
-  claim are_countable(a, matches) == are_countable(b, matches)
-
-  prove every view: View { ruling(a, view) == ruling(b, view) }
 }

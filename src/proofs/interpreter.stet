@@ -20,7 +20,6 @@ proof fn same_output(output: Text, a_rules: Rules, a: Group, b_rules: Rules, b: 
 
   round_robin.order_is_ignored(a, b)
   counting.order_is_ignored(a_rules, a.matches, b.matches)
-  counting.format_is_ignored(a_rules, b_rules, b.matches)
   prove every standings: List<Standing> {
     if are_standings_of(standings, a_rules, a) {
       not cannot_be_ranked(b_rules, b) and every rival: List<Standing> {

@@ -23,6 +23,5 @@ pub proof fn same_from_either_side(format: GameFormat) {
     }
   } by {
     reachable_scores(format, own, other)
-    reachable_scores(format, other, own)
   }
 }

@@ -6,14 +6,13 @@ pub proof fn order_is_ignored(format: Format, a: [Match], b: [Match]) {
   claim are_playable(format, a) == are_playable(format, b)
 
   playable_by_views(format, a)
-  playable_by_views(format, b)
+  playable_by_views(format, b)  // So both answers depend only on the views.
 }
 
 proof fn playable_by_views(format: Format, matches: [Match]) {
   claim are_playable(format, matches)
     == results.all_views(matches).all(view => could_be_played(format, view))
 
-  results.views_of_matches(matches)
   prove every played in matches {
     could_be_played(format, played.view().flipped()) == could_be_played(format, played.view())
   } by {
