@@ -59,6 +59,11 @@ pub fn run(rules_text: Str, results_text: Str) -> Text {
   group = results.parse(results_text)
   if written.format_line is some(given) { playable.check(given.format, group.matches) }
   round_robin.check(group)
+  if group.withdrawals.first() is some(left) {
+    message = "{group.names[left.player]} withdrew, and no rule says how to count this withdrawal"
+    fail Mistake { file: :results, line: left.line, message }
+  }
+
   report.standings(written, group.names, rank(written, group, count_matches(written, group)))
 }
 

@@ -242,6 +242,14 @@ test "rules that give two formats are refused" with scenarios {
     """)
 }
 
+test "a withdrawal that the rules don't cover is pointed to, even if no match was missed"
+    with scenarios {
+  expect run_with(club_rules, circle + "\nCy withdrew") == stopped("""
+    results:7: Cy withdrew, and no rule says how to count this withdrawal
+      7 | Cy withdrew
+    """)
+}
+
 test "a mistake names its file, and its line if it has one" with scenarios {
   expect run_with("\u{feff}# Ours\r\n\r\nrank by most games_won\r\n", circle) == stopped("""
     rules:3: expected 'highest' or 'lowest', but found 'most'

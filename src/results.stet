@@ -1,7 +1,8 @@
-// Reads the results of a group, which has a line for each match:
+// Reads the results of a group, which has a line for each match and each withdrawal:
 //
 //     Ana vs Ben: 2-1 (11-7, 9-11, 11-5)
 //     Ana vs Cy: 0-1, Cy retired
+//     Cy withdrew
 part proofs/results
 
 import text_search
@@ -68,8 +69,11 @@ pub fn Match.flipped(self) -> Match {
   }
 }
 
+// The player left the group.
+pub data Withdrawal { line: Int, player: Player }
+
 // The names are in alphabetical order, so a player's number doesn't depend on the file's order.
-pub data Group { names: List<Text>, matches: List<Match> }
+pub data Group { names: List<Text>, matches: List<Match>, withdrawals: List<Withdrawal> }
 
 // A match whose players have yet to be numbered.
 type Entry { line: Int, first: Text, second: Text, score: Score, retired: Side? }
@@ -129,13 +133,24 @@ pub fn parse(text: Str) -> Group {
   claim if succeeds { result.is_well_formed() }
   claim if succeeds { have_consistent_scores(result.matches) }
 
-  var entries = List<Entry>(), lines = source.lines(:results, text)
-  for edit line in lines { entries.push(read_entry(edit line)) }
+  var entries = List<Entry>(), leavers = Map<Text, Int>(), lines = source.lines(:results, text)
+  for edit line in lines {
+    names = read_names(edit line)
+    if line.rest().is_empty() and leaver_in(names) is some(name) {
+      first = leavers.get_or_insert(name, line.number)
+      if first != line.number {
+        fail line.mistake("line {first} already says that {name} withdrew")
+      }
+    } else {
+      entries.push(read_entry(edit line, names))
+    }
+  }
+
   if entries.is_empty() {
     fail Mistake { file: :results, line: none, message: "there are no matches" }
   }
 
-  group = number_players(entries)
+  group = number_players(entries, leavers)
   check_names_look_different(group)
   group
 }
@@ -161,20 +176,25 @@ fn check_names_look_different(group: Group) {
 }
 
 fn Group.first_line_of(self, player: Player) -> Int {
-  @matches.first_where(played => played.first == player or played.second == player)?.line
-    else panic("every player has a match")
+  played = @matches.filter(each => each.first == player or each.second == player)
+  left = @withdrawals.filter(each => each.player == player)
+  (played.map(each => each.line) + left.map(each => each.line)).min()
+    else panic("every player is on some line")
 }
 
-fn names_in(entries: [Entry]) -> List<Text> {
+fn names_in(entries: [Entry], leavers: [Text]) -> List<Text> {
   claim result.strictly_sorted((a, b) => is_listed_before(a, b))
   claim every name: Text {
-    result.has(name) == any entry in entries { entry.first == name or entry.second == name }
+    result.has(name)
+      == (leavers.has(name) or any entry in entries { entry.first == name or entry.second == name })
   }
 
-  var seen = Set<Text>()
+  var seen = Set.of(leavers)
   for at, entry in entries {
     invariant every name: Text {
-      seen.has(name) == any done in entries[..at] { done.first == name or done.second == name }
+      seen.has(name)
+        == (leavers.has(name)
+          or any done in entries[..at] { done.first == name or done.second == name })
     }
 
     seen.add(entry.first)
@@ -184,7 +204,8 @@ fn names_in(entries: [Entry]) -> List<Text> {
   seen.keys().sorted_by(name => (text_search.fold(name), name))
 }
 
-fn number_players(entries: [Entry]) -> Group {
+// `leavers` has the line on which each player withdrew.
+fn number_players(entries: [Entry], leavers: Map<Text, Int>) -> Group {
   claim result.is_well_formed()
 
   // Each match is kept as it was written, and its numbers stand for its own two names.
@@ -197,7 +218,7 @@ fn number_players(entries: [Entry]) -> Group {
       and played.retired == entries[at].retired
   }
 
-  names = names_in(entries)
+  names = names_in(entries, leavers.keys())
   var numbers = Map<Text, Player>()
   for player, name in names {
     invariant every known, number in numbers { names.get(number) == known }
@@ -213,18 +234,33 @@ fn number_players(entries: [Entry]) -> Group {
     retired: entry.retired,
   })
 
-  Group { names, matches }
+  withdrawals = leavers.map((name, line) => Withdrawal {
+    line,
+    player: numbers.get(name) else panic("every name was numbered"),
+  })
+
+  Group { names, matches, withdrawals }
 }
 
 // Extra spaces, and how an accent was typed, make no difference to a name.
 fn tidy_name(text: Str) -> Text { unicode.nfc(unicode.words(text).join(" ")) }
 
-fn read_entry(edit line: Line) -> Entry {
-  players = tidy_name(line.eat_until(':'))
-  if players.chars.any(c => c.is_unsafe_to_print()) {
+// Reads as far as a match's colon, or else the whole line.
+fn read_names(edit line: Line) -> Text {
+  names = tidy_name(line.eat_until(':'))
+  if names.chars.any(c => c.is_unsafe_to_print()) {
     fail line.mistake("a name has a control character in it")
   }
 
+  names
+}
+
+fn leaver_in(text: Str) -> Str? {
+  name = try text.strip_suffix(" withdrew")
+  if name.words().has("vs") { none } else { name }
+}
+
+fn read_entry(edit line: Line, players: Str) -> Entry {
   // With a second `vs`, as in `A vs vs B`, the names would depend on which is written first.
   names = players.split_text(" vs ").list()
   if names.size != 2 or names.any(name => name.words().has("vs")) or not line.eat_symbol(":") {

@@ -61,3 +61,32 @@ test "a score that's malformed or contradicts itself is refused" {
   expect mistake_in("A vs B: 2-0 (11-7, 9-11)") == "1: the points make it 1-1, not 2-0"
   expect mistake_in("A vs B: 0-1 (9-9)") == "1: a finished game has no winner"
 }
+
+test "a withdrawal may be on any line, and puts its player in the group" {
+  group = parse("Zoe\u{308}  Li \t withdrew  # ankle\nBen vs Zo\u{eb} Li: 1-0\nAl withdrew")
+  expect group.names == ["Al", "Ben", "Zo\u{eb} Li"]
+  expect group.withdrawals == [Withdrawal { line: 1, player: 2 }, Withdrawal { line: 3, player: 0 }]
+}
+
+test "a line with a colon is a match, whatever its names end with" {
+  group = parse("A vs B withdrew: 1-0\nB withdrew withdrew")
+  expect group.names == ["A", "B withdrew"]
+  expect group.withdrawals == [Withdrawal { line: 2, player: 1 }]
+}
+
+test "a player withdraws once, from a group that has a match" {
+  expect mistake_in("Zo\u{eb} withdrew\nA vs B: 1-0\nZoe\u{308}  withdrew\nA vs A: 1-0")
+    == "3: line 1 already says that Zo\u{eb} withdrew"
+  expect mistake_in("A withdrew\nB withdrew") == "0: there are no matches"
+}
+
+test "the name in a withdrawal follows the rules for any name" {
+  expect mistake_in(
+    each("withdrew", "Awithdrew", "A vs B withdrew", "vs withdrew", "A: withdrew", "A withdrew:")
+  ) == "1: expected a match such as 'Ana vs Ben: 3-1'"
+  expect mistake_in("A\u{1b} withdrew") == "1: a name has a control character in it"
+  expect mistake_in("A vs B: 1-0\nB\u{200b} withdrew")
+    == "2: B has an invisible character here that's not on line 1; type the name again"
+  expect mistake_in("B withdrew\nA vs B: 1-0\nA vs B\u{200b}: 1-0")
+    == "3: B has an invisible character here that's not on line 1; type the name again"
+}
