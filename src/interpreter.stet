@@ -156,7 +156,7 @@ fn rank_everyone<E>(
   claim if is_true and succeeds { are_standings_of(result, written, group) }
   claim if is_true and fails { cannot_be_ranked(written, group) }
 
-  everyone = List.filled_by(group.names.size, player => Player(player))
+  everyone = group.players()
   proof if is_true {
     ranking.same_answer(written.chain, everyone, figure, (criterion, player, tied) => {
       true_figure(written, group, criterion, player, tied)

@@ -75,6 +75,12 @@ pub data Withdrawal { line: Int, player: Player }
 // The names are in alphabetical order, so a player's number doesn't depend on the file's order.
 pub data Group { names: List<Text>, matches: List<Match>, withdrawals: List<Withdrawal> }
 
+pub fn Group.players(self) -> List<Player> { List.filled_by(@names.size, player => Player(player)) }
+
+pub spec fn Group.has_withdrawn(self, player: Int) -> Bool {
+  any withdrawal in @withdrawals { withdrawal.player == player }
+}
+
 // A match whose players have yet to be numbered.
 type Entry { line: Int, first: Text, second: Text, score: Score, retired: Side? }
   claim @first != @second

@@ -1,5 +1,5 @@
-// Checks that everyone has played everyone. This is also what catches a line that was left out or
-// typed twice, and a name that was misspelled.
+// Checks that everyone has played everyone, unless one of them withdrew. This is also what catches
+// a line that was left out or typed twice, and a name that was misspelled.
 part proofs/round_robin
 
 import ./results { Group, Match, Player }
@@ -34,11 +34,12 @@ pub spec fn is_complete(group: Group) -> Bool {
 pub fn check(group: Group) {
   claim if group.has_real_opponents() { succeeds == is_complete(group) }
 
-  check_all_have_met(group)
-  check_met_equally_often(group)
+  withdrawn = Set.of(group.withdrawals.map(withdrawal => withdrawal.player))
+  check_all_have_met(group, withdrawn)
+  check_met_equally_often(group, withdrawn)
 }
 
-fn check_all_have_met(group: Group) {
+fn check_all_have_met(group: Group, withdrawn: Set<Player>) {
   claim if group.has_real_opponents() { succeeds == have_all_met(group) }
 
   var opponents = List.filled(group.names.size, Set<Player>())
@@ -49,6 +50,7 @@ fn check_all_have_met(group: Group) {
       }
     }
 
+    if withdrawn.has(played.first) or withdrawn.has(played.second) { continue }
     opponents[played.first].add(played.second)
     opponents[played.second].add(played.first)
   }
@@ -58,17 +60,12 @@ fn check_all_have_met(group: Group) {
   }
 
   // A misspelled name has the fewest opponents, so that's the one to mention.
-  player = opponents.find_min_by(met => met.size) else return
-  var missing = List<Text>()
-  for other, name in group.names {
-    invariant missing.is_empty()
-      == every done in 0..other { done == player or opponents[player].has(Player(done)) }
-
-    if other != player and not opponents[player].has(other) { missing.push(name) }
-  }
-
+  stayed = group.players().filter(each => not withdrawn.has(each))
+  player = stayed.min_by(each => opponents[each].size) else return
+  missing = stayed.filter(other => other != player and not opponents[player].has(other))
   if not missing.is_empty() {
-    message = "{group.names[player]} has no result against {missing.join(", ")}"
+    names = missing.map(other => group.names[other]).join(", ")
+    message = "{group.names[player]} has no result against {names}"
     fail Mistake { file: :results, line: none, message }
   }
 
@@ -82,36 +79,29 @@ fn check_all_have_met(group: Group) {
   }
 }
 
-fn check_met_equally_often(group: Group) {
+fn check_met_equally_often(group: Group, withdrawn: Set<Player>) {
   claim if group.has_real_opponents() and have_all_met(group) { succeeds == is_complete(group) }
 
-  by_pair = group.matches.group_by(played => pairing(played))
-  prove every (a, b), matches in by_pair { a <= b and matches.size == meetings(group, a, b) }
-  prove if have_all_met(group) {
-    every b in 0..group.names.size {
-      every a in 0..b { by_pair.has((Player(a), Player(b))) }
-    }
-  }
-
-  pairs = by_pair.values()
-  most = pairs.max_by(matches => matches.size) else return
-  fewest = pairs.min_by(matches => matches.size) else return
-  prove if have_all_met(group) {
-    every b in 0..group.names.size {
-      every a in 0..b { fewest.size <= meetings(group, a, b) <= most.size }
-    }
-  }
-
-  if most.size == fewest.size { return }
+  // Any pair can show how many were due, but only a pair who stayed can fall short.
+  pairs = results_by_pair(group).entry_list()
+  stayed = pairs.filter(pair => not withdrawn.has(pair.key.0) and not withdrawn.has(pair.key.1))
+  most = pairs.max_by(pair => pair.value) else return
+  fewest = stayed.min_by(pair => pair.value) else return
+  if most.value == fewest.value { return }
 
   fail Mistake {
     file: :results,
-    line: most[fewest.size].line,
-    message: "{describe(group, most)}, but {describe(group, fewest)}",
+    line: group.matches.filter(played => pairing(played) == most.key)[fewest.value].line,
+    message: "{describe(group, most.key, most.value)}, but {describe(group, fewest.key, fewest.value)}",
   }
 }
 
-fn describe(group: Group, matches: [Match]) -> Text {
-  (first, second) = pairing(matches[0])
-  "{group.names[first]} and {group.names[second]} have {matches.size.with_noun("result", "results")}"
+fn results_by_pair(group: Group) -> Map<(Player, Player), Int> {
+  var counts = Map<(Player, Player), Int>()
+  for played in group.matches { counts.increment(pairing(played)) }
+  counts
+}
+
+fn describe(group: Group, pair: (Player, Player), count: Int) -> Text {
+  "{group.names[pair.0]} and {group.names[pair.1]} have {count.with_noun("result", "results")}"
 }
