@@ -1,7 +1,7 @@
-// The conditions on a retirement's rule, such as `games_won + games_lost = 0`.
+// The conditions on a retirement's or a withdrawal's rule, such as `games_won + games_lost = 0`.
 import ./formula { Definition, Formula }
 import ./source { Line }
-import ./statistics { Counted, Outcome }
+import ./statistics { Counted, Outcome, as_counted }
 
 pub data Condition { left: Formula, relation: Relation, right: Formula }
 
@@ -29,11 +29,11 @@ pub fn read(edit line: Line, definitions: [Definition]) -> Condition {
 
 pub spec type Truth = holds | does_not_hold | undefined | needs_points
 
-// What a condition comes to for one match. The left side is worked out first.
-pub spec fn Condition.truth(self, definitions: [Definition], stood: Counted) -> Truth {
-  :known(left) = @left.worth(definitions, [stood]) else return :needs_points
+// What a condition comes to for some of a player's matches. The left side is worked out first.
+spec fn Condition.truth(self, definitions: [Definition], stood: [Counted]) -> Truth {
+  :known(left) = @left.worth(definitions, stood) else return :needs_points
   a = left else return :undefined
-  :known(right) = @right.worth(definitions, [stood]) else return :needs_points
+  :known(right) = @right.worth(definitions, stood) else return :needs_points
   b = right else return :undefined
   is_true = match @relation {
     :at_most => not a.exceeds(b)
@@ -47,20 +47,46 @@ pub spec fn Condition.truth(self, definitions: [Definition], stood: Counted) -> 
   if is_true { :holds } else { :does_not_hold }
 }
 
-// Returns none if either side is undefined for this match.
-pub fn Condition.holds(self, definitions: [Definition], outcome: Outcome) -> Bool? {
-  spec meant = @truth(definitions, outcome.counted())
+// A rule's conditions are tried from left to right, and the first that doesn't hold decides.
+pub spec fn truth_of_all(
+  conditions: [Condition],
+  definitions: [Definition],
+  stood: [Counted],
+) -> Truth {
+  at = conditions.find_where(each => each.truth(definitions, stood) is not :holds)
+    else return :holds
+  conditions[at].truth(definitions, stood)
+}
+
+// Returns none if it comes to a condition that's undefined.
+pub fn all_hold(conditions: [Condition], definitions: [Definition], stood: [Outcome]) -> Bool? {
+  spec meant = truth_of_all(conditions, definitions, as_counted(stood))
   claim if fails { meant is :needs_points }
-  claim if succeeds {
-    meant == match result {
-      none => :undefined
-      some(true) => :holds
-      some(false) => :does_not_hold
-    }
+  claim if succeeds { meant == truth_of(result) }
+
+  for condition in conditions {
+    if not try condition.holds(definitions, stood) { return false }
   }
 
-  left = try @left.evaluate(definitions, [outcome])
-  right = try @right.evaluate(definitions, [outcome])
+  true
+}
+
+spec fn truth_of(answer: Bool?) -> Truth {
+  match answer {
+    none => :undefined
+    some(true) => :holds
+    some(false) => :does_not_hold
+  }
+}
+
+// Returns none if either side is undefined for these matches.
+fn Condition.holds(self, definitions: [Definition], stood: [Outcome]) -> Bool? {
+  spec meant = @truth(definitions, as_counted(stood))
+  claim if fails { meant is :needs_points }
+  claim if succeeds { meant == truth_of(result) }
+
+  left = try @left.evaluate(definitions, stood)
+  right = try @right.evaluate(definitions, stood)
   if right.is_above(left) { return @relation.if_less }
   if left.is_above(right) { @relation.if_greater } else { @relation.if_same }
 }

@@ -142,13 +142,11 @@ fn covers(written: Rules, rule: RetirementRule, played: Match) -> Bool {
   }
 
   stood = for_first_player(played, :retired, played.score.tally())
-  rule.conditions.all(condition => {
-    holds = condition.holds(written.definitions, stood) catch statistics.MissingPoints(_) {
-      fail uncovered(played, :needs_points(rule.line))
-    }
+  holds = condition.all_hold(rule.conditions, written.definitions, [stood]) catch _ {
+    fail uncovered(played, :needs_points(rule.line))
+  }
 
-    holds else fail uncovered(played, :undefined(rule.line))
-  })
+  holds else fail uncovered(played, :undefined(rule.line))
 }
 
 fn uncovered(played: Match, reason: Reason) -> Uncovered {

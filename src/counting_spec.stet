@@ -1,12 +1,9 @@
 // What a match has to count as, in the terms that claims use. None of this is run.
 part of counting
 
-// A rule's conditions are tried from left to right, and the first that doesn't hold decides.
 spec fn coverage(written: Rules, rule: RetirementRule, stood: View) -> Truth {
   seen = counted_as(stood, :retired, stood.score.tally)
-  at = rule.conditions.find_where(each => each.truth(written.definitions, seen) is not :holds)
-    else return :holds
-  rule.conditions[at].truth(written.definitions, seen)
+  condition.truth_of_all(rule.conditions, written.definitions, [seen])
 }
 
 spec type Ruling = void | counts_as(ExactTally) | refused(Reason)
