@@ -12,6 +12,7 @@ import ./rules { Criterion, Rules }
 import ./source { Mistake }
 import ./statistics { MissingPoints }
 import ./value { Value }
+import ./withdrawal { Field }
 
 pub fn run(rules_text: Str, results_text: Str) -> Text {
   // What's printed is the standings that the chain gives, by figures that are worked out afresh for
@@ -21,8 +22,9 @@ pub fn run(rules_text: Str, results_text: Str) -> Text {
       and results.parse(results_text) returns group
       and fits_format(written, group)
       and round_robin.is_complete(group)
-      and counting.are_countable(written, group.matches)
-      and shows_standings_of(result, written, group)
+      and withdrawal.apply(written, group) returns field
+      and counting.are_countable(written, field.matches)
+      and shows_standings_of(result, written, group.names, field)
   }
 
   // Files that can be read are only refused for one of these reasons.
@@ -31,8 +33,9 @@ pub fn run(rules_text: Str, results_text: Str) -> Text {
       and results.parse(results_text) returns group {
     not fits_format(written, group)
       or not round_robin.is_complete(group)
-      or not counting.are_countable(written, group.matches)
-      or cannot_be_ranked(written, group)
+      or withdrawal.apply(written, group) fails _
+      or withdrawal.apply(written, group) returns field
+        and (not counting.are_countable(written, field.matches) or cannot_be_ranked(written, field))
   }
 
   // If a score can't have been played, the mistake has the line of the first, whatever else is
@@ -51,20 +54,18 @@ pub fn run(rules_text: Str, results_text: Str) -> Text {
       and results.parse(results_text) returns group
       and fits_format(written, group)
       and round_robin.is_complete(group)
-      and not counting.are_countable(written, group.matches) {
-    points_to_retirement(mistake, written, group)
+      and withdrawal.apply(written, group) returns field
+      and not counting.are_countable(written, field.matches) {
+    points_to_retirement(mistake, written, field)
   }
 
   written = rules.parse(rules_text)
   group = results.parse(results_text)
   if written.format_line is some(given) { playable.check(given.format, group.matches) }
   round_robin.check(group)
-  if group.withdrawals.first() is some(left) {
-    message = "{group.names[left.player]} withdrew, and no rule says how to count this withdrawal"
-    fail Mistake { file: :results, line: left.line, message }
-  }
-
-  report.standings(written, group.names, rank(written, group, count_matches(written, group)))
+  field = withdrawal.apply(written, group)
+  standings = rank(written, group, field, count_matches(written, group, field))
+  report.standings(written, group.names, field.fates, standings)
 }
 
 // The order of the results, and of the two names in a match, never changes the standings: if one
@@ -82,8 +83,10 @@ pub proof fn order_is_ignored(rules_text: Str, one: Str, another: Str) {
       and results.parse(one) returns a
       and results.parse(another) returns b
       and a.has_same_results(b)
-      and run(rules_text, one) returns output {
-    same_output(output, written, a, written, b)
+      and run(rules_text, one) returns output
+      and withdrawal.apply(written, a) returns a_field
+      and withdrawal.apply(written, b) returns b_field {
+    same_output(output, a.names, written, a_field, written, b_field)
   }
 }
 
@@ -105,17 +108,19 @@ pub proof fn format_only_refuses(one: Str, another: Str, results_text: Str) {
       and rules.parse(another) returns b
       and a.differs_only_in_format(b)
       and results.parse(results_text) returns group
-      and run(one, results_text) returns output {
-    same_output(output, a, group, b, group)
+      and run(one, results_text) returns output
+      and withdrawal.apply(a, group) returns a_field
+      and withdrawal.apply(b, group) returns b_field {
+    same_output(output, group.names, a, a_field, b, b_field)
   }
 }
 
-fn count_matches(written: Rules, group: Group) -> Crosstable {
-  claim succeeds == counting.are_countable(written, group.matches)
-  claim if fails Mistake(mistake) { points_to_retirement(mistake, written, group) }
-  claim if succeeds { result.holds(counting.all_counted(written, group.matches)) }
+fn count_matches(written: Rules, group: Group, field: Field) -> Crosstable {
+  claim succeeds == counting.are_countable(written, field.matches)
+  claim if fails Mistake(mistake) { points_to_retirement(mistake, written, field) }
+  claim if succeeds { result.holds(counting.all_counted(written, field.matches)) }
 
-  Crosstable.new(counting.outcomes(written, group.matches)) catch e {
+  Crosstable.new(counting.outcomes(written, field.matches)) catch e {
     problem = match e.reason {
       :no_rule => "no rule says how to count this match"
       :undefined(line) => "the condition on line {line} of the rules is undefined for this match"
@@ -132,13 +137,13 @@ fn count_matches(written: Rules, group: Group) -> Crosstable {
   }
 }
 
-fn rank(written: Rules, group: Group, played: Crosstable) -> List<Standing> {
-  proved require played.holds(counting.all_counted(written, group.matches))
-  claim if succeeds { are_standings_of(result, written, group) }
-  claim if fails { cannot_be_ranked(written, group) }
+fn rank(written: Rules, group: Group, field: Field, played: Crosstable) -> List<Standing> {
+  proved require played.holds(counting.all_counted(written, field.matches))
+  claim if succeeds { are_standings_of(result, written, field) }
+  claim if fails { cannot_be_ranked(written, field) }
 
-  rank_everyone(written, group, (criterion, player, tied) => {
-    figure_in(written, group, played, criterion, player, tied)
+  rank_everyone(written, field, (criterion, player, tied) => {
+    figure_in(written, group, field, played, criterion, player, tied)
   }) catch ranking.Incomparable(e) {
     message = "this is undefined (as 0 / 0 is) for {group.names[e.player]}, but not for all of "
       + "{report.list_players(group.names, e.tied)}; use 'else' to say what it's worth"
@@ -149,17 +154,17 @@ fn rank(written: Rules, group: Group, played: Crosstable) -> List<Standing> {
 // This is apart from `rank` so that the proof has a name for the closure.
 fn rank_everyone<E>(
   written: Rules,
-  group: Group,
+  field: Field,
   figure: fn(Criterion, Player, [Player]) -> Value? fails E,
 ) -> List<Standing> {
-  spec is_true = gives_true_figures(written, group, figure)
-  claim if is_true and succeeds { are_standings_of(result, written, group) }
-  claim if is_true and fails { cannot_be_ranked(written, group) }
+  spec is_true = gives_true_figures(written, field, figure)
+  claim if is_true and succeeds { are_standings_of(result, written, field) }
+  claim if is_true and fails { cannot_be_ranked(written, field) }
 
-  everyone = group.players()
+  everyone = field.ranked()
   proof if is_true {
     ranking.same_answer(written.chain, everyone, figure, (criterion, player, tied) => {
-      true_figure(written, group, criterion, player, tied)
+      true_figure(written, field, criterion, player, tied)
     })
   }
 
@@ -169,12 +174,13 @@ fn rank_everyone<E>(
 fn figure_in(
   written: Rules,
   group: Group,
+  field: Field,
   played: Crosstable,
   criterion: Criterion,
   player: Player,
   tied: [Player],
 ) -> Value? {
-  spec matches = counting.all_counted(written, group.matches)
+  spec matches = counting.all_counted(written, field.matches)
   spec meant = crosstable.worth_in_tie(matches, written.definitions, criterion, player, tied)
   claim if played.holds(matches) and succeeds { identical(meant, :known(result)) }
   claim if played.holds(matches) and fails { meant is :needs_points }

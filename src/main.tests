@@ -250,6 +250,50 @@ test "a withdrawal that the rules don't cover is pointed to, even if no match wa
     """)
 }
 
+const by_wins = "rank by highest matches_won\nthen by highest games_won\n"
+const strike_out = by_wins + "on withdrawal: strike out"
+
+test "a struck-out player's matches count for nobody, and they're in no tie" with scenarios {
+  rules = "rank by highest games_won when 2 tied\n" + "on withdrawal: strike out"
+  expect run_with(rules, "Al vs Ben: 2-3\nAl withdrew\nBen vs Cy: 1-3\nCy vs Al: 0-1, Cy retired")
+    == printed("""
+      Place  Player         Settled by                     Figure  Tie
+      1      Cy             highest games_won when 2 tied  3       everyone
+      2      Ben            highest games_won when 2 tied  1       everyone
+      -      Al (withdrew)  struck out
+      """)
+}
+
+test "striking out may leave one player, or none" with scenarios {
+  results = "Cy withdrew\nAna vs Ben: 3-0\nBen vs Cy: 1-0, Cy retired\nAna withdrew"
+  expect run_with(strike_out, results) == printed("""
+    Place  Player          Settled by            Figure  Tie
+    1      Ben             the only player left
+    -      Ana (withdrew)  struck out
+    -      Cy (withdrew)   struck out
+    """)
+  expect run_with(strike_out, results + "\nBen withdrew") == printed("""
+    Place  Player          Settled by  Figure  Tie
+    -      Ana (withdrew)  struck out
+    -      Ben (withdrew)  struck out
+    -      Cy (withdrew)   struck out
+    """)
+}
+
+test "a withdrawal doesn't excuse those who stayed, whatever the rules say" with scenarios {
+  results = "Ana vs Ben: 3-0\nAna vs Cy: 3-0\nAna vs Dee: 3-0\nDee withdrew"
+  expect run_with(each(strike_out, by_wins), results)
+    == stopped("results: Ben has no result against Cy")
+}
+
+test "a struck-out player's scores are still checked" with scenarios {
+  results = "Ana vs Ben: 3-0\nCy withdrew\nAna vs Cy: 31-1"
+  expect run_with("matches are to 3 games\n" + strike_out, results) == stopped("""
+    results:3: the games score 31-1 can't be reached; a match ends as soon as a player has won 3 games
+      3 | Ana vs Cy: 31-1
+    """)
+}
+
 test "a mistake names its file, and its line if it has one" with scenarios {
   expect run_with("\u{feff}# Ours\r\n\r\nrank by most games_won\r\n", circle) == stopped("""
     rules:3: expected 'highest' or 'lowest', but found 'most'

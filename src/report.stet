@@ -2,18 +2,33 @@
 import unicode
 import ./ranking { Standing }
 import ./results { Player }
-import ./rules { Rules }
+import ./rules { Fate, Rules }
 
-pub fn standings(written: Rules, names: [Text], ranked: [Standing]) -> Text {
+// `fates` has an item for each name, which is none if that player stayed.
+pub fn standings(written: Rules, names: [Text], fates: [Fate?], ranked: [Standing]) -> Text {
+  labels = List.filled_by(names.size, player => {
+    if fates[player] is none { names[player] } else { "{names[player]} (withdrew)" }
+  })
+
   var rows: List<List<Text>> = [["Place", "Player", "Settled by", "Figure", "Tie"]]
-  for standing in ranked { rows.push(row(written, names, standing)) }
+  if ranked is [only] {
+    rows.push(["1", labels[only.player], "the only player left"])
+  } else {
+    for standing in ranked {
+      is_everyone = standing.last_tie.size == ranked.size
+      tie = if is_everyone { "everyone" } else { list_players(names, standing.last_tie) }
+      rows.push(row(written, standing, labels[standing.player], tie))
+    }
+  }
+
+  for player, fate in fates {
+    if fate is some(:struck_out) { rows.push(["-", labels[player], "struck out"]) }
+  }
+
   unicode.format_table(rows, [])
 }
 
-fn row(written: Rules, names: [Text], standing: Standing) -> List<Text> {
-  name = names[standing.player]
-  is_everyone = standing.last_tie.size == names.size
-  tie = if is_everyone { "everyone" } else { list_players(names, standing.last_tie) }
+fn row(written: Rules, standing: Standing, name: Str, tie: Str) -> List<Text> {
   decision = standing.settled_by
     else return ["{standing.place}=", name, "tied: no criterion separates them", "", tie]
   ["{standing.place}", name, written.chain[decision.criterion].label, decision.figure.text(), tie]

@@ -7,6 +7,7 @@
 //     then by highest game_ratio
 //     on retirement when games_won + games_lost = 0: void
 //     on retirement: keep the score
+//     on withdrawal: strike out
 import ./condition { Condition }
 import ./formula { Definition, Formula }
 import ./match_format { Format }
@@ -19,6 +20,7 @@ pub data Rules {
   definitions: List<Definition> = [],
   chain: List<Criterion> = [],
   retirements: List<RetirementRule> = [],
+  withdrawals: List<WithdrawalRule> = [],
 }
 
 // The format that every match was played in.
@@ -40,6 +42,11 @@ pub type Scope = whole_group | among_tied
 
 // It covers a retirement if all of its conditions hold.
 pub data RetirementRule { line: Int, conditions: List<Condition>, treatment: Treatment }
+
+pub data WithdrawalRule { line: Int, fate: Fate }
+
+// What becomes of a player who withdrew.
+pub type Fate = | struck_out
 
 pub spec fn Rules.differs_only_in_format(self, other: Rules) -> Bool {
   identical(other, Rules { ..self, format_line: other.format_line })
@@ -79,12 +86,7 @@ fn Rules.read_statement(edit self, edit line: Line) {
     line.expect_keywords("by")
     @chain.push(read_criterion(edit line, @definitions))
   } else if line.eat_keyword("on") {
-    line.expect_keywords("retirement")
-    if @retirements.last() is some(above) and above.conditions.is_empty() {
-      fail line.mistake("this would never apply, since line {above.line} covers every retirement")
-    }
-
-    @retirements.push(read_retirement_rule(edit line, @definitions))
+    @read_rule(edit line)
   } else if line.eat_keyword("matches") {
     line.expect_keywords("are to")
     if @format_line is some(above) {
@@ -93,7 +95,27 @@ fn Rules.read_statement(edit self, edit line: Line) {
 
     @format_line = FormatLine { line: line.number, format: match_format.read(edit line) }
   } else {
-    fail line.expected("'matches are to', 'let', '{link} by' or 'on retirement'")
+    fail line.expected("'matches are to', 'let', '{link} by', 'on retirement' or 'on withdrawal'")
+  }
+}
+
+// Reads what follows `on`.
+fn Rules.read_rule(edit self, edit line: Line) {
+  if line.eat_keyword("retirement") {
+    if @retirements.last() is some(above) and above.conditions.is_empty() {
+      fail line.mistake("this would never apply, since line {above.line} covers every retirement")
+    }
+
+    @retirements.push(read_retirement_rule(edit line, @definitions))
+  } else if line.eat_keyword("withdrawal") {
+    if @withdrawals.last() is some(above) {
+      fail line.mistake("this would never apply, since line {above.line} covers every withdrawal")
+    }
+
+    line.expect_symbol(":")
+    @withdrawals.push(WithdrawalRule { line: line.number, fate: read_fate(edit line) })
+  } else {
+    fail line.expected("'retirement' or 'withdrawal'")
   }
 }
 
@@ -118,6 +140,11 @@ fn read_retirement_rule(edit line: Line, definitions: [Definition]) -> Retiremen
   line.expect_symbol(":")
   treatment = retirement.read_treatment(edit line)
   RetirementRule { line: line.number, conditions, treatment }
+}
+
+fn read_fate(edit line: Line) -> Fate {
+  line.expect_keywords("strike out")
+  :struck_out
 }
 
 fn read_criterion(edit line: Line, definitions: [Definition]) -> Criterion {

@@ -35,9 +35,11 @@ test "a chain is read in order, with the referee's words as its labels" {
 test "a chain starts once, with 'rank by'" {
   expect mistake_in("let a = 1") == "0: there's no 'rank by' line"
   expect mistake_in("then by highest 1")
-    == "1: expected 'matches are to', 'let', 'rank by' or 'on retirement', but found 'then'"
+    == "1: expected 'matches are to', 'let', 'rank by', 'on retirement' or 'on withdrawal', "
+      + "but found 'then'"
   expect mistake_in("rank by highest 1\nrank by highest 2")
-    == "2: expected 'matches are to', 'let', 'then by' or 'on retirement', but found 'rank'"
+    == "2: expected 'matches are to', 'let', 'then by', 'on retirement' or 'on withdrawal', "
+      + "but found 'rank'"
 }
 
 test "mistakes in a criterion are explained" {
@@ -62,6 +64,14 @@ test "mistakes in a retirement's rule are explained" {
     == "1: expected =, !=, <, <=, > or >=, but found ':'"
   expect mistake_in("on retirement: void\non retirement: keep the score")
     == "2: this would never apply, since line 1 covers every retirement"
+}
+
+test "mistakes in a withdrawal's rule are explained" {
+  expect mistake_in("on injury: void")
+    == "1: expected 'retirement' or 'withdrawal', but found 'injury:'"
+  expect mistake_in("on withdrawal: strike") == "1: expected 'out', but the line ends"
+  expect mistake_in("on withdrawal: strike out\non retirement: void\non withdrawal: strike out")
+    == "3: this would never apply, since line 1 covers every withdrawal"
 }
 
 test "a format line has three forms, and may be anywhere" {

@@ -1,24 +1,25 @@
 // The lemma behind `order_is_ignored` and `format_only_refuses`.
 part of interpreter
 
-proof fn same_output(output: Text, a_rules: Rules, a: Group, b_rules: Rules, b: Group) {
-  require a.is_well_formed(), b.is_well_formed(), a.has_same_results(b)
+proof fn same_output(
+  output: Text,
+  names: [Text],
+  a_rules: Rules,
+  a: Field,
+  b_rules: Rules,
+  b: Field,
+) {
+  require identical(a.fates, b.fates)
+  require is_permutation(results.all_views(a.matches), results.all_views(b.matches))
   require a_rules.differs_only_in_format(b_rules)
-  require round_robin.is_complete(a), counting.are_countable(a_rules, a.matches)
-  require shows_standings_of(output, a_rules, a)
-  claim round_robin.is_complete(b) and counting.are_countable(b_rules, b.matches)
-  claim fits_format(b_rules, a) == fits_format(b_rules, b)
+  require counting.are_countable(a_rules, a.matches)
+  require shows_standings_of(output, a_rules, names, a)
+  claim counting.are_countable(b_rules, b.matches)
   claim not cannot_be_ranked(b_rules, b)
   claim every other: Text {
-    if shows_standings_of(other, b_rules, b) { other == output }
+    if shows_standings_of(other, b_rules, names, b) { other == output }
   }
 
-  results.same_numbers(a, b)
-  if b_rules.format_line is some(given) {
-    playable.order_is_ignored(given.format, a.matches, b.matches)
-  }
-
-  round_robin.order_is_ignored(a, b)
   counting.order_is_ignored(a_rules, a.matches, b.matches)
   prove every standings: List<Standing> {
     if are_standings_of(standings, a_rules, a) {
@@ -38,7 +39,7 @@ proof fn same_output(output: Text, a_rules: Rules, a: Group, b_rules: Rules, b: 
   }
 }
 
-proof fn same_figures(a_rules: Rules, a: Group, b_rules: Rules, b: Group) {
+proof fn same_figures(a_rules: Rules, a: Field, b_rules: Rules, b: Field) {
   spec first = counting.all_counted(a_rules, a.matches)
   spec second = counting.all_counted(b_rules, b.matches)
 
