@@ -9,7 +9,7 @@ import ./score { ExactTally, Tally }
 import ./statistics { Counted, Outcome, Verdict, as_counted }
 
 // The rules don't say how to count the retirement on this line.
-pub data Uncovered { line: Int, player: Player, reason: Reason }
+pub data Uncovered { line: Int, player: Player, opponent: Player, reason: Reason }
 
 pub type Reason =
   | no_rule
@@ -150,7 +150,7 @@ fn covers(written: Rules, rule: RetirementRule, played: Match) -> Bool {
 }
 
 fn uncovered(played: Match, reason: Reason) -> Uncovered {
-  Uncovered { line: played.line, player: played.first, reason }
+  Uncovered { line: played.line, player: played.first, opponent: played.second, reason }
 }
 
 fn for_first_player(played: Match, verdict: Verdict, tally: Tally) -> Outcome {

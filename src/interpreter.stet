@@ -129,10 +129,16 @@ fn count_matches(written: Rules, group: Group, field: Field) -> Crosstable {
         "by line {line} of the rules, the match or its last game was already over"
     }
 
+    event = if group.withdrawal_on(e.line) is none {
+      "retired"
+    } else {
+      "withdrew, so the missed match against {group.names[e.opponent]} is a retirement"
+    }
+
     fail Mistake {
       file: :results,
       line: e.line,
-      message: "{group.names[e.player]} retired, and {problem}",
+      message: "{group.names[e.player]} {event}, and {problem}",
     }
   }
 }
@@ -186,13 +192,27 @@ fn figure_in(
   claim if played.holds(matches) and fails { meant is :needs_points }
 
   played.figure(written.definitions, criterion, player, tied) catch MissingPoints(missing) {
-    fail lacks_points(group, criterion, missing.line)
+    fail lacks_points(group, field, criterion, player, missing)
   }
 }
 
-fn lacks_points(group: Group, criterion: Criterion, line: Int) -> Mistake {
-  var message = "'{criterion.label}' needs the points of this match, and they aren't given"
-  if group.matches.any(played => played.line == line and played.retired is not none) {
+fn lacks_points(
+  group: Group,
+  field: Field,
+  criterion: Criterion,
+  player: Player,
+  missing: MissingPoints,
+) -> Mistake {
+  line = missing.line
+  which = if group.withdrawal_on(line) is some(left) {
+    opponent = if player == left.player { missing.opponent } else { player }
+    "{group.names[left.player]}'s missed match against {group.names[opponent]}"
+  } else {
+    "this match"
+  }
+
+  var message = "'{criterion.label}' needs the points of {which}, and they aren't given"
+  if field.matches.any(played => played.line == line and played.retired is not none) {
     message.add(" (check the rule for its retirement too)")
   }
 

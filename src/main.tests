@@ -294,6 +294,53 @@ test "a struck-out player's scores are still checked" with scenarios {
     """)
 }
 
+const walkovers = by_wins + "on withdrawal: walkovers\n"
+
+test "each missed match is a walkover, unless both players withdrew" with scenarios {
+  results = "Ana vs Ben: 3-1\nBen vs Ana: 3-2\nCy vs Ana: 3-0\nCy withdrew\nBo withdrew"
+  expect run_with(walkovers + "on retirement: award 3-0", results) == printed("""
+    Place  Player         Settled by           Figure  Tie
+    1      Ben            highest matches_won  5       everyone
+    2      Ana            highest matches_won  4       everyone
+    3      Cy (withdrew)  highest matches_won  1       everyone
+    4      Bo (withdrew)  highest matches_won  0       everyone
+    """)
+}
+
+test "a withdrawal is marked in the Player column only" with scenarios {
+  results = "Ana vs Ben: 1-0\nAna vs Cy: 1-0\nBen withdrew\nCy withdrew"
+  expect run_with(walkovers, results) == printed("""
+    Place  Player          Settled by                         Figure  Tie
+    1      Ana             highest matches_won                2       everyone
+    2=     Ben (withdrew)  tied: no criterion separates them          Ben, Cy
+    2=     Cy (withdrew)   tied: no criterion separates them          Ben, Cy
+    """)
+}
+
+test "a walkover that can't be counted is on the withdrew line, and names the opponent"
+    with scenarios {
+  expect run_with(walkovers, "Ana vs Ben: 3-0\nCy withdrew\nAna vs Cy: 3-1") == stopped("""
+    results:2: Cy withdrew, so the missed match against Ben is a retirement, and no rule says how to count this match
+      2 | Cy withdrew
+    """)
+}
+
+test "the earliest retirement is reported, whether its match was played or missed" with scenarios {
+  (played, missed) = ("Ana vs Ben: 1-0, Ben retired", "Cy withdrew")
+  expect run_with(walkovers, "{played}\n{missed}").stderr.starts_with("results:1: Ben retired")
+  expect run_with(walkovers, "{missed}\n{played}").stderr.starts_with("results:1: Cy withdrew")
+}
+
+test "a walkover that lacks points names the opponent, whoever's figure needs them" with scenarios {
+  rules = "rank by highest points_won\non retirement: award 1-0\non withdrawal: walkovers"
+  name = each("Al", "Zoe")
+  results = "Ben vs Cy: 1-0 (11-3)\n{name} withdrew\n{name} vs Ben: 1-0 (11-5)"
+  expect run_with(rules, results) == stopped("""
+    results:2: 'highest points_won' needs the points of {name}'s missed match against Cy, and they aren't given (check the rule for its retirement too)
+      2 | {name} withdrew
+    """)
+}
+
 test "a mistake names its file, and its line if it has one" with scenarios {
   expect run_with("\u{feff}# Ours\r\n\r\nrank by most games_won\r\n", circle) == stopped("""
     rules:3: expected 'highest' or 'lowest', but found 'most'

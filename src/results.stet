@@ -77,6 +77,10 @@ pub data Group { names: List<Text>, matches: List<Match>, withdrawals: List<With
 
 pub fn Group.players(self) -> List<Player> { List.filled_by(@names.size, player => Player(player)) }
 
+pub fn Group.withdrawal_on(self, line: Int) -> Withdrawal? {
+  @withdrawals.first_where(withdrawal => withdrawal.line == line)
+}
+
 pub spec fn Group.has_withdrawn(self, player: Int) -> Bool {
   any withdrawal in @withdrawals { withdrawal.player == player }
 }

@@ -96,6 +96,22 @@ fn check_met_equally_often(group: Group, withdrawn: Set<Player>) {
   }
 }
 
+// How often each pair met, and how often they were due to.
+pub type Schedule { players: List<Player>, met: Map<(Player, Player), Int>, due: Int }
+
+pub fn Schedule.new(group: Group) -> Schedule {
+  met = results_by_pair(group)
+  Schedule { players: group.players(), met, due: met.values().max() else 0 }
+}
+
+// Returns the opponent in each match that a player missed, in alphabetical order.
+pub fn Schedule.missed_by(self, player: Player) -> List<Player> {
+  @players.filter(opponent => opponent != player).flat_map(opponent => {
+    met = @met.get((min(player, opponent), max(player, opponent))) else 0
+    List.filled(@due - met, opponent)
+  })
+}
+
 fn results_by_pair(group: Group) -> Map<(Player, Player), Int> {
   var counts = Map<(Player, Player), Int>()
   for played in group.matches { counts.increment(pairing(played)) }

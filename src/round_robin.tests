@@ -42,3 +42,9 @@ test "the pair with the most results says how many were due, even if one of them
   expect mistake_in("Dee vs Cy: 1-0\n{three}Dee vs Ben: 1-0\nBen vs Dee: 1-0\nDee withdrew")
     == "6: Ben and Dee have 2 results, but Ana and Ben have 1 result"
 }
+
+test "a player missed whatever they fall short by, against each opponent" {
+  group = results.parse(three.repeat(2) + "Dee vs Ana: 1-0\nAna vs Dee: 1-0\nBen vs Dee: 1-0")
+  expect Schedule.new(group).missed_by(3) == [1, 2, 2]
+  expect Schedule.new(group).missed_by(0) == []
+}

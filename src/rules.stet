@@ -46,7 +46,9 @@ pub data RetirementRule { line: Int, conditions: List<Condition>, treatment: Tre
 pub data WithdrawalRule { line: Int, fate: Fate }
 
 // What becomes of a player who withdrew.
-pub type Fate = | struck_out
+pub type Fate =
+  | struck_out  // none of their matches counts
+  | walkovers   // they retire at 0-0 from each match that they missed
 
 pub spec fn Rules.differs_only_in_format(self, other: Rules) -> Bool {
   identical(other, Rules { ..self, format_line: other.format_line })
@@ -143,7 +145,9 @@ fn read_retirement_rule(edit line: Line, definitions: [Definition]) -> Retiremen
 }
 
 fn read_fate(edit line: Line) -> Fate {
-  line.expect_keywords("strike out")
+  if line.eat_keyword("walkovers") { return :walkovers }
+  if not line.eat_keyword("strike") { fail line.expected("'strike out' or 'walkovers'") }
+  line.expect_keywords("out")
   :struck_out
 }
 

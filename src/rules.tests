@@ -69,6 +69,8 @@ test "mistakes in a retirement's rule are explained" {
 test "mistakes in a withdrawal's rule are explained" {
   expect mistake_in("on injury: void")
     == "1: expected 'retirement' or 'withdrawal', but found 'injury:'"
+  expect mistake_in("on withdrawal: void")
+    == "1: expected 'strike out' or 'walkovers', but found 'void'"
   expect mistake_in("on withdrawal: strike") == "1: expected 'out', but the line ends"
   expect mistake_in("on withdrawal: strike out\non retirement: void\non withdrawal: strike out")
     == "3: this would never apply, since line 1 covers every withdrawal"

@@ -57,11 +57,14 @@ pub spec fn meaning(statistic: Statistic, matches: [Counted]) -> Int? {
   }
 }
 
-// Points were asked for, and the match on this line doesn't give them.
-pub data MissingPoints { line: Int }
+// Points were asked for, and the match on this line doesn't give them. The opponent tells apart
+// the missed matches that share a `withdrew` line.
+pub data MissingPoints { line: Int, opponent: Player }
 
 pub spec fn MissingPoints.is_among(self, outcomes: [Outcome]) -> Bool {
-  any outcome in outcomes { outcome.line == @line and outcome.points is none }
+  any outcome in outcomes {
+    outcome.line == @line and outcome.opponent == @opponent and outcome.points is none
+  }
 }
 
 fn one_if(condition: Bool) -> Int {
@@ -98,7 +101,8 @@ pub fn total(statistic: Statistic, outcomes: [Outcome]) -> i128 {
 
   var sum: i128 = 0
   for outcome in outcomes {
-    amount = outcome.amount(statistic) else fail MissingPoints { line: outcome.line }
+    amount = outcome.amount(statistic)
+      else fail MissingPoints { line: outcome.line, opponent: outcome.opponent }
     sum += amount
   }
 
