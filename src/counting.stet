@@ -90,6 +90,26 @@ fn count(written: Rules, played: Match) -> List<Outcome> {
   [outcome, opposite(outcome)]
 }
 
+// Returns two outcomes for each match, before any rule is applied. Whoever retired lost.
+pub fn as_they_stood(matches: [Match]) -> List<Outcome> {
+  matches.flat_map(played => as_it_stood(played))
+}
+
+fn as_it_stood(played: Match) -> List<Outcome> {
+  outcome = match played.retired {
+    none => count_finished(played)
+    some(:first) => as_retired(played)
+    some(:second) => as_retired(played.flipped())
+  }
+
+  [outcome, opposite(outcome)]
+}
+
+// The match as it stood for its first player, who retired.
+pub fn as_retired(played: Match) -> Outcome {
+  for_first_player(played, :retired, played.score.tally())
+}
+
 fn count_finished(played: Match) -> Outcome {
   games = played.score.games
   verdict: Verdict = if games.won > games.lost {
@@ -141,8 +161,7 @@ fn covers(written: Rules, rule: RetirementRule, played: Match) -> Bool {
         or meant is :needs_points and stop.reason == :needs_points(rule.line))
   }
 
-  stood = for_first_player(played, :retired, played.score.tally())
-  holds = condition.all_hold(rule.conditions, written.definitions, [stood]) catch _ {
+  holds = condition.all_hold(rule.conditions, written.definitions, [as_retired(played)]) catch _ {
     fail uncovered(played, :needs_points(rule.line))
   }
 

@@ -50,6 +50,10 @@ pub fn Crosstable.new(outcomes: [Outcome]) -> Crosstable {
   Crosstable { by_player: outcomes.group_by(outcome => outcome.player) }
 }
 
+pub fn Crosstable.outcomes_of(self, player: Player) -> List<Outcome> {
+  @in_scope(:whole_group, player, [])
+}
+
 // Nothing is cached, so a head-to-head figure is always for the players who are tied now.
 pub fn Crosstable.figure(
   self,

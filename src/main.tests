@@ -341,6 +341,57 @@ test "a walkover that lacks points names the opponent, whoever's figure needs th
     """)
 }
 
+const badminton = """
+  matches are to 2 games of 21 points, win by 2
+  rank by highest matches_won
+  then by highest matches_won among tied when 2 tied
+  then by highest games_won - games_lost
+  then by highest points_won - points_lost
+  on retirement: play out to 2 games of 21 points, win by 2
+  on withdrawal when 2 * retirements > matches_played: strike out
+  on withdrawal: walkovers
+  """
+
+test "a condition strikes out a player who finished less than half of their matches"
+    with scenarios {
+  results = "Ana vs Ben: 2-1\nBen vs Cy: 2-0\nCy vs Ana: 2-1\nDee vs Ben: 2-0\nDee withdrew"
+  expect run_with(badminton, results) == printed("""
+    Place  Player          Settled by                      Figure  Tie
+    1      Ben             highest games_won - games_lost  1       everyone
+    2      Ana             highest games_won - games_lost  0       everyone
+    3      Cy              highest games_won - games_lost  -1      everyone
+    -      Dee (withdrew)  struck out
+    """)
+}
+
+test "under the same rules, a player who finished more gives a walkover that's played out"
+    with scenarios {
+  results = """
+    Dee withdrew
+    Ana vs Ben: 2-0 (21-10, 21-10)
+    Ben vs Cy: 2-0 (21-15, 21-15)
+    Cy vs Ana: 2-0 (21-19, 21-19)
+    Ana vs Dee: 2-0 (21-18, 21-18)
+    Dee vs Ben: 0-2 (12-21, 12-21)
+    """
+  expect run_with(badminton, results) == printed("""
+    Place  Player          Settled by                        Figure  Tie
+    1      Cy              highest points_won - points_lost  34      Ana, Ben, Cy
+    2      Ana             highest points_won - points_lost  24      Ana, Ben, Cy
+    3      Ben             highest points_won - points_lost  8       Ana, Ben, Cy
+    4      Dee (withdrew)  highest matches_won               0       everyone
+    """)
+}
+
+test "a withdrawal that no condition covers is reported ahead of a retirement" with scenarios {
+  rules = by_wins + "on withdrawal when 2 * retirements > matches_played: strike out"
+  results = "Ana vs Ben: 1-0, Ben retired\nAna vs Cy: 3-0\nCy withdrew\nBen vs Cy: 3-1"
+  expect run_with(rules, results) == stopped("""
+    results:3: Cy withdrew, and no rule says how to count this withdrawal
+      3 | Cy withdrew
+    """)
+}
+
 test "a mistake names its file, and its line if it has one" with scenarios {
   expect run_with("\u{feff}# Ours\r\n\r\nrank by most games_won\r\n", circle) == stopped("""
     rules:3: expected 'highest' or 'lowest', but found 'most'

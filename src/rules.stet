@@ -7,7 +7,8 @@
 //     then by highest game_ratio
 //     on retirement when games_won + games_lost = 0: void
 //     on retirement: keep the score
-//     on withdrawal: strike out
+//     on withdrawal when 2 * retirements > matches_played: strike out
+//     on withdrawal: walkovers
 import ./condition { Condition }
 import ./formula { Definition, Formula }
 import ./match_format { Format }
@@ -43,7 +44,8 @@ pub type Scope = whole_group | among_tied
 // It covers a retirement if all of its conditions hold.
 pub data RetirementRule { line: Int, conditions: List<Condition>, treatment: Treatment }
 
-pub data WithdrawalRule { line: Int, fate: Fate }
+// It covers a withdrawal if all of its conditions hold.
+pub data WithdrawalRule { line: Int, conditions: List<Condition>, fate: Fate }
 
 // What becomes of a player who withdrew.
 pub type Fate =
@@ -108,14 +110,16 @@ fn Rules.read_rule(edit self, edit line: Line) {
       fail line.mistake("this would never apply, since line {above.line} covers every retirement")
     }
 
-    @retirements.push(read_retirement_rule(edit line, @definitions))
+    conditions = read_conditions(edit line, @definitions)
+    treatment = retirement.read_treatment(edit line)
+    @retirements.push(RetirementRule { line: line.number, conditions, treatment })
   } else if line.eat_keyword("withdrawal") {
-    if @withdrawals.last() is some(above) {
+    if @withdrawals.last() is some(above) and above.conditions.is_empty() {
       fail line.mistake("this would never apply, since line {above.line} covers every withdrawal")
     }
 
-    line.expect_symbol(":")
-    @withdrawals.push(WithdrawalRule { line: line.number, fate: read_fate(edit line) })
+    conditions = read_conditions(edit line, @definitions)
+    @withdrawals.push(WithdrawalRule { line: line.number, conditions, fate: read_fate(edit line) })
   } else {
     fail line.expected("'retirement' or 'withdrawal'")
   }
@@ -133,15 +137,15 @@ fn Rules.check_formats_agree(self) {
   }
 }
 
-fn read_retirement_rule(edit line: Line, definitions: [Definition]) -> RetirementRule {
+// Reads up to and including the colon.
+fn read_conditions(edit line: Line, definitions: [Definition]) -> List<Condition> {
   var conditions = List<Condition>()
   while line.eat_keyword(if conditions.is_empty() { "when" } else { "and" }) {
     conditions.push(condition.read(edit line, definitions))
   }
 
   line.expect_symbol(":")
-  treatment = retirement.read_treatment(edit line)
-  RetirementRule { line: line.number, conditions, treatment }
+  conditions
 }
 
 fn read_fate(edit line: Line) -> Fate {

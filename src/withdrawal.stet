@@ -1,9 +1,13 @@
 // Decides what becomes of each player who withdrew, and so which players and matches count.
+import ./condition
+import ./counting
+import ./crosstable { Crosstable }
 import ./results { Group, Match, Player, Withdrawal }
 import ./round_robin { Schedule }
-import ./rules { Fate, Rules }
+import ./rules { Fate, Rules, WithdrawalRule }
 import ./score { Pair, Score }
 import ./source { Mistake }
+import ./statistics { Outcome }
 
 // A group once its withdrawals have been counted.
 pub data Field {
@@ -23,7 +27,10 @@ pub fn apply(written: Rules, group: Group) -> Field {
   if group.withdrawals.is_empty() { return Field { fates, matches: group.matches } }
 
   schedule = Schedule.new(group)
-  for left in group.withdrawals { fates[left.player] = decide(written, group, left) }
+  stood = Crosstable.new(counting.as_they_stood(group.matches))
+  for left in group.withdrawals {
+    fates[left.player] = decide(written, group, left, record_of(left, stood, schedule))
+  }
 
   matches = group.matches.filter(played => {
     not is_struck_out(fates, played.first) and not is_struck_out(fates, played.second)
@@ -49,9 +56,32 @@ fn missed_match(left: Withdrawal, opponent: Player) -> Match {
 
 fn is_struck_out(fates: [Fate?], player: Player) -> Bool { fates[player] is some(:struck_out) }
 
-fn decide(written: Rules, group: Group, left: Withdrawal) -> Fate {
-  written.withdrawals.first()?.fate
+// All of a player's matches, played or missed, before any rule or other withdrawal is applied.
+fn record_of(left: Withdrawal, stood: Crosstable, schedule: Schedule) -> List<Outcome> {
+  missed = schedule.missed_by(left.player).map(opponent => missed_match(left, opponent))
+  stood.outcomes_of(left.player) + missed.map(each => counting.as_retired(each))
+}
+
+fn decide(written: Rules, group: Group, left: Withdrawal, record: [Outcome]) -> Fate {
+  rule = written.withdrawals.first_where(rule => covers(written, rule, group, left, record))
     else fail uncovered(group, left, "no rule says how to count this withdrawal")
+  rule.fate
+}
+
+// A condition that can't be worked out stops the run, as a retirement's does.
+fn covers(
+  written: Rules,
+  rule: WithdrawalRule,
+  group: Group,
+  left: Withdrawal,
+  record: [Outcome],
+) -> Bool {
+  subject = "the condition on line {rule.line} of the rules"
+  holds = condition.all_hold(rule.conditions, written.definitions, record) catch missing {
+    fail uncovered(group, left, "{subject} needs the points of the match on line {missing.line}")
+  }
+
+  holds else fail uncovered(group, left, "{subject} is undefined for their matches")
 }
 
 fn uncovered(group: Group, left: Withdrawal, problem: Str) -> Mistake {
