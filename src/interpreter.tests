@@ -12,6 +12,8 @@ data Played {
   unfinished: Tally?,
   has_points: Bool,  // whether the results list those points
   quitter: Text,     // "" if the match was finished
+  line: Int = 0,     // set by `Event.lines`
+  is_missed: Bool = false,
 }
 
 table Measure | text: Str {
@@ -51,7 +53,29 @@ table Treatment | text: Str {
 
 data Policy { when: When, treatment: Treatment }
 
-data Event { players: List<Text>, matches: List<Played>, chain: List<Link>, policies: List<Policy> }
+table Proviso       | text: Str {
+  always            | ""
+  mostly_unfinished | " when 2 * retirements > matches_played"
+  lost_most         | " when matches_won > 0 and matches_lost > matches_won"
+  outscored         | " when points_won < points_lost"
+  took_more_games   | " when games_won / games_lost > 1"
+}
+
+data Ruling { when: Proviso, strikes_out: Bool }
+
+// `position` is where the `withdrew` line is put among the lines so far.
+data Leaver { name: Text, position: Int }
+
+data Event {
+  players: List<Text>,
+  matches: List<Played>,
+  chain: List<Link>,
+  policies: List<Policy>,
+  leavers: List<Leaver> = [],
+  rulings: List<Ruling> = [],
+}
+
+type Entry = played(Played) | withdrew(Text)
 
 fn Tally.swapped(self) -> Tally { Tally { own: @other, other: @own } }
 
@@ -87,13 +111,34 @@ fn Link.text(self) -> Text {
 fn Event.rules_text(self) -> Text {
   chain = @chain.map(link => link.text()).join("\nthen by ")
   policies = @policies.map(policy => "on retirement{policy.when.text}: {policy.treatment.text}")
-  "{definitions}\nrank by {chain}\n{policies.join("\n")}"
+  rulings = @rulings.map(ruling => {
+    "on withdrawal{ruling.when.text}: {if ruling.strikes_out { "strike out" } else { "walkovers" }}"
+  })
+
+  "{definitions}\nrank by {chain}\n{(policies + rulings).join("\n")}"
 }
 
 fn link_line(position: Int) -> Int { definitions.lines().size + 1 + position }
 fn Event.policy_line(self, position: Int) -> Int { link_line(@chain.size) + position }
 
-fn Event.results_text(self) -> Text { @matches.map(played => played.text()).join("\n") }
+fn Event.lines(self) -> List<Entry> {
+  var entries = @matches.map(played => Entry.played(played))
+  for leaver in @leavers { entries.insert(leaver.position, :withdrew(leaver.name)) }
+  for at, edit entry in entries {
+    if edit entry is :played(played) { played.line = at + 1 }
+  }
+
+  entries
+}
+
+fn Event.results_text(self) -> Text {
+  texts = @lines().map(entry => match entry {
+    :played(played) => played.text()
+    :withdrew(name) => "{name} withdrew"
+  })
+
+  texts.join("\n")
+}
 
 fn random_match(edit rng: random.Rng, a: Str, b: Str, most_games: Int) -> Played {
   var games = List<Tally>()
@@ -148,6 +193,152 @@ fn Event.shuffle(edit self, edit rng: random.Rng) {
   for edit played in @matches {
     if rng.below(2) == 0 { played = played.swapped() }
   }
+
+  rng.shuffle(edit @leavers)
+  for at, edit leaver in @leavers { leaver.position = rng.below(@matches.size + at + 1) }
+}
+
+// Some players leave, and miss some of their matches. Now and then another result is lost too.
+fn Event.add_withdrawals(edit self, edit rng: random.Rng) {
+  rarity = 1 + rng.below(5)
+  for name in @players {
+    if rng.below(rarity) == 0 { @leavers.push(Leaver { name, position: 0 }) }
+  }
+
+  var kept = copy @matches[..1]
+  for played in @matches[1..] {
+    is_excused = @has_left(played.a) or @has_left(played.b)
+    if rng.below(if is_excused { 3 } else { 60 }) > 0 { kept.push(played) }
+  }
+
+  @matches = kept
+  @players = @players.filter(name => @has_left(name) or not @matches_of(name).is_empty())
+  for _ in 0..rng.below(3) {
+    when = Proviso.all[1 + rng.below(Proviso.all.size - 1)]
+    @rulings.push(Ruling { when, strikes_out: rng.below(2) == 0 })
+  }
+
+  if rng.below(8) > 0 {
+    @rulings.push(Ruling { when: :always, strikes_out: rng.below(2) == 0 })
+  }
+
+  @shuffle(edit rng)
+}
+
+fn Event.has_left(self, name: Str) -> Bool { @leavers.any(leaver => leaver.name == name) }
+
+fn Event.listed(self) -> List<Played> {
+  @lines().filter_map(entry => if entry is :played(played) { some(played) } else { none })
+}
+
+// A player's results, each with that player named first.
+fn Event.matches_of(self, name: Str) -> List<Played> {
+  own = @listed().filter(played => played.a == name or played.b == name)
+  own.map(played => if played.a == name { played } else { played.swapped() })
+}
+
+fn Event.meetings(self, a: Str, b: Str) -> Int {
+  @matches.count(played => played.a == a and played.b == b or played.a == b and played.b == a)
+}
+
+fn Event.due(self) -> Int {
+  @matches.map(played => @meetings(played.a, played.b)).max() else panic("there's a match")
+}
+
+fn Event.check_is_complete(self) {
+  stayed = @players.filter(name => not @has_left(name))
+  unmet = stayed.map(a => stayed.filter(b => a != b and @meetings(a, b) == 0))
+  if unmet.find_max_by(names => names.size) is some(at) and not unmet[at].is_empty() {
+    message = "{stayed[at]} has no result against {unmet[at].join(", ")}"
+    fail Mistake { file: :results, line: none, message }
+  }
+
+  among_stayed = @matches.filter(played => stayed.has(played.a) and stayed.has(played.b))
+  fewest = among_stayed.min_by(played => @meetings(played.a, played.b)) else return
+  most = @matches.max_by(played => @meetings(played.a, played.b)) else return
+  count = @meetings(fewest.a, fewest.b)
+  if count == @due() { return }
+
+  extra = @matches_of(most.a).filter(played => played.b == most.b)[count]
+  message = "{[most.a, most.b].sorted().join(" and ")} have {@due()} results, but "
+    + "{[fewest.a, fewest.b].sorted().join(" and ")} have {count.with_noun("result", "results")}"
+  fail Mistake { file: :results, line: extra.line, message }
+}
+
+fn Event.missed_by(self, name: Str, line: Int) -> List<Played> {
+  var missed = List<Played>()
+  for b in @players.filter(other => other != name) {
+    for _ in @meetings(name, b)..@due() {
+      unfinished = Tally { own: 0, other: 0 }
+      missed.push(Played {
+        a: name,
+        b,
+        games: [],
+        unfinished,
+        has_points: true,
+        quitter: name,
+        line,
+        is_missed: true,
+      })
+    }
+  }
+
+  missed
+}
+
+// `record` is all of the player's matches, with them named first.
+fn Proviso.holds(self, record: [Played], rule_line: Int) -> Bool {
+  condition = "the condition on line {rule_line} of the rules"
+  games = games_score(record.flat_map(played => played.games))
+  points = record.flat_map(played => played.all_games())
+  quits = record.count(played => played.quitter == played.a)
+  finished = record.filter(played => played.quitter == "").map(played => games_score(played.games))
+  wins = record.count(played => played.quitter == played.b)
+    + finished.count(each => each.own > each.other)
+  losses = quits + finished.count(each => each.own < each.other)
+  if self is :outscored and record.first_where(played => not played.has_points) is some(played) {
+    fail Uncountable { problem: "{condition} needs the points of the match on line {played.line}" }
+  }
+
+  match self {
+    :always => true
+    :mostly_unfinished => quits > record.size - quits
+    :lost_most => 0 < wins < losses
+    :outscored => points.sum(game => game.own - game.other) < 0
+    :took_more_games if games.own + games.other > 0 => games.own > games.other
+    :took_more_games => fail Uncountable { problem: "{condition} is undefined for their matches" }
+  }
+}
+
+fn Event.strikes_out(self, record: [Played]) -> Bool {
+  for at, ruling in @rulings {
+    if ruling.when.holds(record, @policy_line(@policies.size + at)) { return ruling.strikes_out }
+  }
+
+  fail Uncountable { problem: "no rule says how to count this withdrawal" }
+}
+
+// Returns the event with just the players who are ranked, and the matches that count for them.
+fn Event.after_withdrawals(self) -> Event {
+  @check_is_complete()
+  var players = copy @players, matches = List<Played>()
+  for at, entry in @lines() {
+    match entry {
+      :played(played) => matches.push(played)
+      :withdrew(name) => {
+        missed = @missed_by(name, at + 1)
+        is_struck_out = @strikes_out(@matches_of(name) + missed) catch e {
+          fail Mistake { file: :results, line: at + 1, message: "{name} withdrew, and {e.problem}" }
+        }
+
+        if is_struck_out { players.retain(other => other != name) }
+        matches.append(missed.filter(played => not @has_left(played.b)))
+      }
+    }
+  }
+
+  matches.retain(played => players.has(played.a) and players.has(played.b))
+  Event { ..self, players, matches }
 }
 
 // The rules don't say how to count a retirement.
@@ -233,21 +424,28 @@ fn Ratio.text(self) -> Text {
   "{@top / common}/{@bottom / common} ({thousandths / 1000}.{(thousandths % 1000).zero_pad(3)})"
 }
 
-fn points_mistake(link: Link, played: Played, line: Int) -> Mistake {
+fn points_mistake(link: Link, played: Played) -> Mistake {
   hint = if played.quitter == "" { "" } else { " (check the rule for its retirement too)" }
-  message = "'{link.text()}' needs the points of this match, and they aren't given{hint}"
-  Mistake { file: :results, line, message }
+  opponent = if played.quitter == played.a { played.b } else { played.a }
+  which = if played.is_missed {
+    "{played.quitter}'s missed match against {opponent}"
+  } else {
+    "this match"
+  }
+
+  message = "'{link.text()}' needs the points of {which}, and they aren't given{hint}"
+  Mistake { file: :results, line: played.line, message }
 }
 
 fn Event.figure(self, link: Link, player: Str, tied: [Text]) -> Ratio? {
   var wins = 0, draws = 0, losses = 0, quits = 0, games = List<Tally>(), points = List<Tally>()
-  for at, listed in @matches {
+  for listed in @matches {
     if listed.a != player and listed.b != player { continue }
     counted = (@counted(listed) catch _ { panic("retirements are checked first") }) else continue
     played = if counted.a == player { counted } else { counted.swapped() }
     if link.among_tied and not tied.has(played.b) { continue }
     if link.measure is :point_lead | :point_ratio and not played.has_points {
-      fail points_mistake(link, played, at + 1)
+      fail points_mistake(link, played)
     }
 
     score = games_score(played.games)
@@ -337,10 +535,20 @@ fn Event.row(self, player: Str) -> Row {
   }
 }
 
-fn Row.text(self) -> Text {
+fn Row.text(self, name: Str) -> Text {
   (link, figure) =
-    @settled_by else return "{@place}=|{@player}|tied: no criterion separates them|{@tie}"
-  "{@place}|{@player}|{link.text()}|{figure.text()}|{@tie}"
+    @settled_by else return "{@place}=|{name}|tied: no criterion separates them|{@tie}"
+  "{@place}|{name}|{link.text()}|{figure.text()}|{@tie}"
+}
+
+fn Event.standings(self, rows: [Row]) -> List<Text> {
+  ranked = rows.map(row => {
+    name = if @has_left(row.player) { "{row.player} (withdrew)" } else { row.player }
+    if rows.size == 1 { "1|{name}|the only player left" } else { row.text(name) }
+  })
+
+  struck_out = @players.filter(name => not rows.any(row => row.player == name))
+  ranked + struck_out.map(name => "-|{name} (withdrew)|struck out")
 }
 
 // Drops the heading, and puts a bar between the cells that aren't empty.
@@ -350,18 +558,22 @@ fn columns(output: Str) -> List<Text> {
   })
 }
 
-// Fails with the first retirement that can't be counted, or else with the highest tie's problem.
+// Fails with an incomplete group, or else the first withdrawal and then the first retirement that
+// can't be counted, or else with the highest tie's problem.
 fn Event.rows(self) -> List<Row> {
-  for at, played in @matches {
+  left = @after_withdrawals()
+  for played in left.matches {
     _ = @counted(played) catch e {
-      message = "{played.quitter} retired, and {e.problem}"
-      fail Mistake { file: :results, line: at + 1, message }
+      missed = "withdrew, so the missed match against {played.b} is a retirement"
+      message =
+        "{played.quitter} {if played.is_missed { missed } else { "retired" }}, and {e.problem}"
+      fail Mistake { file: :results, line: played.line, message }
     }
   }
 
   var rows = List<Row>(), stops = List<Stop>()
-  for player in @players {
-    rows.push(@row(player)) catch stop { stops.push(stop) }
+  for player in left.players {
+    rows.push(left.row(player)) catch stop { stops.push(stop) }
   }
 
   if stops.min_by(stop => stop.place) is some(stop) { fail stop.mistake }
@@ -379,6 +591,18 @@ const refusals: List<Text> = [
   "but not for all of",
 ]
 
+// The same, for those that need a withdrawal or a lost result.
+const withdrawal_refusals: List<Text> = [
+  "has no result against",
+  "results, but",
+  "how to count this withdrawal",
+  "is undefined for their matches",
+  "needs the points of the match on line",
+  "is a retirement, and no rule says",
+  "is a retirement, and the condition",
+  "'s missed match against",
+]
+
 // Runs an event in two orders, checks both against the model, and says what came up in it.
 fn check(event: Event, edit rng: random.Rng) -> Set<Text> {
   var shuffled = copy event
@@ -389,14 +613,19 @@ fn check(event: Event, edit rng: random.Rng) -> Set<Text> {
 
     // If there are several problems, the order may decide which is mentioned.
     expect run(event.rules_text(), shuffled.results_text()) fails Mistake { .. }
-    return Set.of(refusals.filter(words => mistake.message.contains(words)))
+    return Set.of((refusals + withdrawal_refusals).filter(words => mistake.message.contains(words)))
   }
 
   output = run(event.rules_text(), event.results_text())
-  expect columns(output) == rows.map(row => row.text())
+  expect columns(output) == event.standings(rows)
   expect run(event.rules_text(), shuffled.results_text()) == output
 
   var seen = Set<Text>()
+  if rows.size < event.players.size { seen.add("struck out, leaving {min(rows.size, 2)}") }
+  if rows.any(row => event.has_left(row.player)) {
+    seen.add(if rows.size < event.players.size { "both fates" } else { "walkovers" })
+  }
+
   has_retirement = event.matches.any(played => played.quitter != "")
   for row in rows {
     if row.needed_restart { seen.add("restart") }
@@ -434,10 +663,27 @@ test "standings match the model's, whatever order the results are in" {
   expect kinds.filter(kind => (seen.get(kind) else 0) < 30) == []
 }
 
-// Unlike the test above, this one tries new groups under `stet test --for`.
+test "standings match the model's when players withdraw, whatever order the lines are in" {
+  var rng = random.new(2027), seen = Map<Text, Int>()
+  for _ in 0..10_000 {
+    var event = random_event(edit rng)
+    event.add_withdrawals(edit rng)
+    for kind in check(event, edit rng) { seen.increment(kind) }
+  }
+
+  var kinds: List<Text> = ["walkovers", "both fates", "restart", "shared", "when 2 tied"]
+  for ranked in 0..3 { kinds.push("struck out, leaving {ranked}") }
+  kinds.extend(withdrawal_refusals)
+  expect kinds.filter(kind => (seen.get(kind) else 0) < 30) == []
+}
+
+// Unlike the tests above, this one tries new groups under `stet test --for`.
 test "standings match the model's for any seed" (seed: u64) {
   var rng = random.new(seed)
-  _ = check(random_event(edit rng), edit rng)
+  var event = random_event(edit rng)
+  _ = check(event, edit rng)
+  event.add_withdrawals(edit rng)
+  _ = check(event, edit rng)
 }
 
 // How a group's matches were played. Its format line may leave out the points and the lead.
@@ -559,7 +805,7 @@ test "a format line refuses the first score that can't have been played, and cha
     }
 
     expect run(strict, results_text) == output
-    expect columns(output) == event.rows().map(row => row.text())
+    expect columns(output) == event.standings(event.rows())
     ranked += 1
   }
 

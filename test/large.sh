@@ -26,6 +26,26 @@ echo 'matches are to 3 games of 11 points, win by 2' >> rules
 "$PROGRAM" rules with_points > out
 expect_ladder_order 1000
 
+# The last 500 players withdraw, after meeting only the first 250. The rules strike them all out, or
+# count 125,000 walkovers.
+awk 'substr($1, 2) + 0 <= 500 || substr($3, 2) + 0 <= 250' results > fewer
+awk 'BEGIN { for (i = 501; i <= 1000; i++) print "P" i " withdrew" }' >> fewer
+cat > rules <<'END'
+rank by highest matches_won
+on retirement: award 1-0
+on withdrawal when 2 * retirements > matches_played: strike out
+END
+"$PROGRAM" rules fewer > all
+test "$(grep -c '^- .*(withdrew) *struck out$' all)" = 500
+grep -v 'struck out$' all > out
+expect_ladder_order 500
+
+sed 's/strike out/walkovers/' rules > lenient
+"$PROGRAM" lenient fewer > all
+test "$(grep -c '^501= .*(withdrew) *tied' all)" = 500
+grep -v '(withdrew)' all > out
+expect_ladder_order 500
+
 # The most restarts there can be: this criterion only ever picks out the one unbeaten player.
 ladder 300 > results
 echo 'rank by highest 0 / matches_lost else 1 among tied' > rules
