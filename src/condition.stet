@@ -90,3 +90,18 @@ fn Condition.holds(self, definitions: [Definition], stood: [Outcome]) -> Bool? {
   if right.is_above(left) { return @relation.if_less }
   if left.is_above(right) { @relation.if_greater } else { @relation.if_same }
 }
+
+pub proof fn order_is_ignored(
+  conditions: [Condition],
+  definitions: [Definition],
+  a: [Counted],
+  b: [Counted],
+) {
+  require is_permutation(a, b)
+  claim truth_of_all(conditions, definitions, a) == truth_of_all(conditions, definitions, b)
+
+  prove every each in conditions { each.truth(definitions, a) == each.truth(definitions, b) } by {
+    formula.order_is_ignored(each.left, definitions, a, b)
+    formula.order_is_ignored(each.right, definitions, a, b)
+  }
+}

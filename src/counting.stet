@@ -92,10 +92,14 @@ fn count(written: Rules, played: Match) -> List<Outcome> {
 
 // Returns two outcomes for each match, before any rule is applied. Whoever retired lost.
 pub fn as_they_stood(matches: [Match]) -> List<Outcome> {
+  claim as_counted(result) == all_unruled(matches)
+
   matches.flat_map(played => as_it_stood(played))
 }
 
 fn as_it_stood(played: Match) -> List<Outcome> {
+  claim as_counted(result) == played.views().map(view => unruled(view))
+
   outcome = match played.retired {
     none => count_finished(played)
     some(:first) => as_retired(played)
@@ -107,6 +111,8 @@ fn as_it_stood(played: Match) -> List<Outcome> {
 
 // The match as it stood for its first player, who retired.
 pub fn as_retired(played: Match) -> Outcome {
+  claim result.counted() == counted_as(played.view(), :retired, played.view().score.tally)
+
   for_first_player(played, :retired, played.score.tally())
 }
 
@@ -127,7 +133,7 @@ fn count_finished(played: Match) -> Outcome {
 fn count_retirement(written: Rules, played: Match) -> Outcome? {
   spec meant = ruling(written, played.view())
   claim if fails Uncovered(stop) {
-    meant == :refused(stop.reason) and stop.line == played.line and stop.player == played.first
+    meant == :refused(stop.reason) and stop == uncovered(played, stop.reason)
   }
 
   claim if succeeds and result is none { meant is :void }
@@ -155,8 +161,7 @@ fn covers(written: Rules, rule: RetirementRule, played: Match) -> Bool {
   }
 
   claim if fails Uncovered(stop) {
-    stop.line == played.line
-      and stop.player == played.first
+    stop == uncovered(played, stop.reason)
       and (meant is :undefined and stop.reason == :undefined(rule.line)
         or meant is :needs_points and stop.reason == :needs_points(rule.line))
   }

@@ -27,6 +27,24 @@ spec fn counted_as(view: View, verdict: Verdict, tally: ExactTally) -> Counted {
   Counted { player: view.player, opponent: view.opponent, verdict, tally }
 }
 
+// A match before any rule is applied.
+pub spec fn unruled(view: View) -> Counted {
+  games = view.score.tally.games
+  verdict: Verdict = match view.ending {
+    :player_retired => :retired
+    :opponent_retired => :won
+    :finished if games.won > games.lost => :won
+    :finished if games.won < games.lost => :lost
+    :finished => :drawn
+  }
+
+  counted_as(view, verdict, view.score.tally)
+}
+
+pub spec fn all_unruled(matches: [Match]) -> [Counted] {
+  results.all_views(matches).map(view => unruled(view))
+}
+
 // What a match counts as for one of its players. The list is empty if it doesn't count.
 spec fn counted(written: Rules, view: View) -> [Counted] {
   games = view.score.tally.games

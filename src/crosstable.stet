@@ -51,6 +51,8 @@ pub fn Crosstable.new(outcomes: [Outcome]) -> Crosstable {
 }
 
 pub fn Crosstable.outcomes_of(self, player: Player) -> List<Outcome> {
+  claim result == @row(player)
+
   @in_scope(:whole_group, player, [])
 }
 

@@ -23,6 +23,8 @@ pub fn run(rules_text: Str, results_text: Str) -> Text {
       and fits_format(written, group)
       and round_robin.is_complete(group)
       and withdrawal.apply(written, group) returns field
+      and field.is_for(written, group)
+      and withdrawal.are_countable(written, group)
       and counting.are_countable(written, field.matches)
       and shows_standings_of(result, written, group.names, field)
   }
@@ -33,7 +35,7 @@ pub fn run(rules_text: Str, results_text: Str) -> Text {
       and results.parse(results_text) returns group {
     not fits_format(written, group)
       or not round_robin.is_complete(group)
-      or withdrawal.apply(written, group) fails _
+      or not withdrawal.are_countable(written, group)
       or withdrawal.apply(written, group) returns field
         and (not counting.are_countable(written, field.matches) or cannot_be_ranked(written, field))
   }
@@ -46,6 +48,16 @@ pub fn run(rules_text: Str, results_text: Str) -> Text {
       and not fits_format(written, group) {
     written.format_line is some(given)
       and playable.points_to_first(mistake, given.format, group.matches)
+  }
+
+  // If the rules can't count a withdrawal, the mistake has the line of the first.
+  claim if fails Mistake(mistake)
+      and rules.parse(rules_text) returns written
+      and results.parse(results_text) returns group
+      and fits_format(written, group)
+      and round_robin.is_complete(group)
+      and not withdrawal.are_countable(written, group) {
+    withdrawal.points_to_first(mistake, written, group)
   }
 
   // If the rules can't count a retirement, the mistake has the line of the first such match.
@@ -68,8 +80,8 @@ pub fn run(rules_text: Str, results_text: Str) -> Text {
   report.standings(written, group.names, field.fates, standings)
 }
 
-// The order of the results, and of the two names in a match, never changes the standings: if one
-// file gives standings, the other isn't refused, and gives the same text.
+// The order of the results and withdrawals, and of the two names in a match, never changes the
+// standings: if one file gives standings, the other isn't refused, and gives the same text.
 pub proof fn order_is_ignored(rules_text: Str, one: Str, another: Str) {
   claim if results.parse(one) returns a
       and results.parse(another) returns b
@@ -84,9 +96,17 @@ pub proof fn order_is_ignored(rules_text: Str, one: Str, another: Str) {
       and results.parse(another) returns b
       and a.has_same_results(b)
       and run(rules_text, one) returns output
-      and withdrawal.apply(written, a) returns a_field
-      and withdrawal.apply(written, b) returns b_field {
-    same_output(output, a.names, written, a_field, written, b_field)
+      and withdrawal.apply(written, a) returns a_field {
+    results.same_numbers(a, b)
+    if written.format_line is some(given) {
+      playable.order_is_ignored(given.format, a.matches, b.matches)
+    }
+
+    round_robin.order_is_ignored(a, b)
+    withdrawal.order_is_ignored(written, a, written, b)
+    if withdrawal.apply(written, b) returns b_field {
+      same_output(output, a.names, written, a_field, written, b_field)
+    }
   }
 }
 
@@ -109,9 +129,11 @@ pub proof fn format_only_refuses(one: Str, another: Str, results_text: Str) {
       and a.differs_only_in_format(b)
       and results.parse(results_text) returns group
       and run(one, results_text) returns output
-      and withdrawal.apply(a, group) returns a_field
-      and withdrawal.apply(b, group) returns b_field {
-    same_output(output, group.names, a, a_field, b, b_field)
+      and withdrawal.apply(a, group) returns a_field {
+    withdrawal.order_is_ignored(a, group, b, group)
+    if withdrawal.apply(b, group) returns b_field {
+      same_output(output, group.names, a, a_field, b, b_field)
+    }
   }
 }
 

@@ -7,9 +7,8 @@ spec fn fits_format(written: Rules, group: Group) -> Bool {
 }
 
 spec fn players_of(field: Field) -> [Player] {
-  range_list(0, field.fates.size)
-    .map(number => Player(number))
-    .filter(player => field.fates[player] is not some(:struck_out))
+  results.players_below(field.fates.size)
+    .filter(player => withdrawal.is_ranked(field.fates, player))
 }
 
 // A player's figure in a tie, worked out afresh from the matches that count.

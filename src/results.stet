@@ -75,11 +75,23 @@ pub data Withdrawal { line: Int, player: Player }
 // The names are in alphabetical order, so a player's number doesn't depend on the file's order.
 pub data Group { names: List<Text>, matches: List<Match>, withdrawals: List<Withdrawal> }
 
-pub fn Group.players(self) -> List<Player> { List.filled_by(@names.size, player => Player(player)) }
+pub spec fn players_below(count: Size) -> [Player] {
+  claim result.size == count and every at, player in result { player == at }
+
+  range_list(0, count).map(number => Player(number))
+}
+
+pub fn players(count: Size) -> List<Player> {
+  claim result == players_below(count)
+
+  List.filled_by(count, player => Player(player))
+}
 
 pub fn Group.withdrawal_on(self, line: Int) -> Withdrawal? {
   @withdrawals.first_where(withdrawal => withdrawal.line == line)
 }
+
+pub spec fn Group.leavers(self) -> [Player] { @withdrawals.map(withdrawal => withdrawal.player) }
 
 pub spec fn Group.has_withdrawn(self, player: Int) -> Bool {
   any withdrawal in @withdrawals { withdrawal.player == player }
@@ -90,12 +102,18 @@ type Entry { line: Int, first: Text, second: Text, score: Score, retired: Side? 
   claim @first != @second
   claim @score.exact().is_consistent()
 
-// The names are just those of the matches, once each and in order, and nobody plays themselves.
+// The names are just those of the matches and the withdrawals, once each and in order. Nobody plays
+// themselves, or withdraws twice.
 pub spec fn Group.is_well_formed(self) -> Bool {
   @names.strictly_sorted((a, b) => is_listed_before(a, b))
     and @has_real_opponents()
+    and every withdrawal in @withdrawals { withdrawal.player < @names.size }
+    and every j in 0..@withdrawals.size {
+      every i in 0..j { @withdrawals[i].player != @withdrawals[j].player }
+    }
     and every player in 0..@names.size {
-      any played in @matches { played.first == player or played.second == player }
+      @has_withdrawn(player)
+        or any played in @matches { played.first == player or played.second == player }
     }
 }
 
@@ -109,9 +127,18 @@ pub spec fn have_consistent_scores(matches: [Match]) -> Bool {
   every played in matches { played.score.exact().is_consistent() }
 }
 
-// Whether two groups have the same matches, in any order and with either player named first.
+// Whether two groups have the same matches and withdrawals, in any order and with either player
+// named first.
 pub spec fn Group.has_same_results(self, other: Group) -> Bool {
   is_permutation(@named_views(), other.named_views())
+    and is_permutation(@named_leavers(), other.named_leavers())
+}
+
+// The same, by the players' numbers.
+pub spec fn Group.has_same_numbers(self, other: Group) -> Bool {
+  identical(@names, other.names)
+    and is_permutation(all_views(@matches), all_views(other.matches))
+    and is_permutation(@leavers(), other.leavers())
 }
 
 // That does let a match move to any line, and have its names the other way around.
@@ -125,6 +152,8 @@ spec data NamedView { player: Text?, opponent: Text?, score: ExactScore, ending:
 spec fn Group.named_views(self) -> [NamedView] {
   all_views(@matches).map(view => named(view, @names))
 }
+
+spec fn Group.named_leavers(self) -> [Text?] { @leavers().map(player => @names.get(player)) }
 
 spec fn named(view: View, names: [Text]) -> NamedView {
   NamedView {
@@ -228,6 +257,12 @@ fn number_players(entries: [Entry], leavers: Map<Text, Int>) -> Group {
       and played.retired == entries[at].retired
   }
 
+  // So is each withdrawal.
+  claim result.withdrawals.size == leavers.size
+  claim every left in result.withdrawals {
+    result.names.get(left.player) is some(name) and leavers.get(name) == left.line
+  }
+
   names = names_in(entries, leavers.keys())
   var numbers = Map<Text, Player>()
   for player, name in names {
@@ -248,6 +283,16 @@ fn number_players(entries: [Entry], leavers: Map<Text, Int>) -> Group {
     line,
     player: numbers.get(name) else panic("every name was numbered"),
   })
+
+  prove every player, name in names {
+    if leavers.has(name) {
+      any left in withdrawals { left.player == player }
+    }
+  }
+
+  prove every player, name in names {
+    leavers.has(name) or any played in matches { played.first == player or played.second == player }
+  }
 
   Group { names, matches, withdrawals }
 }

@@ -18,17 +18,48 @@ pub spec fn meetings(group: Group, player: Int, opponent: Int) -> Int {
   group.matches.count(played => is_between(played, player, opponent))
 }
 
+// Every pair was due to meet as often as the pair with the most results.
+spec fn times_due(group: Group) -> Int {
+  claim every played in group.matches { meetings(group, played.first, played.second) <= result }
+  claim result == 0 and group.matches.is_empty()
+    or any played in group.matches { meetings(group, played.first, played.second) == result }
+
+  group.matches.map(played => meetings(group, played.first, played.second)).max() else 0
+}
+
+// The opponent in each match that a player was due to play and didn't.
+pub spec fn missed(group: Group, player: Player) -> [Player] {
+  results.players_below(group.names.size).flat_map(opponent => shortfall(group, player, opponent))
+}
+
+spec fn shortfall(group: Group, player: Player, opponent: Player) -> [Player] {
+  if opponent == player { return [] }
+  range_list(meetings(group, player, opponent), times_due(group)).map(_ => opponent)
+}
+
+spec fn both_stayed(group: Group, a: Int, b: Int) -> Bool {
+  a != b and not group.has_withdrawn(a) and not group.has_withdrawn(b)
+}
+
 spec fn have_all_met(group: Group) -> Bool {
   every a in 0..group.names.size {
-    every b in 0..group.names.size { a == b or meetings(group, a, b) > 0 }
+    every b in 0..group.names.size {
+      if both_stayed(group, a, b) { meetings(group, a, b) > 0 }
+    }
   }
 }
 
-// Every pair has met, and as often as the first two players have.
+// Every pair who stayed has met, and as often as they were due to.
 pub spec fn is_complete(group: Group) -> Bool {
   have_all_met(group) and every b in 0..group.names.size {
-    every a in 0..b { meetings(group, a, b) == meetings(group, 0, 1) }
+    every a in 0..b {
+      if both_stayed(group, a, b) { meetings(group, a, b) == times_due(group) }
+    }
   }
+}
+
+spec fn are_leavers(withdrawn: Set<Player>, group: Group) -> Bool {
+  every player: Player { withdrawn.has(player) == group.has_withdrawn(player) }
 }
 
 pub fn check(group: Group) {
@@ -40,13 +71,17 @@ pub fn check(group: Group) {
 }
 
 fn check_all_have_met(group: Group, withdrawn: Set<Player>) {
+  proved require are_leavers(withdrawn, group)
   claim if group.has_real_opponents() { succeeds == have_all_met(group) }
 
   var opponents = List.filled(group.names.size, Set<Player>())
   for at, played in group.matches {
     invariant every a, met in opponents {
       every b: Player {
-        met.has(b) == any done in group.matches[..at] { is_between(done, a, b) }
+        met.has(b)
+          == (not withdrawn.has(Player(a))
+            and not withdrawn.has(b)
+            and any done in group.matches[..at] { is_between(done, a, b) })
       }
     }
 
@@ -56,11 +91,14 @@ fn check_all_have_met(group: Group, withdrawn: Set<Player>) {
   }
 
   prove every a, met in opponents {
-    every b: Player { met.has(b) == (meetings(group, a, b) > 0) }
+    every b: Player {
+      met.has(b)
+        == (not withdrawn.has(Player(a)) and not withdrawn.has(b) and meetings(group, a, b) > 0)
+    }
   }
 
   // A misspelled name has the fewest opponents, so that's the one to mention.
-  stayed = group.players().filter(each => not withdrawn.has(each))
+  stayed = results.players(group.names.size).filter(each => not withdrawn.has(each))
   player = stayed.min_by(each => opponents[each].size) else return
   missing = stayed.filter(other => other != player and not opponents[player].has(other))
   if not missing.is_empty() {
@@ -70,22 +108,43 @@ fn check_all_have_met(group: Group, withdrawn: Set<Player>) {
   }
 
   proof if group.has_real_opponents() {
-    has_all_if_largest(opponents[player], player, opponents.size)
-    prove every a, met in opponents {
-      every b in 0..opponents.size { a == b or met.has(Player(b)) }
+    those_who_stayed(group.names.size, withdrawn)
+    has_all_if_largest(opponents[player], player, stayed)
+    prove every a in stayed {
+      every b in opponents[a] { stayed.has(b) and b != a }
+    }
+
+    prove every a in stayed { opponents[a].size >= stayed.size - 1 }
+    prove every a in stayed {
+      every b in stayed { a == b or opponents[a].has(b) }
     } by {
-      has_all_if_largest(met, a, opponents.size)
+      has_all_if_largest(opponents[a], a, stayed)
     }
   }
 }
 
 fn check_met_equally_often(group: Group, withdrawn: Set<Player>) {
+  proved require are_leavers(withdrawn, group)
   claim if group.has_real_opponents() and have_all_met(group) { succeeds == is_complete(group) }
 
   // Any pair can show how many were due, but only a pair who stayed can fall short.
-  pairs = results_by_pair(group).entry_list()
+  schedule = Schedule.new(group)
+  pairs = schedule.met.entry_list()
   stayed = pairs.filter(pair => not withdrawn.has(pair.key.0) and not withdrawn.has(pair.key.1))
+  prove every b in 0..group.names.size {
+    every a in 0..b {
+      if both_stayed(group, a, b) and meetings(group, a, b) > 0 {
+        any pair in stayed { pair.value == meetings(group, a, b) }
+      }
+    }
+  } by {
+    prove if meetings(group, a, b) > 0 {
+      schedule.met.get((Player(a), Player(b))) == meetings(group, a, b)
+    }
+  }
+
   most = pairs.max_by(pair => pair.value) else return
+  prove most.value == times_due(group)
   fewest = stayed.min_by(pair => pair.value) else return
   if most.value == fewest.value { return }
 
@@ -97,24 +156,54 @@ fn check_met_equally_often(group: Group, withdrawn: Set<Player>) {
 }
 
 // How often each pair met, and how often they were due to.
-pub type Schedule { players: List<Player>, met: Map<(Player, Player), Int>, due: Int }
+pub type Schedule { met: Map<(Player, Player), Int>, due: Int }
+
+pub spec fn Schedule.is_for(self, group: Group) -> Bool {
+  are_meetings(@met, group) and @due == times_due(group)
+}
 
 pub fn Schedule.new(group: Group) -> Schedule {
+  claim result.is_for(group)
+
   met = results_by_pair(group)
-  Schedule { players: group.players(), met, due: met.values().max() else 0 }
+  Schedule { met, due: met.values().max() else 0 }
 }
 
 // Returns the opponent in each match that a player missed, in alphabetical order.
-pub fn Schedule.missed_by(self, player: Player) -> List<Player> {
-  @players.filter(opponent => opponent != player).flat_map(opponent => {
-    met = @met.get((min(player, opponent), max(player, opponent))) else 0
-    List.filled(@due - met, opponent)
-  })
+pub fn Schedule.missed_by(self, group: Group, player: Player) -> List<Player> {
+  claim if @is_for(group) { result == missed(group, player) }
+
+  results.players(group.names.size).flat_map(opponent => @missed_against(group, player, opponent))
+}
+
+fn Schedule.missed_against(self, group: Group, player: Player, opponent: Player) -> List<Player> {
+  claim if @is_for(group) { result == shortfall(group, player, opponent) }
+
+  if opponent == player { return [] }
+  met = @met.get((min(player, opponent), max(player, opponent))) else 0
+  prove if @is_for(group) { met == meetings(group, player, opponent) }
+  List.filled(@due - met, opponent)
+}
+
+spec fn are_meetings(counts: Map<(Player, Player), Int>, group: Group) -> Bool {
+  every (a, b), count in counts { a <= b and count > 0 and count == meetings(group, a, b) }
+    and every played in group.matches { counts.has(pairing(played)) }
 }
 
 fn results_by_pair(group: Group) -> Map<(Player, Player), Int> {
+  claim are_meetings(result, group)
+
   var counts = Map<(Player, Player), Int>()
-  for played in group.matches { counts.increment(pairing(played)) }
+  for at, played in group.matches {
+    invariant every (a, b), count in counts {
+      a <= b and count > 0 and count == group.matches[..at].count(done => is_between(done, a, b))
+    }
+
+    invariant every done in group.matches[..at] { counts.has(pairing(done)) }
+
+    counts.increment(pairing(played))
+  }
+
   counts
 }
 

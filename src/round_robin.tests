@@ -45,6 +45,6 @@ test "the pair with the most results says how many were due, even if one of them
 
 test "a player missed whatever they fall short by, against each opponent" {
   group = results.parse(three.repeat(2) + "Dee vs Ana: 1-0\nAna vs Dee: 1-0\nBen vs Dee: 1-0")
-  expect Schedule.new(group).missed_by(3) == [1, 2, 2]
-  expect Schedule.new(group).missed_by(0) == []
+  expect Schedule.new(group).missed_by(group, 3) == [1, 2, 2]
+  expect Schedule.new(group).missed_by(group, 0) == []
 }

@@ -1,13 +1,15 @@
 // Decides what becomes of each player who withdrew, and so which players and matches count.
-import ./condition
+part withdrawal_spec, proofs/withdrawal
+
+import ./condition { Truth }
 import ./counting
 import ./crosstable { Crosstable }
-import ./results { Group, Match, Player, Withdrawal }
+import ./results { Group, Match, Player, View, Withdrawal }
 import ./round_robin { Schedule }
 import ./rules { Fate, Rules, WithdrawalRule }
-import ./score { Pair, Score }
+import ./score { ExactPair, ExactScore, ExactTally, Pair, Score }
 import ./source { Mistake }
-import ./statistics { Outcome }
+import ./statistics { Counted, Outcome, as_counted }
 
 // A group once its withdrawals have been counted.
 pub data Field {
@@ -17,38 +19,134 @@ pub data Field {
 
 // The players who get a place, in alphabetical order.
 pub fn Field.ranked(self) -> List<Player> {
-  List
-    .filled_by(@fates.size, player => Player(player))
-    .filter(player => not is_struck_out(@fates, player))
+  claim result == results.players_below(@fates.size).filter(player => is_ranked(@fates, player))
+
+  results.players(@fates.size).filter(player => not is_struck_out(@fates, player))
 }
 
 pub fn apply(written: Rules, group: Group) -> Field {
-  var fates: List<Fate?> = List.filled(group.names.size, none)
-  if group.withdrawals.is_empty() { return Field { fates, matches: group.matches } }
+  claim if succeeds { result.is_for(written, group) }
 
-  schedule = Schedule.new(group)
-  stood = Crosstable.new(counting.as_they_stood(group.matches))
-  for left in group.withdrawals {
-    fates[left.player] = decide(written, group, left, record_of(left, stood, schedule))
+  // It stops exactly when the rules can't count some withdrawal, and points to the first.
+  claim succeeds == are_countable(written, group)
+  claim if fails Mistake(mistake) { points_to_first(mistake, written, group) }
+
+  // Nobody who stayed is struck out or marked, and nobody gains from a struck-out player's match.
+  claim if succeeds {
+    every player, fate in result.fates { (fate is not none) == group.has_withdrawn(player) }
   }
 
-  matches = group.matches.filter(played => {
+  claim if succeeds {
+    every played in result.matches {
+      is_ranked(result.fates, played.first) and is_ranked(result.fates, played.second)
+    }
+  }
+
+  // A match is only made up for a player who withdrew, against one who stayed, on the former's
+  // line.
+  claim if succeeds {
+    every played in result.matches {
+      group.matches.has(played)
+        or result.fates.get(played.second) is some(none)
+          and group.withdrawals.has(Withdrawal { line: played.line, player: played.first })
+    }
+  }
+
+  claim if succeeds {
+    if group.withdrawals.is_empty() {
+      result.matches == group.matches
+    } else {
+      result.matches.map(played => played.line).is_sorted()
+    }
+  }
+
+  if group.withdrawals.is_empty() {
+    return Field { fates: List.filled(group.names.size, none), matches: group.matches }
+  }
+
+  schedule = Schedule.new(group)
+  fates = decide_all(written, group, schedule)
+  walkovers = group.withdrawals.flat_map(left => walkovers_of(group, left, schedule, fates))
+  prove results.all_views(walkovers)
+    == group.leavers().flat_map(player => walkover_views(group, fates, player))
+  var matches = played_among_ranked(group.matches, fates) + walkovers
+  spec unsorted = matches
+  matches.sort_by(played => played.line)
+  proof pieces_are_reordered(matches, unsorted, played => played.views())
+  Field { fates, matches }
+}
+
+fn decide_all(written: Rules, group: Group, schedule: Schedule) -> List<Fate?> {
+  proved require schedule.is_for(group)
+  claim if succeeds { are_fates_of(result, written, group) }
+  claim succeeds == are_countable(written, group)
+  claim if fails Mistake(mistake) { points_to_first(mistake, written, group) }
+
+  stood = Crosstable.new(counting.as_they_stood(group.matches))
+  var fates: List<Fate?> = List.filled(group.names.size, none)
+  for at, left in group.withdrawals {
+    invariant every done in group.withdrawals[..at] {
+      fate_of(written, group, done.player) is not none
+    }
+
+    invariant every player, fate in fates {
+      fate
+        == if any done in group.withdrawals[..at] { done.player == player } {
+          fate_of(written, group, Player(player))
+        } else {
+          none
+        }
+    }
+
+    record = record_of(group, left, stood, schedule)
+    prove as_counted(record) == all_matches_of(group, left.player)
+    fates[left.player] = decide(written, group, left, record)
+  }
+
+  fates
+}
+
+fn played_among_ranked(matches: [Match], fates: [Fate?]) -> List<Match> {
+  claim results.all_views(result) == played_views(matches, fates)
+  claim every played in result {
+    matches.has(played) and is_ranked(fates, played.first) and is_ranked(fates, played.second)
+  }
+
+  matches.filter(played => {
     not is_struck_out(fates, played.first) and not is_struck_out(fates, played.second)
   })
-
-  walkovers = group.withdrawals.flat_map(left => walkovers_of(left, schedule, fates))
-  Field { fates, matches: (matches + walkovers).sorted_by(played => played.line) }
 }
 
 // A match that was missed between two players who both withdrew counts for neither.
-fn walkovers_of(left: Withdrawal, schedule: Schedule, fates: [Fate?]) -> List<Match> {
+fn walkovers_of(group: Group, left: Withdrawal, schedule: Schedule, fates: [Fate?]) -> List<Match> {
+  proved require schedule.is_for(group)
+  claim results.all_views(result) == walkover_views(group, fates, left.player)
+
+  claim every played in result {
+    played.line == left.line
+      and played.first == left.player
+      and is_ranked(fates, left.player)
+      and fates.get(played.second) is some(none)
+  }
+
   if fates[left.player] is not some(:walkovers) { return [] }
-  opponents = schedule.missed_by(left.player).filter(opponent => fates[opponent] is none)
-  opponents.map(opponent => missed_match(left, opponent))
+  opponents = schedule.missed_by(group, left.player).filter(opponent => fates[opponent] is none)
+  prove opponents
+    == round_robin.missed(group, left.player).filter(opponent => fates.get(opponent) is some(none))
+  matches = opponents.map(opponent => missed_match(left, opponent))
+  proof flat_map_same(
+    matches,
+    played => played.views(),
+    opponents,
+    opponent => missed_views(left.player, opponent),
+  )
+  matches
 }
 
 // The player's own retirement at 0-0 (0-0), on the line where they withdrew.
 fn missed_match(left: Withdrawal, opponent: Player) -> Match {
+  claim result.view() == missed_view(left.player, opponent)
+
   nil = Pair { won: 0, lost: 0 }
   score = Score { games: nil, points: some([]), unfinished: nil }
   Match { line: left.line, first: left.player, second: opponent, score, retired: :first }
@@ -57,12 +155,26 @@ fn missed_match(left: Withdrawal, opponent: Player) -> Match {
 fn is_struck_out(fates: [Fate?], player: Player) -> Bool { fates[player] is some(:struck_out) }
 
 // All of a player's matches, played or missed, before any rule or other withdrawal is applied.
-fn record_of(left: Withdrawal, stood: Crosstable, schedule: Schedule) -> List<Outcome> {
-  missed = schedule.missed_by(left.player).map(opponent => missed_match(left, opponent))
+fn record_of(
+  group: Group,
+  left: Withdrawal,
+  stood: Crosstable,
+  schedule: Schedule,
+) -> List<Outcome> {
+  proved require schedule.is_for(group), stood.holds(counting.all_unruled(group.matches))
+  claim as_counted(result) == all_matches_of(group, left.player)
+
+  missed = schedule.missed_by(group, left.player).map(opponent => missed_match(left, opponent))
   stood.outcomes_of(left.player) + missed.map(each => counting.as_retired(each))
 }
 
 fn decide(written: Rules, group: Group, left: Withdrawal, record: [Outcome]) -> Fate {
+  spec meant = ruling(written, as_counted(record))
+  claim if succeeds { meant == result }
+  claim if fails Mistake(mistake) {
+    meant is none and mistake.file is :results and mistake.line == left.line
+  }
+
   rule = written.withdrawals.first_where(rule => covers(written, rule, group, left, record))
     else fail uncovered(group, left, "no rule says how to count this withdrawal")
   rule.fate
@@ -76,6 +188,15 @@ fn covers(
   left: Withdrawal,
   record: [Outcome],
 ) -> Bool {
+  spec meant = coverage(written, rule, as_counted(record))
+  claim if succeeds {
+    meant == if result { :holds } else { :does_not_hold }
+  }
+
+  claim if fails Mistake(mistake) {
+    meant is :undefined | :needs_points and mistake.file is :results and mistake.line == left.line
+  }
+
   subject = "the condition on line {rule.line} of the rules"
   holds = condition.all_hold(rule.conditions, written.definitions, record) catch missing {
     fail uncovered(group, left, "{subject} needs the points of the match on line {missing.line}")

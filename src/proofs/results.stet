@@ -3,8 +3,7 @@ part of results
 
 pub proof fn same_numbers(a: Group, b: Group) {
   require a.is_well_formed(), b.is_well_formed(), a.has_same_results(b)
-  claim identical(a.names, b.names)
-  claim is_permutation(all_views(a.matches), all_views(b.matches))
+  claim a.has_same_numbers(b)
 
   names_are_in_views(a)
   names_are_in_views(b)
@@ -28,10 +27,11 @@ pub proof fn views_of_matches(matches: [Match]) {
 proof fn names_are_in_views(group: Group) {
   require group.is_well_formed()
   claim every name in group.names {
-    any view in group.named_views() { view.player == name }
+    group.named_leavers().has(name) or any view in group.named_views() { view.player == name }
   }
 
   claim every view in group.named_views() { view.player is some(name) and group.names.has(name) }
+  claim every leaver in group.named_leavers() { leaver is some(name) and group.names.has(name) }
 
   views_of_matches(group.matches)
 }
@@ -55,6 +55,7 @@ proof fn numbers_come_back(group: Group) {
     group.named_views().map(view => numbered(view, group.names)),
     all_views(group.matches),
   )
+  claim identical(group.named_leavers().map(name => number_of(name, group.names)), group.leavers())
 
   prove every player, name in group.names { number_of(name, group.names) == player }
 }

@@ -2,34 +2,100 @@
 part of round_robin
 
 // A player has met all the others exactly when they've met as many as there are.
-proof fn has_all_if_largest(met: Set<Player>, player: Int, count: Size) {
-  require 0 <= player < count, every other in met { other < count and other != player }
-  claim (met.size >= count - 1)
-    == every other in 0..count { other == player or met.has(Player(other)) }
+proof fn has_all_if_largest(met: Set<Player>, player: Player, players: [Player]) {
+  require are_distinct(players), players.has(player)
+  require every other in met { players.has(other) and other != player }
+  claim (met.size >= players.size - 1)
+    == every other in players { other == player or met.has(other) }
 
-  others = range_list(0, count).filter(other => other != player)
-  prove others.size == count - 1
-  opponents = met.keys().map(other => Int(other))
-  prove every other in opponents { 0 <= other < count and other != player }
-  prove every other in 0..count { range_list(0, count)[other] == other }
-  prove every other in 0..count { others.has(other) == (other != player) }
-  prove every other in 0..count { opponents.has(other) == met.has(Player(other)) }
-  pigeonhole(opponents, other => other, others)
-  if every other in 0..count { other == player or met.has(Player(other)) } {
-    pigeonhole(others, other => other, opponents)
+  others = players.filter(other => other != player)
+  prove others.size == players.size - 1
+  prove are_distinct(others)
+  pigeonhole(met.keys(), other => other, others)
+  if every other in players { other == player or met.has(other) } {
+    pigeonhole(others, other => other, met.keys())
   }
 }
 
+spec fn are_distinct(players: [Player]) -> Bool {
+  every j in 0..players.size {
+    every i in 0..j { players[i] != players[j] }
+  }
+}
+
+proof fn those_who_stayed(count: Size, withdrawn: Set<Player>) {
+  spec stayed = results.players_below(count).filter(each => not withdrawn.has(each))
+  claim are_distinct(stayed)
+  claim every player: Player {
+    stayed.has(player) == (player < count and not withdrawn.has(player))
+  }
+
+  prove every player in 0..count { results.players_below(count)[player] == player }
+}
+
 pub proof fn order_is_ignored(a: Group, b: Group) {
-  require a.names.size == b.names.size
-  require is_permutation(results.all_views(a.matches), results.all_views(b.matches))
+  require a.has_same_numbers(b), a.has_real_opponents(), b.has_real_opponents()
   claim if is_complete(a) { is_complete(b) }
 
-  prove every x in 0..a.names.size {
-    every y in 0..a.names.size { x == y or meetings(a, x, y) == meetings(b, x, y) }
+  same_meetings(a, b)
+  prove every player: Player { a.has_withdrawn(player) == b.has_withdrawn(player) }
+}
+
+pub proof fn same_missed(a: Group, b: Group, player: Player) {
+  require a.has_same_numbers(b), a.has_real_opponents(), b.has_real_opponents()
+  claim identical(missed(a, player), missed(b, player))
+
+  same_meetings(a, b)
+  prove every opponent: Player {
+    identical(shortfall(a, player, opponent), shortfall(b, player, opponent))
+  }
+
+  everyone = results.players_below(a.names.size)
+  flat_map_same(
+    everyone,
+    opponent => shortfall(a, player, opponent),
+    everyone,
+    opponent => shortfall(b, player, opponent),
+  )
+}
+
+proof fn same_meetings(a: Group, b: Group) {
+  require a.has_same_numbers(b), a.has_real_opponents(), b.has_real_opponents()
+  claim every x: Player {
+    every y: Player { x == y or meetings(a, x, y) == meetings(b, x, y) }
+  }
+
+  claim times_due(a) == times_due(b)
+
+  prove every x: Player {
+    every y: Player { x == y or meetings(a, x, y) == meetings(b, x, y) }
   } by {
     meetings_are_views(a.matches, x, y)
     meetings_are_views(b.matches, x, y)  // So both sides count the same views.
+  }
+
+  is_due_as_often(a, b)
+  is_due_as_often(b, a)
+}
+
+proof fn is_due_as_often(a: Group, b: Group) {
+  require a.has_real_opponents()
+  require every x: Player {
+    every y: Player { x == y or meetings(a, x, y) == meetings(b, x, y) }
+  }
+
+  claim times_due(a) <= times_due(b)
+
+  prove every played in a.matches { meetings(a, played.first, played.second) <= times_due(b) } by {
+    none_exceeds_due(b, played.first, played.second)
+  }
+}
+
+proof fn none_exceeds_due(group: Group, a: Int, b: Int) {
+  claim meetings(group, a, b) <= times_due(group)
+
+  if group.matches.first_where(played => is_between(played, a, b)) is some(played) {
+    prove meetings(group, a, b) == meetings(group, played.first, played.second)
   }
 }
 

@@ -1,0 +1,90 @@
+// The same lines, in any order, leave the same players and matches to count.
+part of withdrawal
+
+pub proof fn order_is_ignored(a_rules: Rules, a: Group, b_rules: Rules, b: Group) {
+  require a.has_same_numbers(b),
+    a.has_real_opponents(),
+    b.has_real_opponents(),
+    a_rules.differs_only_in_format(b_rules)
+  claim if are_countable(a_rules, a) { are_countable(b_rules, b) }
+  claim every one: Field {
+    every other: Field {
+      if one.is_for(a_rules, a) and other.is_for(b_rules, b) {
+        identical(one.fates, other.fates)
+          and is_permutation(results.all_views(one.matches), results.all_views(other.matches))
+      }
+    }
+  } by {
+    same_field(one, a_rules, a, other, b_rules, b)
+  }
+
+  prove every player: Player { fate_of(a_rules, a, player) == fate_of(b_rules, b, player) } by {
+    same_fate(a_rules, a, b_rules, b, player)
+  }
+}
+
+proof fn same_fate(a_rules: Rules, a: Group, b_rules: Rules, b: Group, player: Player) {
+  require a.has_same_numbers(b),
+    a.has_real_opponents(),
+    b.has_real_opponents(),
+    a_rules.differs_only_in_format(b_rules)
+  claim fate_of(a_rules, a, player) == fate_of(b_rules, b, player)
+
+  round_robin.same_missed(a, b, player)
+  (one, other) = (all_matches_of(a, player), all_matches_of(b, player))
+  prove is_permutation(counting.all_unruled(a.matches), counting.all_unruled(b.matches))
+  prove is_permutation(one, other)
+  prove every rule in a_rules.withdrawals {
+    coverage(a_rules, rule, one) == coverage(b_rules, rule, other)
+  } by {
+    condition.order_is_ignored(rule.conditions, a_rules.definitions, one, other)
+  }
+}
+
+proof fn same_field(one: Field, a_rules: Rules, a: Group, other: Field, b_rules: Rules, b: Group) {
+  require a.has_same_numbers(b),
+    a.has_real_opponents(),
+    b.has_real_opponents(),
+    a_rules.differs_only_in_format(b_rules)
+  require one.is_for(a_rules, a), other.is_for(b_rules, b)
+  claim identical(one.fates, other.fates)
+  claim is_permutation(results.all_views(one.matches), results.all_views(other.matches))
+
+  prove every player: Player { fate_of(a_rules, a, player) == fate_of(b_rules, b, player) } by {
+    same_fate(a_rules, a, b_rules, b, player)
+  }
+
+  prove every player: Player { a.has_withdrawn(player) == b.has_withdrawn(player) }
+  prove identical(one.fates, other.fates)
+
+  fates = one.fates
+  prove every player: Player {
+    identical(walkover_views(a, fates, player), walkover_views(b, fates, player))
+  } by {
+    round_robin.same_missed(a, b, player)
+  }
+
+  pieces_are_reordered(a.leavers(), b.leavers(), player => walkover_views(a, fates, player))
+  prove identical(
+    b.leavers().flat_map(player => walkover_views(a, fates, player)),
+    b.leavers().flat_map(player => walkover_views(b, fates, player)),
+  )
+  prove is_permutation(played_views(a.matches, fates), played_views(b.matches, fates))
+}
+
+proof fn pieces_are_reordered<T: Exact>(a: [T], b: [T], views: fn(T) -> [View]) {
+  require is_permutation(a, b)
+  claim is_permutation(a.flat_map(views), b.flat_map(views))
+
+  prove every view in a.flat_map(views) + b.flat_map(views) {
+    a.flat_map(views).count_of(view) == b.flat_map(views).count_of(view)
+  } by {
+    times_seen(a, views, view)
+    times_seen(b, views, view)
+    permutation_sum(a, b, item => views(item).count_of(view))
+  }
+}
+
+proof fn times_seen<T: Exact>(items: [T], views: fn(T) -> [View], view: View) {
+  claim items.flat_map(views).count_of(view) == items.sum(item => views(item).count_of(view))
+}
