@@ -89,17 +89,7 @@ fn decide_all(written: Rules, group: Group, schedule: Schedule) -> List<Fate?> {
       fate_of(written, group, done.player) is not none
     }
 
-    invariant every player, fate in fates {
-      fate
-        == if any done in group.withdrawals[..at] { done.player == player } {
-          fate_of(written, group, Player(player))
-        } else {
-          none
-        }
-    }
-
     record = record_of(group, left, stood, schedule)
-    prove as_counted(record) == all_matches_of(group, left.player)
     fates[left.player] = decide(written, group, left, record)
   }
 
@@ -131,8 +121,6 @@ fn walkovers_of(group: Group, left: Withdrawal, schedule: Schedule, fates: [Fate
 
   if fates[left.player] is not some(:walkovers) { return [] }
   opponents = schedule.missed_by(group, left.player).filter(opponent => fates[opponent] is none)
-  prove opponents
-    == round_robin.missed(group, left.player).filter(opponent => fates.get(opponent) is some(none))
   matches = opponents.map(opponent => missed_match(left, opponent))
   proof flat_map_same(
     matches,

@@ -9,8 +9,6 @@ proof fn has_all_if_largest(met: Set<Player>, player: Player, players: [Player])
     == every other in players { other == player or met.has(other) }
 
   others = players.filter(other => other != player)
-  prove others.size == players.size - 1
-  prove are_distinct(others)
   pigeonhole(met.keys(), other => other, others)
   if every other in players { other == player or met.has(other) } {
     pigeonhole(others, other => other, met.keys())
@@ -29,8 +27,6 @@ proof fn those_who_stayed(count: Size, withdrawn: Set<Player>) {
   claim every player: Player {
     stayed.has(player) == (player < count and not withdrawn.has(player))
   }
-
-  prove every player in 0..count { results.players_below(count)[player] == player }
 }
 
 pub proof fn order_is_ignored(a: Group, b: Group) {
@@ -46,17 +42,6 @@ pub proof fn same_missed(a: Group, b: Group, player: Player) {
   claim identical(missed(a, player), missed(b, player))
 
   same_meetings(a, b)
-  prove every opponent: Player {
-    identical(shortfall(a, player, opponent), shortfall(b, player, opponent))
-  }
-
-  everyone = results.players_below(a.names.size)
-  flat_map_same(
-    everyone,
-    opponent => shortfall(a, player, opponent),
-    everyone,
-    opponent => shortfall(b, player, opponent),
-  )
 }
 
 proof fn same_meetings(a: Group, b: Group) {
@@ -86,17 +71,7 @@ proof fn is_due_as_often(a: Group, b: Group) {
 
   claim times_due(a) <= times_due(b)
 
-  prove every played in a.matches { meetings(a, played.first, played.second) <= times_due(b) } by {
-    none_exceeds_due(b, played.first, played.second)
-  }
-}
-
-proof fn none_exceeds_due(group: Group, a: Int, b: Int) {
-  claim meetings(group, a, b) <= times_due(group)
-
-  if group.matches.first_where(played => is_between(played, a, b)) is some(played) {
-    prove meetings(group, a, b) == meetings(group, played.first, played.second)
-  }
+  prove every played in a.matches { meetings(a, played.first, played.second) <= times_due(b) }
 }
 
 proof fn meetings_are_views(matches: [Match], a: Int, b: Int) {

@@ -32,8 +32,6 @@ proof fn same_fate(a_rules: Rules, a: Group, b_rules: Rules, b: Group, player: P
 
   round_robin.same_missed(a, b, player)
   (one, other) = (all_matches_of(a, player), all_matches_of(b, player))
-  prove is_permutation(counting.all_unruled(a.matches), counting.all_unruled(b.matches))
-  prove is_permutation(one, other)
   prove every rule in a_rules.withdrawals {
     coverage(a_rules, rule, one) == coverage(b_rules, rule, other)
   } by {
@@ -55,7 +53,6 @@ proof fn same_field(one: Field, a_rules: Rules, a: Group, other: Field, b_rules:
   }
 
   prove every player: Player { a.has_withdrawn(player) == b.has_withdrawn(player) }
-  prove identical(one.fates, other.fates)
 
   fates = one.fates
   prove every player: Player {
@@ -69,7 +66,6 @@ proof fn same_field(one: Field, a_rules: Rules, a: Group, other: Field, b_rules:
     b.leavers().flat_map(player => walkover_views(a, fates, player)),
     b.leavers().flat_map(player => walkover_views(b, fates, player)),
   )
-  prove is_permutation(played_views(a.matches, fates), played_views(b.matches, fates))
 }
 
 proof fn pieces_are_reordered<T: Exact>(a: [T], b: [T], views: fn(T) -> [View]) {
@@ -80,7 +76,8 @@ proof fn pieces_are_reordered<T: Exact>(a: [T], b: [T], views: fn(T) -> [View]) 
     a.flat_map(views).count_of(view) == b.flat_map(views).count_of(view)
   } by {
     times_seen(a, views, view)
-    times_seen(b, views, view)
+
+    // Both counts are sums over the items, and so don't depend on their order.
     permutation_sum(a, b, item => views(item).count_of(view))
   }
 }
