@@ -148,11 +148,10 @@ fn check_met_equally_often(group: Group, withdrawn: Set<Player>) {
   fewest = stayed.min_by(pair => pair.value) else return
   if most.value == fewest.value { return }
 
-  fail Mistake {
-    file: :results,
-    line: group.matches.filter(played => pairing(played) == most.key)[fewest.value].line,
-    message: "{describe(group, most.key, most.value)}, but {describe(group, fewest.key, fewest.value)}",
-  }
+  extra = group.matches.filter(played => pairing(played) == most.key)[fewest.value]
+  message =
+    "{describe(group, most.key, most.value)}, " + "but {describe(group, fewest.key, fewest.value)}"
+  fail Mistake { file: :results, line: extra.line, message }
 }
 
 // How often each pair met, and how often they were due to.
