@@ -23,19 +23,24 @@ points to the line. It exits with 2 for a wrong command line or a file that can'
 3 if output was lost.
 
 ## Results
-Each line is a match. In both files, `#` starts a comment.
+Each line is a match or a withdrawal. In both files, `#` starts a comment.
 
     Ana vs Ben: 3-0
     Ben vs Cy: 3-1 (11-6, 8-11, 11-7, 11-7)
     Cy vs Ana: 1-0 (11-7, 5-3), Cy retired
+    Cy withdrew
 
 The score is in finished games, and equal games are a draw. The points of each game are optional,
 and are only asked for if the ranking comes to need them. After a retirement, they may end with the
-unfinished game. Every pair of players has to have met, and equally often.
+unfinished game. Every pair was due to meet as often as the pair with the most results, and may only
+fall short if one of them withdrew. The shortfall is their missed matches.
 
 The group is whoever the results name. So a player with no lines is left out without a warning, and
 a file that's pasted in twice is a double round robin. Don't write a seed as `#1 Ana`: that begins a
 comment, so the line `#1 Ana vs Ben: 3-0` is ignored.
+
+A `withdrew` line may be anywhere, and puts its player in the group even with no matches. So a
+misspelled name there adds a player, who missed every match, and there may be no warning.
 
 ## Rules
     matches are to 3 games of 11 points, win by 2
@@ -51,6 +56,10 @@ comment, so the line `#1 Ana vs Ben: 3-0` is ignored.
 
     on retirement: play out to 3 games of 11 points, win by 2
 
+    # A player who leaves without finishing at least half of their matches is struck out.
+    on withdrawal when 2 * retirements > matches_played: strike out
+    on withdrawal: walkovers
+
 **The format line** is optional, and there may be one, anywhere in the file. With it, a score that
 play couldn't have reached is refused, and the message points to the first. Without it, a game
 that's mistyped as `111-9` counts in full.
@@ -64,8 +73,8 @@ that's mistyped as `111-9` counts in full.
 A sport with a points cap or a shorter deciding game uses the first form. In the other two, a
 retirement's unfinished game has to stand at a score that can be reached and that doesn't end it.
 Points stay optional, but those that are listed are checked, even if the ranking never needs them or
-the match is void. A `play out` has to have the format line's games, and its points and lead if both
-give points. An `award` counts as written, and isn't checked.
+the match is void or struck out. A `play out` has to have the format line's games, and its points
+and lead if both give points. An `award` counts as written, and isn't checked.
 
 **The chain** is one `rank by` line and any number of `then by` lines. Each has `highest` or `lowest`
 and a formula, which may be followed by either or both of these, in this order:
@@ -99,51 +108,95 @@ joined by `and`. They see that one match as it stood, from the side of the playe
     on retirement when games_won + games_lost = 0: void
     on retirement when games_lost >= 2 and games_won = 0: keep the score
 
+**A withdrawal** is counted by the first `on withdrawal` line that covers it, and needs one even if
+no match was missed.
+
+| After the colon | What counts |
+|-|-|
+| `strike out` | None of the player's matches, for anyone, so their retirements need no rule. The player isn't ranked and is in no tie |
+| `walkovers` | The matches that were played, and the player is ranked like anyone else. Each missed match is their retirement at `0-0 (0-0)`, counted by the `on retirement` lines. One that was missed between two players who both withdrew counts for neither |
+
+Conditions work as for a retirement, but see all of the player's matches together, as they stood,
+before any rule or any other withdrawal is applied. There, each missed match is the player's own
+retirement at `0-0 (0-0)`, and whoever retired from a match lost it.
+
+## A group with withdrawals
+    Ana vs Ben: 3-1
+    Ana vs Cy: 3-0
+    Ana vs Dee: 3-2
+    Ben vs Cy: 1-3
+    Dee vs Ben: 3-0
+    Eli vs Ana: 3-2
+    Eli withdrew
+    Cy withdrew
+
+That's examples/group_b.results. Under the rules above, it gives:
+
+    Place  Player          Settled by                       Figure  Tie
+    1      Ana             highest match_points among tied  6       everyone
+    2      Dee             highest match_points among tied  5       everyone
+    3      Cy (withdrew)   highest match_points among tied  2       Ben, Cy
+    4      Ben             highest match_points among tied  1       Ben, Cy
+    -      Eli (withdrew)  struck out
+
+Eli finished one match of four and is struck out, so Ana's defeat doesn't count. Cy finished two, so
+those stand, and Dee gets a walkover. Those who are struck out come last, alphabetically. If just
+one player is left to rank, their place is settled by `the only player left`.
+
 ## What's proved, and what's tested
-The proofs start from the rules and the matches as they were read, and end with the list of
+The proofs start from the rules and the results as they were read, and end with the list of
 standings that's laid out as a table. They don't cover a run that crashes or never ends.
 
 Proved:
 
 - **The chain.** Each place, with the criterion, the figure and the tie that settled it, is the one
-  that the chain gives, with a restart for every tie that's left. Each player is ranked once, and
-  places are in order with no gaps. Players share a place exactly when no criterion that applies to
-  their tie separates them.
+  that the chain gives, with a restart for every tie that's left. Each player who isn't struck out
+  is ranked once, nobody else is, and places are in order with no gaps. Players share a place
+  exactly when no criterion that applies to their tie separates them.
 - **Figures.** A figure `among tied` is worked out from just the player's matches against those who
   are level at that moment, and any other from all their matches. Each statistic counts what its
   name says, and a formula applies its operators, its `let` names and `else` to those counts.
 - **Arithmetic.** Adding, subtracting, multiplying, dividing and comparing finite fractions is
   exact. (That a fraction was reduced without a remainder is checked on every call.)
-- **Matches.** Each is counted once for each of its players, unless it's a void retirement. A
-  retirement is counted by the first rule whose conditions hold, as the table above says, and nobody
-  wins or draws a match by retiring from it.
+- **Matches.** Each is counted once for each of its players, unless it's a void retirement or one of
+  them is struck out. A retirement is counted by the first rule whose conditions hold, as its table
+  above says, and nobody wins or draws a match by retiring from it.
+- **Withdrawals.** Each is counted by the first rule whose conditions hold of the player's played
+  and missed matches, as its table above says. Nobody who stayed is struck out, and no figure counts
+  a struck-out player's match. The only matches that are added are the walkovers, one for each match
+  that was missed against a player who stayed.
 - **The format.** With a format line, there are no standings unless every score could have been
   played. The proof judges a game by playing it from 0-0 a point at a time, and allows no game after
   a match was won. A group whose scores pass gets the same text, or is refused, just as it would be
   under the same rules with no format.
 - **Refusals.** Once both files have been read, a group is refused in just these cases: a score
-  couldn't have been played in the format line's format; not every pair has met, and equally often;
-  the rules can't count a retirement; or a tie comes to a criterion that needs missing points, or is
-  undefined for only some of its players. For a bad score, the mistake has the line of the first
-  such match. So it does for a retirement, if neither earlier case applies.
-- **Order.** If two results files are read as the same matches between the same names, in any order
-  and with either name first, then both give the same text, or both are refused. If there are
-  several problems, the order may decide which is mentioned.
+  couldn't have been played in the format line's format; a pair who stayed hasn't met as often as
+  the pair with the most results; the rules can't count a withdrawal; they can't count a retirement;
+  or a tie comes to a criterion that needs missing points, or is undefined for only some of its
+  players. For a bad score, the mistake has the line of the first such match. So it does for a
+  withdrawal and for a retirement, if no earlier case applies. A walkover has its `withdrew` line.
+- **Order.** If two results files are read as the same matches and withdrawals, with the same names,
+  in any order and with either name first, then both give the same text, or both are refused. If
+  there are several problems, the order may decide which is mentioned.
 
 Only tested:
 
 - Reading the two files, which includes the operators' precedence, decimal numbers, whose side an
   `award` is for, and that a match is read the same way on any line and with either name first.
 - Reading the format line, and refusing a second one or a `play out` that disagrees with it.
+- Reading `withdrew` and `on withdrawal` lines, and refusing a second `withdrew` line for a player.
+- The struck-out rows, the `(withdrew)` mark, `everyone` and `the only player left`.
 - Division by zero in a formula, and arithmetic on infinities.
 - The table's layout and its figures' digits, the alphabetical order of names, the words of each
-  message, and the line of any mistake but a bad score or a retirement that can't be counted.
+  message, and the line of any mistake but a bad score, or a withdrawal or a retirement that can't
+  be counted.
 - The command itself: opening the files, printing and the exit codes.
 
 Whole runs are compared with a separate, slow model on 10,000 random groups, which have points,
 retirements and missing points. That covers every cell of the standings and the message of each
-refusal, and each group is run again in another order. Another 3,000 groups are played a point at a
-time, with some scores mistyped, to check what a format line refuses and that it changes no more.
+refusal, and each group is run again in another order. So are 10,000 more, with withdrawals and lost
+results. Another 3,000 groups are played a point at a time, with some scores mistyped, to check what
+a format line refuses and that it changes no more.
 
-The claims on `run` in src/interpreter.stet sum the proofs up. The files named `*_spec.stet` define
-most of their terms, and src/proofs/ has the lemmas.
+The claims on `run` in src/interpreter.stet, and on `apply` in src/withdrawal.stet, sum the proofs
+up. The files named `*_spec.stet` define most of their terms, and src/proofs/ has the lemmas.

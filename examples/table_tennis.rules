@@ -10,3 +10,7 @@ then by highest game_ratio among tied
 then by highest point_ratio among tied
 
 on retirement: play out to 3 games of 11 points, win by 2
+
+# A player who leaves without finishing at least half of their matches is struck out.
+on withdrawal when 2 * retirements > matches_played: strike out
+on withdrawal: walkovers

@@ -42,6 +42,19 @@ expect_exit 1 "$PROGRAM" rules mistyped
 expect_text err 'mistyped:7: game 1 (111-8) would have ended before that score'
 test ! -s out
 
+# The group with withdrawals in README.md.
+cp "$(dirname "$0")/../examples/group_b.results" withdrawals
+cat > expected <<'END'
+Place  Player          Settled by                       Figure  Tie
+1      Ana             highest match_points among tied  6       everyone
+2      Dee             highest match_points among tied  5       everyone
+3      Cy (withdrew)   highest match_points among tied  2       Ben, Cy
+4      Ben             highest match_points among tied  1       Ben, Cy
+-      Eli (withdrew)  struck out
+END
+expect_exit 0 "$PROGRAM" rules withdrawals
+diff expected out
+
 expect_exit 2 "$PROGRAM" rules missing
 expect_text err 'no such file or folder'
 
