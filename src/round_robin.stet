@@ -148,6 +148,11 @@ fn check_met_equally_often(group: Group, withdrawn: Set<Player>) {
   fewest = stayed.min_by(pair => pair.value) else return
   if most.value == fewest.value { return }
 
+  spec (a, b) = fewest.key
+  prove if group.has_real_opponents() {
+    a < b < group.names.size and both_stayed(group, a, b) and meetings(group, a, b) == fewest.value
+  }
+
   extra = group.matches.filter(played => pairing(played) == most.key)[fewest.value]
   message =
     "{describe(group, most.key, most.value)}, " + "but {describe(group, fewest.key, fewest.value)}"
