@@ -1,7 +1,11 @@
 # Notes
 
 ## Open questions
-None.
+- **Who qualifies if a shared place straddles the cut?** Say that the top 2 qualify, and Ben and Cy
+  are both `2=`. Counting down the table would send Ben through for his name alone, though no
+  criterion separates them (rule 4), and sending both is too many (rule 13). So for now neither
+  qualifies, and one more line says `Tied for 1 open place: Ben, Cy`, for the referee to settle. The
+  run still exits with 0. Should it stop instead, or should the rules say how to settle it?
 
 ## Rules that must always hold
 1. Every player is in the standings exactly once. Unless they're struck out, their place is one more
@@ -23,6 +27,9 @@ None.
 11. A withdrawal is counted only as the rules say. If they don't cover it, there are no standings,
     and the message points to the `withdrew` line.
 12. A missing result between two players who stayed is never excused.
+13. No more players qualify than the `qualify` line allows, and nobody who withdrew is among them.
+14. If a player qualifies, so does everyone who stayed and is placed above them or level with them.
+15. The `qualify` line never changes anyone's place.
 
 ## Other rules that a user would notice
 - Only one problem is reported. A mistake in reading either file comes first, then the first score
@@ -61,3 +68,6 @@ None.
 - A `let` name has ASCII letters, digits and underscores. It can't be defined twice, or be a
   statistic, `among`, `and`, `else` or `when`.
 - `else` binds more loosely than any other operator. Parentheses nest about 250 deep.
+- Names on the `Qualified:` line aren't quoted, even one that has a comma in it or is `nobody`.
+- The message for a rule line that starts with an unknown word doesn't offer `qualify the top`,
+  since a rule file without that line has to give the output that it always did.
