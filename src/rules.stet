@@ -9,11 +9,12 @@
 //     on retirement: keep the score
 //     on withdrawal when 2 * retirements > matches_played: strike out
 //     on withdrawal: walkovers
+//     qualify the top 2
 import ./condition { Condition }
 import ./formula { Definition, Formula }
 import ./match_format { Format }
 import ./retirement { Treatment }
-import ./source { Line, Mistake }
+import ./source { Count, Line, Mistake }
 import ./value { Value }
 
 pub data Rules {
@@ -22,10 +23,14 @@ pub data Rules {
   chain: List<Criterion> = [],
   retirements: List<RetirementRule> = [],
   withdrawals: List<WithdrawalRule> = [],
+  qualify_line: QualifyLine? = none,
 }
 
 // The format that every match was played in.
 pub data FormatLine { line: Int, format: Format }
+
+// How many places the group has in the knockout draw.
+pub data QualifyLine { line: Int, places: Count }
 
 pub data Criterion {
   line: Int,
@@ -98,6 +103,13 @@ fn Rules.read_statement(edit self, edit line: Line) {
     }
 
     @format_line = FormatLine { line: line.number, format: match_format.read(edit line) }
+  } else if line.eat_keyword("qualify") {
+    line.expect_keywords("the top")
+    if @qualify_line is some(above) {
+      fail line.mistake("line {above.line} already says how many players qualify")
+    }
+
+    @qualify_line = QualifyLine { line: line.number, places: read_places(edit line) }
   } else {
     fail line.expected("'matches are to', 'let', '{link} by', 'on retirement' or 'on withdrawal'")
   }
@@ -153,6 +165,15 @@ fn read_fate(edit line: Line) -> Fate {
   if not line.eat_keyword("strike") { fail line.expected("'strike out' or 'walkovers'") }
   line.expect_keywords("out")
   :struck_out
+}
+
+fn read_places(edit line: Line) -> Count {
+  places = line.read_count("a number of players")
+  if places == 0 {
+    fail line.mistake("the number of players who qualify can't be 0")
+  }
+
+  places
 }
 
 fn read_criterion(edit line: Line, definitions: [Definition]) -> Criterion {

@@ -131,3 +131,29 @@ test "points are only compared if both lines give them, and an award isn't compa
   expect mistake_in("matches are to {format}\nrank by highest 1\non retirement: {treatment}")
     == "no mistake"
 }
+
+test "a qualify line may be anywhere" {
+  var lines: List<Text> = ["rank by highest 1", "then by highest 2", "on retirement: void"]
+  (at, places) = (each(0..4), each(1, 2, 999_999_999))
+  lines.insert(at, "qualify the top {places}")
+  expect parse(lines.join("\n")).qualify_line is some(given)
+    and given.line == at + 1
+    and given.places == places
+}
+
+test "a qualify line is optional, and a figure can still be named qualify" {
+  expect parse("let qualify = matches_won\nrank by highest qualify").qualify_line is none
+}
+
+test "mistakes in a qualify line are explained" {
+  expect mistake_in("qualify top 2") == "1: expected 'the', but found 'top'"
+  expect mistake_in("qualify the top") == "1: expected a number of players, but the line ends"
+  expect mistake_in("qualify the top -1") == "1: expected a number of players, but found '-1'"
+  expect mistake_in("qualify the top 0") == "1: the number of players who qualify can't be 0"
+  expect mistake_in("qualify the top 1,000") == "1: expected the end of the line, but found ',000'"
+  number = each("1.5", "1000000000", "99999999999999999999")
+  expect mistake_in("qualify the top {number}")
+    == "1: {number} isn't a whole number below a billion"
+  expect mistake_in("qualify the top 2\nrank by highest 1\nqualify the top {each(2, 3)}")
+    == "3: line 1 already says how many players qualify"
+}
