@@ -4,6 +4,7 @@ part interpreter_spec, proofs/interpreter
 import ./counting
 import ./crosstable { Crosstable }
 import ./playable
+import ./qualifying
 import ./ranking { NoFigure, Standing }
 import ./report
 import ./results { Group, Player }
@@ -77,7 +78,10 @@ pub fn run(rules_text: Str, results_text: Str) -> Text {
   round_robin.check(group)
   field = withdrawal.apply(written, group)
   standings = rank(written, group, field, count_matches(written, group, field))
-  report.standings(written, group.names, field.fates, standings)
+  standings_table = report.standings(written, group.names, field.fates, standings)
+  qualify = written.qualify_line else return standings_table
+  draw = qualifying.fill(qualify.places, field.fates, standings)
+  report.with_draw(standings_table, group.names, qualify.places, draw)
 }
 
 // The order of the results and withdrawals, and of the two names in a match, never changes the

@@ -392,6 +392,136 @@ test "a withdrawal that no condition covers is reported ahead of a retirement" w
     """)
 }
 
+const knockout_rules = """
+  rank by highest matches_won among tied
+  then by highest games_won - games_lost among tied
+  on retirement: award 2-0
+  on withdrawal when 2 * retirements > matches_played: strike out
+  on withdrawal: walkovers
+  """
+
+test "the best-placed players qualify, in the table's order" with scenarios {
+  results = """
+    Dee vs Ana: 2-0
+    Dee vs Ben: 2-1
+    Dee vs Cy: 2-0
+    Ana vs Ben: 2-1
+    Ben vs Cy: 2-0
+    Cy vs Ana: 2-1
+    """
+  expect run_with(knockout_rules + "\nqualify the top 2", results) == printed("""
+    Place  Player  Settled by                                 Figure  Tie
+    1      Dee     highest matches_won among tied             3       everyone
+    2      Ben     highest games_won - games_lost among tied  1       Ana, Ben, Cy
+    3      Ana     highest games_won - games_lost among tied  0       Ana, Ben, Cy
+    4      Cy      highest games_won - games_lost among tied  -1      Ana, Ben, Cy
+
+    Qualified: Dee, Ben
+    """)
+}
+
+test "a group may have just one place in the draw" with scenarios {
+  results = "Ana vs Ben: 0-2\nAna vs Fay Wu: 1-2\nBen vs Fay Wu: 1-2"
+  expect run_with("qualify the top 1\n" + knockout_rules, results) == printed("""
+    Place  Player  Settled by                      Figure  Tie
+    1      Fay Wu  highest matches_won among tied  2       everyone
+    2      Ben     highest matches_won among tied  1       everyone
+    3      Ana     highest matches_won among tied  0       everyone
+
+    Qualified: Fay Wu
+    """)
+}
+
+test "a player who withdrew is passed over, even in first place" with scenarios {
+  rules = knockout_rules.replace("then by", "qualify the top 2\nthen by")
+  results = """
+    Cy vs Ana: 2-0
+    Cy vs Ben: 2-1
+    Ana vs Ben: 2-0
+    Ana vs Dee: 2-1
+    Ben vs Dee: 2-0
+    Cy withdrew
+    """
+  expect run_with(rules, results) == printed("""
+    Place  Player         Settled by                      Figure  Tie
+    1      Cy (withdrew)  highest matches_won among tied  1       Ana, Cy
+    2      Ana            highest matches_won among tied  0       Ana, Cy
+    3      Ben            highest matches_won among tied  1       Ben, Dee
+    4      Dee            highest matches_won among tied  0       Ben, Dee
+
+    Qualified: Ana, Ben
+    """)
+}
+
+test "if there's room for all who stayed, they all qualify" with scenarios {
+  rules = knockout_rules + "\nqualify the top {each(3, 4, 999_999_999)}"
+  results = "Ana vs Ben: 1-2\nAna vs Cy: 2-0\nBen vs Cy: 2-1\nDee vs Ben: 2-0\nDee withdrew"
+  expect run_with(rules, results) == printed("""
+    Place  Player          Settled by                      Figure  Tie
+    1      Ben             highest matches_won among tied  2       everyone
+    2      Ana             highest matches_won among tied  1       everyone
+    3      Cy              highest matches_won among tied  0       everyone
+    -      Dee (withdrew)  struck out
+
+    Qualified: Ben, Ana, Cy
+    """)
+}
+
+test "if nobody stayed, nobody qualifies" with scenarios {
+  results = "Ana vs Ben: 2-0\nAna withdrew\nBen withdrew"
+  expect run_with(knockout_rules + "\nqualify the top 2", results) == printed("""
+    Place  Player          Settled by                      Figure  Tie
+    1      Ana (withdrew)  highest matches_won among tied  1       everyone
+    2      Ben (withdrew)  highest matches_won among tied  0       everyone
+
+    Qualified: nobody
+    """)
+}
+
+test "a tie that straddles the cut is reported, and isn't settled by name" with scenarios {
+  expect run_with("rank by highest matches_won\nqualify the top 2", circle) == printed("""
+    Place  Player  Settled by                         Figure  Tie
+    1      Ana     highest matches_won                3       everyone
+    2=     Ben     tied: no criterion separates them          Ben, Cy, Dee
+    2=     Cy      tied: no criterion separates them          Ben, Cy, Dee
+    2=     Dee     tied: no criterion separates them          Ben, Cy, Dee
+
+    Qualified: Ana
+    Tied for 1 open place: Ben, Cy, Dee
+    """)
+}
+
+test "players who share a place qualify if there's room for all of them who stayed" with scenarios {
+  (criterion, places, withdrawal, ending) = each(
+    ("matches_won", 1, "", "Qualified: Ana"),
+    ("matches_won", 3, "", "Qualified: Ana\nTied for 2 open places: Ben, Cy, Dee"),
+    ("matches_won", 4, "", "Qualified: Ana, Ben, Cy, Dee"),
+    ("matches_won", 2, "Ben withdrew", "Qualified: Ana\nTied for 1 open place: Cy, Dee"),
+    ("matches_won", 3, "Ben withdrew", "Qualified: Ana, Cy, Dee"),
+    ("matches_played", 2, "", "Qualified: nobody\nTied for 2 open places: Ana, Ben, Cy, Dee"),
+  )
+  (rules, results) =
+    ("rank by highest {criterion}\non withdrawal: walkovers", "{circle}\n{withdrawal}")
+  expect run_with("{rules}\nqualify the top {places}", results)
+    == printed("{run_with(rules, results).stdout}\n{ending}")
+}
+
+test "a wrong number or a second qualify line is pointed to" with scenarios {
+  (chain, results) = ("rank by highest matches_won", "Ana vs Ben: 2-0")
+  expect run_with("{chain}\nqualify the top 0", results) == stopped("""
+    rules:2: the number of players who qualify can't be 0
+      2 | qualify the top 0
+    """)
+  expect run_with("{chain}\n\nqualify the top 1.5", results) == stopped("""
+    rules:3: 1.5 isn't a whole number below a billion
+      3 | qualify the top 1.5
+    """)
+  expect run_with("qualify the top 2\n{chain}\nqualify the top 2", results) == stopped("""
+    rules:3: line 1 already says how many players qualify
+      3 | qualify the top 2
+    """)
+}
+
 test "a mistake names its file, and its line if it has one" with scenarios {
   expect run_with("\u{feff}# Ours\r\n\r\nrank by most games_won\r\n", circle) == stopped("""
     rules:3: expected 'highest' or 'lowest', but found 'most'

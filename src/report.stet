@@ -1,5 +1,6 @@
 // Lays the standings out for people to read. It isn't given the matches, so their order can't show.
 import unicode
+import ./qualifying { Draw }
 import ./ranking { Standing }
 import ./results { Player }
 import ./rules { Fate, Rules }
@@ -32,6 +33,18 @@ fn row(written: Rules, standing: Standing, name: Str, tie: Str) -> List<Text> {
   decision = standing.settled_by
     else return ["{standing.place}=", name, "tied: no criterion separates them", "", tie]
   ["{standing.place}", name, written.chain[decision.criterion].label, decision.figure.text(), tie]
+}
+
+// Returns the table, followed by the names to copy into the knockout draw.
+pub fn with_draw(standings_table: Str, names: [Text], places: Int, draw: Draw) -> Text {
+  qualified = if draw.qualified.is_empty() { "nobody" } else { list_players(names, draw.qualified) }
+  var text = "{standings_table}\nQualified: {qualified}\n"
+  if not draw.undecided.is_empty() {
+    open = (places - draw.qualified.size).with_noun("open place", "open places")
+    text.add("Tied for {open}: {list_players(names, draw.undecided)}\n")
+  }
+
+  text
 }
 
 pub fn list_players(names: [Text], players: [Player]) -> Text {
