@@ -677,6 +677,83 @@ test "standings match the model's when players withdraw, whatever order the line
   expect kinds.filter(kind => (seen.get(kind) else 0) < 30) == []
 }
 
+// Hands out the draw's places from the top down, to all of those who share a place or to none.
+fn Event.draw_lines(self, rows: [Row], places: Int) -> List<Text> {
+  var through = List<Text>(), notes = List<Text>()
+  for place in 1..=rows.size {
+    open = places - through.size
+    if open == 0 { break }
+    names =
+      rows.filter(row => row.place == place and not @has_left(row.player)).map(row => row.player)
+    if names.size > open {
+      notes.push("Tied for {open} open place{if open > 1 { "s" } else { "" }}: {names.join(", ")}")
+      break
+    }
+
+    through.extend(names)
+  }
+
+  ["Qualified: {if through.is_empty() { "nobody" } else { through.join(", ") }}"] + notes
+}
+
+// Runs an event with a qualify line somewhere in its rules, and says what came up in it.
+fn check_draw(event: Event, edit rng: random.Rng) -> Set<Text> {
+  places = 1 + rng.below(4)
+  var lines: List<Text> = event.rules_text().lines().map(line => "{line}")
+  lines.insert(rng.below(lines.size + 1), "qualify the top {places}")
+  with_line = lines.join("\n")
+  without_line = with_line.replace("qualify", "# qualify")
+
+  standings_table = run(without_line, event.results_text()) catch mistake {
+    expect run(with_line, event.results_text()) fails Mistake(found) and found == mistake
+    return Set.of(["refused"])
+  }
+
+  rows = event.rows()
+  ending = event.draw_lines(rows, places)
+  var shuffled = copy event
+  shuffled.shuffle(edit rng)
+  expect run(with_line, event.results_text()) == "{standings_table}\n{ending.join("\n")}\n"
+  expect run(with_line, shuffled.results_text()) == run(with_line, event.results_text())
+
+  var seen = Set<Text>()
+  stayed = rows.filter(row => not event.has_left(row.player))
+  if stayed.size < places {
+    seen.add(if stayed.is_empty() { "all left" } else { "room to spare" })
+  }
+
+  if ending.size > 1 { seen.add("tie across the cut") }
+  for row in rows {
+    if row.place > places and ending[0].contains(row.player) { seen.add("moved up") }
+    if row.settled_by is none and ending[0].contains(row.player) {
+      is_with_leaver = rows.any(other => other.place == row.place and event.has_left(other.player))
+      seen.add(if is_with_leaver { "tied with a leaver" } else { "tie that fits" })
+    }
+  }
+
+  seen
+}
+
+test "a qualify line adds the model's qualifiers, and changes nothing else" {
+  var rng = random.new(2027), seen = Map<Text, Int>()
+  for _ in 0..5000 {
+    var event = random_event(edit rng)
+    if rng.below(3) > 0 { event.add_withdrawals(edit rng) }
+    for kind in check_draw(event, edit rng) { seen.increment(kind) }
+  }
+
+  kinds: List<Text> = [
+    "refused",
+    "all left",
+    "room to spare",
+    "moved up",
+    "tie across the cut",
+    "tie that fits",
+    "tied with a leaver",
+  ]
+  expect kinds.filter(kind => (seen.get(kind) else 0) < 30) == []
+}
+
 // Unlike the tests above, this one tries new groups under `stet test --for`.
 test "standings match the model's for any seed" (seed: u64) {
   var rng = random.new(seed)
@@ -684,6 +761,7 @@ test "standings match the model's for any seed" (seed: u64) {
   _ = check(event, edit rng)
   event.add_withdrawals(edit rng)
   _ = check(event, edit rng)
+  _ = check_draw(event, edit rng)
 }
 
 // How a group's matches were played. Its format line may leave out the points and the lead.

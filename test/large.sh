@@ -46,6 +46,11 @@ test "$(grep -c '^501= .*(withdrew) *tied' all)" = 500
 grep -v '(withdrew)' all > out
 expect_ladder_order 500
 
+# The draw has room for more than the 500 who stayed, so they all qualify, and nobody else does.
+echo 'qualify the top 999999999' >> lenient
+"$PROGRAM" lenient fewer > out
+{ cat all; echo; echo "Qualified: $(seq -f 'P%g' -s ', ' 500)"; } | cmp - out
+
 # The most restarts there can be: this criterion only ever picks out the one unbeaten player.
 ladder 300 > results
 echo 'rank by highest 0 / matches_lost else 1 among tied' > rules
