@@ -4,7 +4,7 @@ part interpreter_spec, proofs/interpreter
 import ./counting
 import ./crosstable { Crosstable }
 import ./playable
-import ./qualifying
+import ./qualifying { Draw }
 import ./ranking { NoFigure, Standing }
 import ./report
 import ./results { Group, Player }
@@ -17,7 +17,8 @@ import ./withdrawal { Field }
 
 pub fn run(rules_text: Str, results_text: Str) -> Text {
   // What's printed is the standings that the chain gives, by figures that are worked out afresh for
-  // each tie, from the matches as the rules count them.
+  // each tie, from the matches as the rules count them. With a qualify line, so is who goes
+  // through.
   claim if succeeds {
     rules.parse(rules_text) returns written
       and results.parse(results_text) returns group
@@ -137,6 +138,35 @@ pub proof fn format_only_refuses(one: Str, another: Str, results_text: Str) {
     withdrawal.order_is_ignored(a, group, b, group)
     if withdrawal.apply(b, group) returns b_field {
       same_output(output, group.names, a, a_field, b, b_field)
+    }
+  }
+}
+
+// It makes no difference to the table whether a qualify line is there or is commented out: either
+// both rule files are refused, or the one with the line gives the other's text and then some more.
+pub proof fn qualifying_only_adds(without: Str, with_line: Str, results_text: Str) {
+  claim if rules.parse(without) returns a
+      and rules.parse(with_line) returns b
+      and a.qualify_line is none
+      and a.differs_only_in_qualifying(b) {
+    (if run(without, results_text) returns plain {
+      (if run(with_line, results_text) returns output { output.starts_with(plain) })
+        and (if run(with_line, results_text) fails _ { false })
+    })
+      and (if run(without, results_text) fails _ and run(with_line, results_text) returns _ {
+        false
+      })
+  }
+
+  if rules.parse(without) returns a
+      and rules.parse(with_line) returns b
+      and a.differs_only_in_qualifying(b)
+      and results.parse(results_text) returns group {
+    withdrawal.order_is_ignored(a, group, b, group)
+    withdrawal.order_is_ignored(b, group, a, group)
+    if withdrawal.apply(a, group) returns a_field and withdrawal.apply(b, group) returns b_field {
+      if run(without, results_text) returns _ { same_standings(a, a_field, b, b_field) }
+      if run(with_line, results_text) returns _ { same_standings(b, b_field, a, a_field) }
     }
   }
 }

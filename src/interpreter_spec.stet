@@ -54,8 +54,24 @@ spec fn cannot_be_ranked(written: Rules, field: Field) -> Bool {
 
 spec fn shows_standings_of(output: Text, written: Rules, names: [Text], field: Field) -> Bool {
   any standings: List<Standing> {
-    are_standings_of(standings, written, field)
-      and report.standings(written, names, field.fates, standings) == output
+    are_standings_of(standings, written, field) and shows(output, written, names, field, standings)
+  }
+}
+
+// The output is the table, and with a qualify line, the draw that those standings give.
+spec fn shows(
+  output: Text,
+  written: Rules,
+  names: [Text],
+  field: Field,
+  standings: [Standing],
+) -> Bool {
+  standings_table = report.standings(written, names, field.fates, standings)
+  qualify = written.qualify_line else return standings_table == output
+  any draw: Draw {
+    draw.is_for(qualify.places, field.fates, standings)
+      and draw.is_fair(qualify.places, field.fates, standings)
+      and report.with_draw(standings_table, names, qualify.places, draw) == output
   }
 }
 

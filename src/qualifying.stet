@@ -1,4 +1,6 @@
 // Decides who goes through to the knockout.
+part qualifying_spec, proofs/qualifying
+
 import ./ranking { Standing }
 import ./results { Player }
 import ./rules { Fate }
@@ -12,12 +14,23 @@ pub data Draw {
 
 // `standings` is best first. `fates` has an item for each player, which is none if they stayed.
 pub fn fill(places: Count, fates: [Fate?], standings: [Standing]) -> Draw {
+  claim if is_best_first(standings) { result.is_for(places, fates, standings) }
+  claim if is_best_first(standings) { result.is_fair(places, fates, standings) }
+
   stayed = standings.filter(standing => fates[standing.player] is none)
+  prove identical(stayed, those_who_stayed(fates, standings))
   first_out = stayed.get(places) else return Draw { qualified: players_in(stayed), undecided: [] }
 
   // Those who share a place are listed alphabetically, which mustn't decide who goes through.
   above = stayed.filter(standing => standing.place < first_out.place)
   level = stayed.filter(standing => standing.place == first_out.place)
+  proof if is_best_first(standings) { sides_of_the_cut(stayed, places, first_out.place) }
+  prove every own in above {
+    standings.has(own) and every other in stayed {
+      if other.place <= own.place { players_in(above).has(other.player) }
+    }
+  }
+
   Draw {
     qualified: players_in(above),
     undecided: if above.size < places { players_in(level) } else { [] },

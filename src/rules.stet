@@ -61,6 +61,19 @@ pub spec fn Rules.differs_only_in_format(self, other: Rules) -> Bool {
   identical(other, Rules { ..self, format_line: other.format_line })
 }
 
+pub spec fn Rules.differs_only_in_qualifying(self, other: Rules) -> Bool {
+  identical(other, Rules { ..self, qualify_line: other.qualify_line })
+}
+
+// They agree on all that counts the matches and ranks the players.
+pub spec fn Rules.ranks_like(self, other: Rules) -> Bool {
+  identical(other, Rules {
+    ..self,
+    format_line: other.format_line,
+    qualify_line: other.qualify_line,
+  })
+}
+
 pub fn Criterion.applies_to(self, tied_count: Int) -> Bool {
   @tie_size is none or @tie_size == tied_count
 }

@@ -1,4 +1,4 @@
-// The lemma behind `order_is_ignored` and `format_only_refuses`.
+// The lemmas behind `order_is_ignored`, `format_only_refuses` and `qualifying_only_adds`.
 part of interpreter
 
 proof fn same_output(
@@ -18,6 +18,23 @@ proof fn same_output(
   claim not cannot_be_ranked(b_rules, b)
   claim every other: Text {
     if shows_standings_of(other, b_rules, names, b) { other == output }
+  }
+
+  same_standings(a_rules, a, b_rules, b)
+}
+
+proof fn same_standings(a_rules: Rules, a: Field, b_rules: Rules, b: Field) {
+  require identical(a.fates, b.fates)
+  require is_permutation(results.all_views(a.matches), results.all_views(b.matches))
+  require a_rules.ranks_like(b_rules)
+  require counting.are_countable(a_rules, a.matches)
+  claim counting.are_countable(b_rules, b.matches)
+  claim every standings: List<Standing> {
+    if are_standings_of(standings, a_rules, a) {
+      not cannot_be_ranked(b_rules, b) and every rival: List<Standing> {
+        if are_standings_of(rival, b_rules, b) { identical(rival, standings) }
+      }
+    }
   }
 
   counting.order_is_ignored(a_rules, a.matches, b.matches)
@@ -43,7 +60,7 @@ proof fn same_figures(a_rules: Rules, a: Field, b_rules: Rules, b: Field) {
   spec first = counting.all_counted(a_rules, a.matches)
   spec second = counting.all_counted(b_rules, b.matches)
 
-  require is_permutation(first, second), a_rules.differs_only_in_format(b_rules)
+  require is_permutation(first, second), a_rules.ranks_like(b_rules)
 
   claim ranking.are_equal(
     (criterion, player, tied) => true_figure(a_rules, a, criterion, player, tied),

@@ -5,7 +5,7 @@ pub proof fn order_is_ignored(a_rules: Rules, a: Group, b_rules: Rules, b: Group
   require a.has_same_numbers(b),
     a.has_real_opponents(),
     b.has_real_opponents(),
-    a_rules.differs_only_in_format(b_rules)
+    a_rules.ranks_like(b_rules)
   claim if are_countable(a_rules, a) { are_countable(b_rules, b) }
   claim every one: Field {
     every other: Field {
@@ -27,7 +27,7 @@ proof fn same_fate(a_rules: Rules, a: Group, b_rules: Rules, b: Group, player: P
   require a.has_same_numbers(b),
     a.has_real_opponents(),
     b.has_real_opponents(),
-    a_rules.differs_only_in_format(b_rules)
+    a_rules.ranks_like(b_rules)
   claim fate_of(a_rules, a, player) == fate_of(b_rules, b, player)
 
   round_robin.same_missed(a, b, player)
@@ -43,7 +43,7 @@ proof fn same_field(one: Field, a_rules: Rules, a: Group, other: Field, b_rules:
   require a.has_same_numbers(b),
     a.has_real_opponents(),
     b.has_real_opponents(),
-    a_rules.differs_only_in_format(b_rules)
+    a_rules.ranks_like(b_rules)
   require one.is_for(a_rules, a), other.is_for(b_rules, b)
   claim identical(one.fates, other.fates)
   claim is_permutation(results.all_views(one.matches), results.all_views(other.matches))
