@@ -14,33 +14,16 @@ proof fn sides_of_the_cut(stayed: [Standing], places: Int, cut: Int) {
   room_above(stayed, places, cut)
   room_above(stayed, places, cut + 1)
   next_place(stayed, cut)
-  prove every own in stayed { is_through(own, places, stayed) == (own.place < cut) } by {
-    room_above(stayed, places, own.place + 1)
-    next_place(stayed, own.place)
-  }
+  prove every own in stayed { is_through(own, places, stayed) == (own.place < cut) }
 
   prove every own in stayed {
     is_undecided(own, places, stayed) == (own.place == cut and above.size < places)
-  } by {
-    room_above(stayed, places, own.place)
-    prove is_through(own, places, stayed) == (own.place < cut)
-    cases own.place == cut
-  }
-
-  filter_same(stayed, own => is_through(own, places, stayed), own => own.place < cut)
-  if above.size < places {
-    filter_same(stayed, own => is_undecided(own, places, stayed), own => own.place == cut)
-  } else {
-    filter_none(stayed, own => is_undecided(own, places, stayed))
   }
 }
 
 proof fn room_above(stayed: [Standing], places: Int, place: Int) {
   require is_best_first(stayed), 0 <= places < stayed.size
   claim (count_above(stayed, place) <= places) == (place <= stayed[places].place)
-
-  split = if place <= stayed[places].place { places } else { places + 1 }
-  count_join(stayed[..split], stayed[split..], other => other.place < place)
 }
 
 proof fn next_place(stayed: [Standing], place: Int) {
