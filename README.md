@@ -143,9 +143,37 @@ Eli finished one match of four and is struck out, so Ana's defeat doesn't count.
 those stand, and Dee gets a walkover. Those who are struck out come last, alphabetically. If just
 one player is left to rank, their place is settled by `the only player left`.
 
+## Who goes through to the knockout
+    qualify the top 3
+
+This line says how many places the group has in the draw, from 1 to below a billion. It's optional,
+and there may be one, anywhere in the rule file. Added to the rules above, it gives for group B:
+
+    Place  Player          Settled by                       Figure  Tie
+    1      Ana             highest match_points among tied  6       everyone
+    2      Dee             highest match_points among tied  5       everyone
+    3      Cy (withdrew)   highest match_points among tied  2       Ben, Cy
+    4      Ben             highest match_points among tied  1       Ben, Cy
+    -      Eli (withdrew)  struck out
+
+    Qualified: Ana, Dee, Ben
+
+A player who withdrew never qualifies, so Ben goes through in Cy's stead. If there's room for all
+who stayed, they all qualify, and if nobody stayed, the line is `Qualified: nobody`.
+
+Players who share a place qualify together, if there's room for all of them who stayed. If there's
+room for only some, their names don't decide it. None of them qualifies, nor does anyone below them,
+and one more line leaves it to the referee. The run still exits with 0.
+
+    Qualified: Ana
+    Tied for 2 open places: Ben, Cy, Dee
+
+If that tie is at the top, the first of those lines is `Qualified: nobody`.
+
 ## What's proved, and what's tested
 The proofs start from the rules and the results as they were read, and end with the list of
-standings that's laid out as a table. They don't cover a run that crashes or never ends.
+standings that's laid out as a table, and the lists of players that are printed below it. They don't
+cover a run that crashes or never ends.
 
 Proved:
 
@@ -169,6 +197,12 @@ Proved:
   played. The proof judges a game by playing it from 0-0 a point at a time, and allows no game after
   a match was won. A group whose scores pass gets the same text, or is refused, just as it would be
   under the same rules with no format.
+- **Qualifying.** A player qualifies exactly when they stayed, and there's room for them and for all
+  who stayed and are above them or level with them. So no more qualify than the line allows, nobody
+  who withdrew does, and nobody who stayed is passed over for a player who did no better. They're in
+  the table's order. A place is only left open if too few stayed, or more are tied for it than fit,
+  and just those are listed as tied. With the line, a group gets the text that it would if the line
+  were commented out, and then some more, or else it's refused either way.
 - **Refusals.** Once both files have been read, a group is refused in just these cases: a score
   couldn't have been played in the format line's format; a pair who stayed hasn't met as often as
   the pair with the most results; the rules can't count a withdrawal; they can't count a retirement;
@@ -185,6 +219,8 @@ Only tested:
   `award` is for, and that a match is read the same way on any line and with either name first.
 - Reading the format line, and refusing a second one or a `play out` that disagrees with it.
 - Reading `withdrew` and `on withdrawal` lines, and refusing a second `withdrew` line for a player.
+- Reading the `qualify` line, and refusing a wrong number or a second such line.
+- Writing out the `Qualified:` and `Tied for` lines, which includes the number of open places.
 - The struck-out rows, the `(withdrew)` mark, `everyone` and `the only player left`.
 - Division by zero in a formula, and arithmetic on infinities.
 - The table's layout and its figures' digits, the alphabetical order of names, the words of each
@@ -196,7 +232,8 @@ Whole runs are compared with a separate, slow model on 10,000 random groups, whi
 retirements and missing points. That covers every cell of the standings and the message of each
 refusal, and each group is run again in another order. So are 10,000 more, with withdrawals and lost
 results. Another 3,000 groups are played a point at a time, with some scores mistyped, to check what
-a format line refuses and that it changes no more.
+a format line refuses and that it changes no more. On 5,000 more, the lines below the table are
+compared with the model's.
 
 The claims on `run` in src/interpreter.stet, and on `apply` in src/withdrawal.stet, sum the proofs
 up. The files named `*_spec.stet` define most of their terms, and src/proofs/ has the lemmas.

@@ -55,6 +55,12 @@ END
 expect_exit 0 "$PROGRAM" rules withdrawals
 diff expected out
 
+# The same group with README.md's qualify line.
+{ cat rules; echo 'qualify the top 3'; } > knockout
+printf '\nQualified: Ana, Dee, Ben\n' >> expected
+expect_exit 0 "$PROGRAM" knockout withdrawals
+diff expected out
+
 expect_exit 2 "$PROGRAM" rules missing
 expect_text err 'no such file or folder'
 
