@@ -171,9 +171,12 @@ and one more line leaves it to the referee. The run still exits with 0.
 If that tie is at the top, the first of those lines is `Qualified: nobody`.
 
 ## What's proved, and what's tested
-The proofs start from the rules and the results as they were read, and end with the list of
-standings that's laid out as a table, and the lists of players that are printed below it. They don't
-cover a run that crashes or never ends.
+What's proved is how the standings and the qualifiers are worked out. Reading the files, and writing
+the answer as text, are only tested. So the proofs start from two files that were read without a
+mistake. They don't cover a run that crashes or never ends.
+
+They also take the results at their word. A player "stayed" if no `withdrew` line has their name. So
+if that line is lost or its name is misspelled, a player who went home can still qualify.
 
 Proved:
 
@@ -194,38 +197,42 @@ Proved:
   a struck-out player's match. The only matches that are added are the walkovers, one for each match
   that was missed against a player who stayed.
 - **The format.** With a format line, there are no standings unless every score could have been
-  played. The proof judges a game by playing it from 0-0 a point at a time, and allows no game after
-  a match was won. A group whose scores pass gets the same text, or is refused, just as it would be
-  under the same rules with no format.
+  played. No game may follow the one that won the match. If the line gives points, each listed game
+  has to be reachable from 0-0, a point at a time. If every score passes, the line changes neither
+  the standings nor whether the group is refused.
 - **Qualifying.** A player qualifies exactly when they stayed, and there's room for them and for all
   who stayed and are above them or level with them. So no more qualify than the line allows, nobody
-  who withdrew does, and nobody who stayed is passed over for a player who did no better. They're in
-  the table's order. A place is only left open if too few stayed, or more are tied for it than fit,
-  and just those are listed as tied. With the line, a group gets the text that it would if the line
-  were commented out, and then some more, or else it's refused either way.
-- **Refusals.** Once both files have been read, a group is refused in just these cases: a score
-  couldn't have been played in the format line's format; a pair who stayed hasn't met as often as
-  the pair with the most results; the rules can't count a withdrawal; they can't count a retirement;
-  or a tie comes to a criterion that needs missing points, or is undefined for only some of its
-  players. For a bad score, the mistake has the line of the first such match. So it does for a
-  withdrawal and for a retirement, if no earlier case applies. A walkover has its `withdrew` line.
+  who withdrew does, and nobody who stayed is passed over for a player who did no better. The
+  qualifiers are in the table's order.
+- **Open places.** A place in the draw is only left open if too few players stayed, or if more are
+  tied for it than fit. Just those players are listed as tied for it.
+- **The `qualify` line** never changes the table, or whether a group is refused.
+- **Refusals.** Once both files have been read, a group is refused in just these cases:
+  1. A score couldn't have been played under the format line.
+  2. A pair who stayed hasn't met as often as the pair with the most results.
+  3. The rules can't count a withdrawal.
+  4. The rules can't count a retirement.
+  5. A tie comes to a criterion that needs missing points, or is undefined for only some of its
+     players.
+
+  If the first case that applies is 1, 3 or 4, the message points to the first line with that
+  problem. For a walkover, that's the `withdrew` line.
 - **Order.** If two results files are read as the same matches and withdrawals, with the same names,
   in any order and with either name first, then both give the same text, or both are refused. If
   there are several problems, the order may decide which is mentioned.
 
 Only tested:
 
-- Reading the two files, which includes the operators' precedence, decimal numbers, whose side an
+- Reading the two files. That includes the operators' precedence, decimal numbers, whose side an
   `award` is for, and that a match is read the same way on any line and with either name first.
-- Reading the format line, and refusing a second one or a `play out` that disagrees with it.
-- Reading `withdrew` and `on withdrawal` lines, and refusing a second `withdrew` line for a player.
-- Reading the `qualify` line, and refusing a wrong number or a second such line.
-- Writing out the `Qualified:` and `Tied for` lines, which includes the number of open places.
-- The struck-out rows, the `(withdrew)` mark, `everyone` and `the only player left`.
+- Refusing a second format or `qualify` line, a second `withdrew` line for a player, a wrong number
+  of qualifiers, and a `play out` that disagrees with the format line.
 - Division by zero in a formula, and arithmetic on infinities.
-- The table's layout and its figures' digits, the alphabetical order of names, the words of each
-  message, and the line of any mistake but a bad score, or a withdrawal or a retirement that can't
-  be counted.
+- Writing the table: that each row shows the right place, name, criterion, figure and tie. That
+  includes the struck-out rows, the `(withdrew)` mark, `everyone`, `the only player left` and the
+  alphabetical order of names.
+- Writing the `Qualified:` and `Tied for` lines, with their names and the number of open places.
+- The words of each message, and the line that it points to, except as under Refusals above.
 - The command itself: opening the files, printing and the exit codes.
 
 Whole runs are compared with a separate, slow model on 10,000 random groups, which have points,
