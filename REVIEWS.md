@@ -53,3 +53,56 @@ otherwise, each uses examples/table_tennis.rules with `qualify the top 2` added,
 
 NOTES.md's 30 `let` lines that each square the one above were stopped after 40 s. No real rule file
 would have them.
+
+## 2027-01-06, second review, at 74ad4dc: no bug found
+
+### What was tried
+This looked where the review above didn't.
+- 10,000 random rule files, through the built program, against a new model of formulas. They had
+  precedence, minus signs, decimals, `else`, infinities, `when N tied`, and `let` names that resemble
+  keywords. Every place and printed figure agreed, and so did the line of each undefined criterion.
+- 3,000 pairs of the example files, most of them damaged, against a build from before the qualify
+  line (d867547). Output, messages and exit codes were the same, byte for byte. With blank lines,
+  comments and mixed line endings added, each message still numbered and quoted the right line.
+- The command line: wrong arguments, `-`, a folder, empty files, a file name that isn't UTF-8, and a
+  full or closed output. Terminal escapes in a quoted line are shown harmlessly.
+- Alphabetical order with `Ł`, `Ø`, `Đ`, `Æ` and `İ`, right-to-left names, and players named
+  `withdrew` or `retired`. Chess and tennis notation, an en dash or a no-break space in a score, are
+  refused with their line.
+- The largest `play out` with 20 withdrawals, which is exact past 64 bits. 8 players who met 5,000
+  times take 0.2 s. A contrived chain that restarts after every place takes 0.6 s for 300 players,
+  and 18 s for 1,000.
+
+### More known gaps that could hurt a user, for the owner to decide
+Each follows from a rule in README.md or NOTES.md, so none is counted as a bug. All exit with 0. The
+five above still stand.
+
+6. **If only two players stayed, their result typed twice changes who qualifies.** Under
+   examples/table_tennis.rules with `qualify the top 1`, these results give `Qualified: Ben`. Repeat
+   the first line, and it's `Qualified: Ana`. The group is taken for a double round robin, so Ana's
+   win counts twice, and two walkovers are added. Nothing in the output says so. Without
+   `Cy withdrew`, the repeat is refused. Should the rules say how often each pair meets?
+
+       Ana vs Ben: 3-2
+       Ben vs Cy: 3-0
+       Cy vs Ana: 3-0
+       Cy withdrew
+
+The other three use these rules:
+
+    rank by highest matches_won
+    then by highest games_won - games_lost
+    on retirement: award 3-0
+    qualify the top 1
+
+7. **Without a format line, a retirement that loses its remark can be a win for the player who
+   quit.** `Ana vs Cy: 3-0`, `Ben vs Cy: 3-0` and `Ana vs Ben: 2-1, Ana retired` give
+   `Qualified: Ben`. If the file is cut short just before the comma, it's `Qualified: Ana`. Should
+   README.md urge a format line?
+8. **Without a format line, `0-0` for a match that's still to be played is a draw.**
+   `Ana vs Ben: 3-0`, `Ana vs Cy: 0-0` and `Ben vs Cy: 0-0` give `Qualified: Ana`, though Cy has yet
+   to play. Should a finished match with no games be refused?
+9. **A mistyped `award` gets past the format line.** Add `matches are to 3 games`. Then
+   `Ana vs Ben: 0-0, Ben retired`, `Ben vs Cy: 3-2` and `Cy vs Ana: 3-0` give `Qualified: Cy`. With
+   `award 30-0`, it's `Qualified: Ana`, and the only sign is a figure of 27. Should an award of more
+   games than win a match be refused?
