@@ -29,6 +29,7 @@ Each line is a match or a withdrawal. In both files, `#` starts a comment.
     Ben vs Cy: 3-1 (11-6, 8-11, 11-7, 11-7)
     Cy vs Ana: 1-0 (11-7, 5-3), Cy retired
     Cy withdrew
+    Bo withdrew without playing
 
 The score is in finished games, and equal games are a draw. The points of each game are optional,
 and are only asked for if the ranking comes to need them. After a retirement, they may end with the

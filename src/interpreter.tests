@@ -134,7 +134,8 @@ fn Event.lines(self) -> List<Entry> {
 fn Event.results_text(self) -> Text {
   texts = @lines().map(entry => match entry {
     :played(played) => played.text()
-    :withdrew(name) => "{name} withdrew"
+    :withdrew(name) if @has_played(name) => "{name} withdrew"
+    :withdrew(name) => "{name} withdrew without playing"
   })
 
   texts.join("\n")
@@ -212,7 +213,7 @@ fn Event.add_withdrawals(edit self, edit rng: random.Rng) {
   }
 
   @matches = kept
-  @players = @players.filter(name => @has_left(name) or not @matches_of(name).is_empty())
+  @players = @players.filter(name => @has_left(name) or @has_played(name))
   for _ in 0..rng.below(3) {
     when = Proviso.all[1 + rng.below(Proviso.all.size - 1)]
     @rulings.push(Ruling { when, strikes_out: rng.below(2) == 0 })
@@ -226,6 +227,10 @@ fn Event.add_withdrawals(edit self, edit rng: random.Rng) {
 }
 
 fn Event.has_left(self, name: Str) -> Bool { @leavers.any(leaver => leaver.name == name) }
+
+fn Event.has_played(self, name: Str) -> Bool {
+  @matches.any(played => played.a == name or played.b == name)
+}
 
 fn Event.listed(self) -> List<Played> {
   @lines().filter_map(entry => if entry is :played(played) { some(played) } else { none })

@@ -297,7 +297,8 @@ test "a struck-out player's scores are still checked" with scenarios {
 const walkovers = by_wins + "on withdrawal: walkovers\n"
 
 test "each missed match is a walkover, unless both players withdrew" with scenarios {
-  results = "Ana vs Ben: 3-1\nBen vs Ana: 3-2\nCy vs Ana: 3-0\nCy withdrew\nBo withdrew"
+  results =
+    "Ana vs Ben: 3-1\nBen vs Ana: 3-2\nCy vs Ana: 3-0\nCy withdrew\nBo withdrew without playing"
   expect run_with(walkovers + "on retirement: award 3-0", results) == printed("""
     Place  Player         Settled by           Figure  Tie
     1      Ben            highest matches_won  5       everyone
@@ -326,7 +327,7 @@ test "a walkover that can't be counted is on the withdrew line, and names the op
 }
 
 test "the earliest retirement is reported, whether its match was played or missed" with scenarios {
-  (played, missed) = ("Ana vs Ben: 1-0, Ben retired", "Cy withdrew")
+  (played, missed) = ("Ana vs Ben: 1-0, Ben retired", "Cy withdrew without playing")
   expect run_with(walkovers, "{played}\n{missed}").stderr.starts_with("results:1: Ben retired")
   expect run_with(walkovers, "{missed}\n{played}").stderr.starts_with("results:1: Cy withdrew")
 }

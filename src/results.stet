@@ -3,6 +3,7 @@
 //     Ana vs Ben: 2-1 (11-7, 9-11, 11-5)
 //     Ana vs Cy: 0-1, Cy retired
 //     Cy withdrew
+//     Bo withdrew without playing
 part proofs/results
 
 import text_search
@@ -69,8 +70,8 @@ pub fn Match.flipped(self) -> Match {
   }
 }
 
-// The player left the group.
-pub data Withdrawal { line: Int, player: Player }
+// The player left the group. `is_no_show` is whether the line says `without playing`.
+pub data Withdrawal { line: Int, player: Player, is_no_show: Bool }
 
 // The names are in alphabetical order, so a player's number doesn't depend on the file's order.
 pub data Group { names: List<Text>, matches: List<Match>, withdrawals: List<Withdrawal> }
@@ -101,6 +102,9 @@ pub spec fn Group.has_withdrawn(self, player: Int) -> Bool {
 type Entry { line: Int, first: Text, second: Text, score: Score, retired: Side? }
   claim @first != @second
   claim @score.exact().is_consistent()
+
+// A withdrawal whose player has yet to be numbered.
+type Notice { line: Int, is_no_show: Bool }
 
 // The names are just those of the matches and the withdrawals, once each and in order. Nobody plays
 // themselves, or withdraws twice.
@@ -172,11 +176,11 @@ pub fn parse(text: Str) -> Group {
   claim if succeeds { result.is_well_formed() }
   claim if succeeds { have_consistent_scores(result.matches) }
 
-  var entries = List<Entry>(), leavers = Map<Text, Int>(), lines = source.lines(:results, text)
+  var entries = List<Entry>(), leavers = Map<Text, Notice>(), lines = source.lines(:results, text)
   for edit line in lines {
     names = read_names(edit line)
-    if line.rest().is_empty() and leaver_in(names) is some(name) {
-      first = leavers.get_or_insert(name, line.number)
+    if line.rest().is_empty() and leaver_in(names) is some((name, is_no_show)) {
+      first = leavers.get_or_insert(name, Notice { line: line.number, is_no_show }).line
       if first != line.number {
         fail line.mistake("line {first} already says that {name} withdrew")
       }
@@ -243,8 +247,8 @@ fn names_in(entries: [Entry], leavers: [Text]) -> List<Text> {
   seen.keys().sorted_by(name => (text_search.fold(name), name))
 }
 
-// `leavers` has the line on which each player withdrew.
-fn number_players(entries: [Entry], leavers: Map<Text, Int>) -> Group {
+// `leavers` has each withdrawal under its player's name.
+fn number_players(entries: [Entry], leavers: Map<Text, Notice>) -> Group {
   claim result.is_well_formed()
 
   // Each match is kept as it was written, and its numbers stand for its own two names.
@@ -260,7 +264,8 @@ fn number_players(entries: [Entry], leavers: Map<Text, Int>) -> Group {
   // So is each withdrawal.
   claim result.withdrawals.size == leavers.size
   claim every left in result.withdrawals {
-    result.names.get(left.player) is some(name) and leavers.get(name) == left.line
+    result.names.get(left.player) is some(name)
+      and leavers.get(name) == Notice { line: left.line, is_no_show: left.is_no_show }
   }
 
   names = names_in(entries, leavers.keys())
@@ -279,9 +284,10 @@ fn number_players(entries: [Entry], leavers: Map<Text, Int>) -> Group {
     retired: entry.retired,
   })
 
-  withdrawals = leavers.map((name, line) => Withdrawal {
-    line,
+  withdrawals = leavers.map((name, notice) => Withdrawal {
+    line: notice.line,
     player: numbers.get(name) else panic("every name was numbered"),
+    is_no_show: notice.is_no_show,
   })
 
   prove every player, name in names {
@@ -310,9 +316,11 @@ fn read_names(edit line: Line) -> Text {
   names
 }
 
-fn leaver_in(text: Str) -> Str? {
-  name = try text.strip_suffix(" withdrew")
-  if name.words().has("vs") { none } else { name }
+// Returns the name in a withdrawal, and whether it says `without playing`.
+fn leaver_in(text: Str) -> (Str, Bool)? {
+  plain = text.trim_suffix(" without playing")
+  name = try plain.strip_suffix(" withdrew")
+  if name.words().has("vs") { none } else { (name, plain != text) }
 }
 
 fn read_entry(edit line: Line, players: Str) -> Entry {

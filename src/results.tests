@@ -63,15 +63,20 @@ test "a score that's malformed or contradicts itself is refused" {
 }
 
 test "a withdrawal may be on any line, and puts its player in the group" {
-  group = parse("Zoe\u{308}  Li \t withdrew  # ankle\nBen vs Zo\u{eb} Li: 1-0\nAl withdrew")
+  group = parse(
+    "Zoe\u{308}  Li \t withdrew  # ankle\nBen vs Zo\u{eb} Li: 1-0\nAl withdrew without playing"
+  )
   expect group.names == ["Al", "Ben", "Zo\u{eb} Li"]
-  expect group.withdrawals == [Withdrawal { line: 1, player: 2 }, Withdrawal { line: 3, player: 0 }]
+  expect group.withdrawals == [
+    Withdrawal { line: 1, player: 2, is_no_show: false },
+    Withdrawal { line: 3, player: 0, is_no_show: true },
+  ]
 }
 
 test "a line with a colon is a match, whatever its names end with" {
   group = parse("A vs B withdrew: 1-0\nB withdrew withdrew")
   expect group.names == ["A", "B withdrew"]
-  expect group.withdrawals == [Withdrawal { line: 2, player: 1 }]
+  expect group.withdrawals == [Withdrawal { line: 2, player: 1, is_no_show: false }]
 }
 
 test "a player withdraws once, from a group that has a match" {
@@ -89,4 +94,18 @@ test "the name in a withdrawal follows the rules for any name" {
     == "2: B has an invisible character here that's not on line 1; type the name again"
   expect mistake_in("B withdrew\nA vs B: 1-0\nA vs B\u{200b}: 1-0")
     == "3: B has an invisible character here that's not on line 1; type the name again"
+}
+
+test "a withdrawal without playing is read like any other" {
+  expect parse("A vs B: 1-0\n C  withdrew \t without  playing # ill").names == ["A", "B", "C"]
+  expect mistake_in("C withdrew{each("", " without playing")}\nC withdrew without playing")
+    == "2: line 1 already says that C withdrew"
+  expect mistake_in("C withdrew without playing") == "0: there are no matches"
+  expect mistake_in("A vs B: 1-0\nB\u{200b} withdrew without playing")
+    == "2: B has an invisible character here that's not on line 1; type the name again"
+}
+
+test "'without playing' only counts after a name and 'withdrew'" {
+  start = each("withdrew", "A", "A vs B withdrew", "A: withdrew", "A withdrew without playing")
+  expect mistake_in("{start} without playing") == "1: expected a match such as 'Ana vs Ben: 3-1'"
 }

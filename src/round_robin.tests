@@ -24,13 +24,14 @@ test "a match that was entered twice is pointed to, whoever is named first" {
 }
 
 test "a pair may fall short if one of them withdrew" {
-  expect mistake_in(three.repeat(each(1, 2)) + each("", "Dee vs Ben: 1-0") + "\nDee withdrew")
+  dee = each("Dee withdrew without playing", "Dee vs Ben: 1-0\nDee withdrew")
+  expect mistake_in(three.repeat(each(1, 2)) + dee) == "no mistake"
+  expect mistake_in("Ana vs Ben: 1-0\nAna withdrew\nBen withdrew\nCy withdrew without playing")
     == "no mistake"
-  expect mistake_in("Ana vs Ben: 1-0\nAna withdrew\nBen withdrew\nCy withdrew") == "no mistake"
 }
 
 test "only those who stayed are said to have no result" {
-  expect mistake_in(three + "Dee vs Ben: 1-0\nBo withdrew")
+  expect mistake_in(three + "Dee vs Ben: 1-0\nBo withdrew without playing")
     == "0: Dee has no result against Ana, Cy"
 
   // Ana has met everyone who stayed, though she has no more opponents than the others.

@@ -47,8 +47,9 @@ pub fn apply(written: Rules, group: Group) -> Field {
   claim if succeeds {
     every played in result.matches {
       group.matches.has(played)
-        or result.fates.get(played.second) is some(none)
-          and group.withdrawals.has(Withdrawal { line: played.line, player: played.first })
+        or result.fates.get(played.second) is some(none) and any left in group.withdrawals {
+          left.line == played.line and left.player == played.first
+        }
     }
   }
 

@@ -14,7 +14,7 @@ const season = """
   Ana vs Cy: 1-2 (11-9, 5-11, 7-11)
   Cy vs Ana: 1-0 (11-3, 2-1), Cy retired
   Ben vs Cy: 1-0 (11-4), Ben retired
-  Bo withdrew
+  Bo withdrew without playing
   """
 
 test "a condition sees all of the player's matches as they stood, and those that were missed" {
