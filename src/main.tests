@@ -523,6 +523,36 @@ test "a wrong number or a second qualify line is pointed to" with scenarios {
     """)
 }
 
+const top_two = table_tennis + """
+
+  on withdrawal when 2 * retirements > matches_played: strike out
+  on withdrawal: walkovers
+  qualify the top 2
+  """
+
+const group_a = """
+  # Group A
+  Ana vs Ben: 3-0
+  Ana vs Cy: 3-1
+  Ana vs Dee: 3-2
+  Ana vs Eli: 3-0
+  Ben vs Cy: 3-1 (11-6, 8-11, 11-7, 11-7)
+  Cy vs Dee: 3-1 (11-8, 5-11, 11-7, 11-8)
+  Dee vs Ben: 3-1 (11-7, 7-11, 11-6, 11-9)
+  Ben vs Eli: 3-1
+  Cy vs Eli: 3-0
+  Eli vs Dee: 1-0 (11-7, 5-3), Eli retired
+  """
+
+test "a misspelled withdrawal doesn't let the player who went home qualify" with scenarios {
+  expect run_with(top_two, group_a + "\nAna withdrew").stdout.ends_with("\nQualified: Dee, Ben\n")
+  (name, typed) = each(("Ana", "ana"), ("O'Neil", "O’Neil"))
+  expect run_with(top_two, group_a.replace("Ana", name) + "\n{typed} withdrew") == stopped("""
+    results:12: {typed} is in no match; check the spelling, or write '{typed} withdrew without playing' if they never turned up
+      12 | {typed} withdrew
+    """)
+}
+
 test "a mistake names its file, and its line if it has one" with scenarios {
   expect run_with("\u{feff}# Ours\r\n\r\nrank by most games_won\r\n", circle) == stopped("""
     rules:3: expected 'highest' or 'lowest', but found 'most'
