@@ -98,6 +98,10 @@ pub spec fn Group.has_withdrawn(self, player: Int) -> Bool {
   any withdrawal in @withdrawals { withdrawal.player == player }
 }
 
+spec fn Group.has_played(self, player: Int) -> Bool {
+  any played in @matches { played.first == player or played.second == player }
+}
+
 // A match whose players have yet to be numbered.
 type Entry { line: Int, first: Text, second: Text, score: Score, retired: Side? }
   claim @first != @second
@@ -115,10 +119,7 @@ pub spec fn Group.is_well_formed(self) -> Bool {
     and every j in 0..@withdrawals.size {
       every i in 0..j { @withdrawals[i].player != @withdrawals[j].player }
     }
-    and every player in 0..@names.size {
-      @has_withdrawn(player)
-        or any played in @matches { played.first == player or played.second == player }
-    }
+    and every player in 0..@names.size { @has_withdrawn(player) or @has_played(player) }
 }
 
 pub spec fn Group.has_real_opponents(self) -> Bool {
@@ -175,6 +176,15 @@ spec fn is_listed_before(a: Text, b: Text) -> Bool {
 pub fn parse(text: Str) -> Group {
   claim if succeeds { result.is_well_formed() }
   claim if succeeds { have_consistent_scores(result.matches) }
+
+  // A plain `withdrew` line never adds a player: whoever is in no match withdrew without playing.
+  // And nobody else did.
+  claim if succeeds {
+    every player in 0..result.names.size {
+      result.has_played(player)
+        != any left in result.withdrawals { left.player == player and left.is_no_show }
+    }
+  }
 
   var entries = List<Entry>(), leavers = Map<Text, Notice>(), lines = source.lines(:results, text)
   for edit line in lines {

@@ -109,3 +109,22 @@ test "'without playing' only counts after a name and 'withdrew'" {
   start = each("withdrew", "A", "A vs B withdrew", "A: withdrew", "A withdrew without playing")
   expect mistake_in("{start} without playing") == "1: expected a match such as 'Ana vs Ben: 3-1'"
 }
+
+test "the earliest withdrawal that's wrong about whether its player played is refused" {
+  played: List<Text> = ["Ana", "O'Neil", "Zo\u{eb} Li"]
+  others: List<Text> = ["ana", "An", "Anna", "O’Neil", "Zoe Li", "Li", "Ana and O'Neil", "Bo"]
+  var lines: List<Text> = ["Ana vs O'Neil: 1-0", "Ana vs Zo\u{eb} Li: 0-0, Zo\u{eb} Li retired"]
+  var names = played + others, wrong = Set<Text>()
+  for _ in 0..2 {
+    (name, is_plain) = (names.remove(each(0..names.size)), each(true, false))
+    line = "{name} withdrew{if is_plain { "" } else { " without playing" }}"
+    lines.insert(each(0, lines.size), line)
+    if is_plain != played.has(name) { wrong.add(line) }
+  }
+
+  if lines.find_where(line => wrong.has(line)) is some(at) {
+    expect parse(lines.join("\n")) fails Mistake(found) and found.line == at + 1
+  } else {
+    expect parse(lines.join("\n")).withdrawals.size == 2
+  }
+}
