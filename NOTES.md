@@ -30,11 +30,14 @@
 13. No more players qualify than the `qualify` line allows, and nobody who withdrew is among them.
 14. If a player qualifies, so does everyone who stayed and is placed above them or level with them.
 15. The `qualify` line never changes anyone's place.
+16. A plain `withdrew` line never adds a player to the group.
 
 ## Other rules that a user would notice
 - Only one problem is reported. A mistake in reading either file comes first, then the first score
   that doesn't fit the format line, then a group that isn't a round robin, then a withdrawal that
   can't be counted, then a retirement that can't be counted, and last a tie that can't be ranked.
+- A withdrawal that's wrong about whether its player is in a match comes after every other mistake
+  in reading, and the earliest is reported. Any result is a match here, even a retirement at `0-0`.
 - Of several withdrawals or retirements that can't be counted, the earliest line is reported. A
   missed match is on its `withdrew` line, and there the opponents are in alphabetical order.
 - If a score breaks the format in several ways, the message is about its games score, or else its

@@ -40,8 +40,10 @@ The group is whoever the results name. So a player with no lines is left out wit
 a file that's pasted in twice is a double round robin. Don't write a seed as `#1 Ana`: that begins a
 comment, so the line `#1 Ana vs Ben: 3-0` is ignored.
 
-A `withdrew` line may be anywhere, and puts its player in the group even with no matches. So a
-misspelled name there adds a player, who missed every match, and there may be no warning.
+A `withdrew` line may be anywhere, and is refused if its name is in no match. For someone who never
+turned up, write `Bo withdrew without playing`. That's refused if Bo is in any match, and is
+otherwise a `withdrew` line in every way. A misspelled name in that form still adds a player, who
+missed every match, and the real player isn't withdrawn.
 
 ## Rules
     matches are to 3 games of 11 points, win by 2
@@ -177,7 +179,8 @@ the answer as text, are only tested. So the proofs start from two files that wer
 mistake. They don't cover a run that crashes or never ends.
 
 They also take the results at their word. A player "stayed" if no `withdrew` line has their name. So
-if that line is lost or its name is misspelled, a player who went home can still qualify.
+a player who went home can still qualify if that line is lost, has another player's name, or has a
+misspelled name and `without playing`.
 
 Proved:
 

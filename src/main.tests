@@ -553,6 +553,20 @@ test "a misspelled withdrawal doesn't let the player who went home qualify" with
     """)
 }
 
+test "a player in any match didn't withdraw without playing, and that comes before the format"
+    with scenarios {
+  results = """
+    Ana vs Ben: 31-1
+    Cy withdrew without playing
+    Ana and Ben withdrew
+    Ana vs Cy: 0-0, Cy retired
+    """
+  expect run_with(top_two, results) == stopped("""
+    results:2: Cy is in a match; check the name, or write just 'Cy withdrew'
+      2 | Cy withdrew without playing
+    """)
+}
+
 test "a mistake names its file, and its line if it has one" with scenarios {
   expect run_with("\u{feff}# Ours\r\n\r\nrank by most games_won\r\n", circle) == stopped("""
     rules:3: expected 'highest' or 'lowest', but found 'most'

@@ -205,6 +205,7 @@ pub fn parse(text: Str) -> Group {
 
   group = number_players(entries, leavers)
   check_names_look_different(group)
+  check_who_played(group)
   group
 }
 
@@ -233,6 +234,35 @@ fn Group.first_line_of(self, player: Player) -> Int {
   left = @withdrawals.filter(each => each.player == player)
   (played.map(each => each.line) + left.map(each => each.line)).min()
     else panic("every player is on some line")
+}
+
+// Each withdrawal has to be right about whether its player is in a match. Otherwise a misspelled
+// name would add a player, and leave the real one free to qualify.
+fn check_who_played(group: Group) {
+  claim succeeds
+    == every left in group.withdrawals { left.is_no_show != group.has_played(left.player) }
+
+  var has_played = List.filled(group.names.size, false)
+  for at, played in group.matches {
+    invariant every player, is_seen in has_played {
+      is_seen == any done in group.matches[..at] { done.first == player or done.second == player }
+    }
+
+    has_played[played.first] = true
+    has_played[played.second] = true
+  }
+
+  wrong =
+    group.withdrawals.first_where(left => left.is_no_show == has_played[left.player]) else return
+  name = group.names[wrong.player]
+  message = if wrong.is_no_show {
+    "{name} is in a match; check the name, or write just '{name} withdrew'"
+  } else {
+    "{name} is in no match; check the spelling, or write '{name} withdrew without playing' "
+      + "if they never turned up"
+  }
+
+  fail Mistake { file: :results, line: wrong.line, message }
 }
 
 fn names_in(entries: [Entry], leavers: [Text]) -> List<Text> {

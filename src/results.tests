@@ -128,3 +128,11 @@ test "the earliest withdrawal that's wrong about whether its player played is re
     expect parse(lines.join("\n")).withdrawals.size == 2
   }
 }
+
+test "every other mistake in reading comes before a withdrawal of the wrong form" {
+  start = each("C withdrew", "A withdrew without playing") + "\nA vs B: 1-0\n"
+  expect mistake_in(start + "A vs A: 1-0") == "3: A is on both sides of the match"
+  expect mistake_in(start + "B withdrew\nB withdrew") == "4: line 3 already says that B withdrew"
+  expect mistake_in(start + "A vs B\u{200b}: 1-0")
+    == "3: B has an invisible character here that's not on line 2; type the name again"
+}
