@@ -567,6 +567,26 @@ test "a player in any match didn't withdraw without playing, and that comes befo
     """)
 }
 
+test "a player who's written as a seed doesn't vanish" with scenarios {
+  expect run_with(top_two, group_a.replace("Ana", "#1 Ana")) == stopped("""
+    results:2: a line can't start with '#' and a digit; remove the '#' from a name, or put a space after it for a comment
+      2 | #1 Ana vs Ben: 3-0
+    """)
+}
+
+test "a seed's withdrawal isn't a comment, though the comments around it still are" with scenarios {
+  results = """
+    # 1 Ana is the top seed
+    #Ana vs Ben: 0-3
+    Ana vs Ben: 3-0 #2 table
+      #1 Ana withdrew
+    """
+  expect run_with("#2027 rules\n" + top_two, results) == stopped("""
+    results:4: a line can't start with '#' and a digit; remove the '#' from a name, or put a space after it for a comment
+      4 | #1 Ana withdrew
+    """)
+}
+
 test "a mistake names its file, and its line if it has one" with scenarios {
   expect run_with("\u{feff}# Ours\r\n\r\nrank by most games_won\r\n", circle) == stopped("""
     rules:3: expected 'highest' or 'lowest', but found 'most'
