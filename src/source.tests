@@ -86,3 +86,26 @@ test "an invisible character in a name changes nothing, or is refused at its lin
     }
   }
 }
+
+test "a # starts a comment, unless a results line starts with it and a digit, which is refused" {
+  (file, indent) = (each(File.all), each("", "  ", "\t", "\u{feff}", "\u{feff} "))
+  plain = plain_lines(file)
+  at = each(0..plain.size)
+  output = run_with(file, plain.join("\n"))
+
+  // Every printable ASCII character, and some digits that aren't 0 to 9.
+  for c in List.filled_by(95, code => Char(u8(32 + code))) + "\u{b2}\u{661}\u{ff11}".char_list() {
+    var before = copy plain, after = copy plain
+    after[at].add(" #{c} Ana vs Ben: 3-0")
+    expect run_with(file, after.join("\n")) == output
+
+    before.insert(at, "{indent}#{c} Ana vs Ben: 3-0")
+    if file is :results and "0123456789".contains("{c}") {
+      expect run_with(file, before.join("\n")) fails Mistake(found)
+        and found.file is :results
+        and found.line == at + 1
+    } else {
+      expect run_with(file, before.join("\n")) == output
+    }
+  }
+}
