@@ -37,8 +37,11 @@ unfinished game. Every pair was due to meet as often as the pair with the most r
 fall short if one of them withdrew. The shortfall is their missed matches.
 
 The group is whoever the results name. So a player with no lines is left out without a warning, and
-a file that's pasted in twice is a double round robin. Don't write a seed as `#1 Ana`: that begins a
-comment, so the line `#1 Ana vs Ben: 3-0` is ignored.
+a file that's pasted in twice is a double round robin.
+
+Don't write a seed as `#1 Ana`. A results line that starts with `#` and then a digit from 0 to 9 is
+refused, even after spaces. That's the only such slip that's caught: a line that starts with
+`# 1 Ana` or `#Ana` is a comment, and is ignored. So is a `#2` after a result, or in a rule file.
 
 A `withdrew` line may be anywhere, and is refused if its name is in no match. For someone who never
 turned up, write `Bo withdrew without playing`. That's refused if Bo is in any match, and is

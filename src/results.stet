@@ -348,6 +348,11 @@ fn tidy_name(text: Str) -> Text { unicode.nfc(unicode.words(text).join(" ")) }
 
 // Reads as far as a match's colon, or else the whole line.
 fn read_names(edit line: Line) -> Text {
+  if line.eat_symbol("#") {
+    advice = "remove the '#' from a name, or put a space after it for a comment"
+    fail line.mistake("a line can't start with '#' and a digit; {advice}")
+  }
+
   names = tidy_name(line.eat_until(':'))
   if names.chars.any(c => c.is_unsafe_to_print()) {
     fail line.mistake("a name has a control character in it")

@@ -136,3 +136,10 @@ test "every other mistake in reading comes before a withdrawal of the wrong form
   expect mistake_in(start + "A vs B\u{200b}: 1-0")
     == "3: B has an invisible character here that's not on line 2; type the name again"
 }
+
+test "a seed is a mistake in reading, which is reported in the order of the lines" {
+  seed = each("", " \u{feff}", "\u{a0}") + each("#1 A vs B: 1-0", "#0", "#2027 season")
+  expect mistake_in(seed + each("", "\nA vs A: 1-0")).starts_with("1: a line can't start with '#'")
+  expect mistake_in("A vs A: 1-0\n{seed}") == "1: A is on both sides of the match"
+  expect mistake_in("C withdrew\nA vs B: 1-0\n{seed}").starts_with("3: a line can't start with '#'")
+}

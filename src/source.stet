@@ -25,13 +25,21 @@ pub fn lines(file: File, text: Str) -> List<Line> {
     }
 
     // Where two files were joined, a byte order mark may start any line.
-    content = line.trim_prefix("\u{feff}").cut('#').0.trim()
+    content = without_comment(file, line.trim_prefix("\u{feff}")).trim()
     if not content.is_empty() {
       found.push(Line { file, number: index + 1, input: scan.new(content) })
     }
   }
 
   found
+}
+
+// A results line that starts like the seed `#1 Ana` has no comment. It's kept from its # on, so
+// that it's refused in its turn.
+fn without_comment(file: File, line: Str) -> Str {
+  (before, some(after)) = line.cut('#') else return line
+  is_seed = file is :results and before.is_blank() and after.get(0) is some('0'..='9')
+  if is_seed { line[before.size..] } else { before }
 }
 
 fn is_unusual_line_break(c: Char) -> Bool {
