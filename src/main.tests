@@ -587,6 +587,28 @@ test "a seed's withdrawal isn't a comment, though the comments around it still a
     """)
 }
 
+test "a lost result that became a walkover is listed below the table" with scenarios {
+  results = """
+    Ana vs Ben: 3-0
+    Ana vs Cy: 3-0
+    Ana vs Dee: 3-0
+    Ben vs Cy: 2-3
+    Ben vs Dee: 3-0
+    Dee withdrew
+    """
+  expect run_with(top_two, results) == printed("""
+    Place  Player          Settled by                       Figure  Tie
+    1      Ana             highest match_points among tied  6       everyone
+    2      Cy              highest match_points among tied  5       everyone
+    3      Ben             highest match_points among tied  4       everyone
+    4      Dee (withdrew)  highest match_points among tied  2       everyone
+
+    Missed: Cy vs Dee
+
+    Qualified: Ana, Cy
+    """)
+}
+
 test "a mistake names its file, and its line if it has one" with scenarios {
   expect run_with("\u{feff}# Ours\r\n\r\nrank by most games_won\r\n", circle) == stopped("""
     rules:3: expected 'highest' or 'lowest', but found 'most'
