@@ -553,7 +553,21 @@ fn Event.standings(self, rows: [Row]) -> List<Text> {
   })
 
   struck_out = @players.filter(name => not rows.any(row => row.player == name))
-  ranked + struck_out.map(name => "-|{name} (withdrew)|struck out")
+  ranked + struck_out.map(name => "-|{name} (withdrew)|struck out") + @missed_lines()
+}
+
+// What follows the table, if any match was missed.
+fn Event.missed_lines(self) -> List<Text> {
+  due = @due()
+  var lines = List<Text>()
+  for a in @players {
+    for b in @players {
+      if a < b and @meetings(a, b) < due { lines.push("Missed: {a} vs {b}") }
+    }
+  }
+
+  if not lines.is_empty() { lines.insert(0, "") }
+  lines
 }
 
 // Drops the heading, and puts a bar between the cells that aren't empty.
@@ -631,6 +645,13 @@ fn check(event: Event, edit rng: random.Rng) -> Set<Text> {
     seen.add(if rows.size < event.players.size { "both fates" } else { "walkovers" })
   }
 
+  for line in output.lines() {
+    (a, some(b)) = (line.strip_prefix("Missed: ") else continue).cut_text(" vs ") else continue
+    seen.add(if event.has_left(a) and event.has_left(b) { "both missed" } else { "one missed" })
+  }
+
+  if not event.leavers.is_empty() and not output.contains("Missed") { seen.add("none missed") }
+
   has_retirement = event.matches.any(played => played.quitter != "")
   for row in rows {
     if row.needed_restart { seen.add("restart") }
@@ -678,6 +699,7 @@ test "standings match the model's when players withdraw, whatever order the line
 
   var kinds: List<Text> = ["walkovers", "both fates", "restart", "shared", "when 2 tied"]
   for ranked in 0..3 { kinds.push("struck out, leaving {ranked}") }
+  for count in ["none", "one", "both"] { kinds.push("{count} missed") }
   kinds.extend(withdrawal_refusals)
   expect kinds.filter(kind => (seen.get(kind) else 0) < 30) == []
 }
