@@ -145,9 +145,21 @@ That's examples/group_b.results. Under the rules above, it gives:
     4      Ben             highest match_points among tied  1       Ben, Cy
     -      Eli (withdrew)  struck out
 
+    Missed: Ben vs Eli
+    Missed: Cy vs Dee
+    Missed: Cy vs Eli
+    Missed: Dee vs Eli
+
 Eli finished one match of four and is struck out, so Ana's defeat doesn't count. Cy finished two, so
 those stand, and Dee gets a walkover. Those who are struck out come last, alphabetically. If just
 one player is left to rank, their place is settled by `the only player left`.
+
+Each pair that fell short has a `Missed:` line, even if one of them is struck out or both withdrew.
+The two names are in alphabetical order, and the lines go by the first name, then the second.
+
+**Check the `Missed:` lines against the score sheets before you use the standings.** If a result of
+a player who withdrew was left out, the program can't tell it from a match that they missed. So their
+opponent may get a walkover for a defeat, and qualify in someone else's stead.
 
 ## Who goes through to the knockout
     qualify the top 3
@@ -161,6 +173,11 @@ and there may be one, anywhere in the rule file. Added to the rules above, it gi
     3      Cy (withdrew)   highest match_points among tied  2       Ben, Cy
     4      Ben             highest match_points among tied  1       Ben, Cy
     -      Eli (withdrew)  struck out
+
+    Missed: Ben vs Eli
+    Missed: Cy vs Dee
+    Missed: Cy vs Eli
+    Missed: Dee vs Eli
 
     Qualified: Ana, Dee, Ben
 

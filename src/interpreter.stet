@@ -80,9 +80,10 @@ pub fn run(rules_text: Str, results_text: Str) -> Text {
   field = withdrawal.apply(written, group)
   standings = rank(written, group, field, count_matches(written, group, field))
   standings_table = report.standings(written, group.names, field.fates, standings)
-  qualify = written.qualify_line else return standings_table
+  text = report.with_missed(standings_table, group.names, round_robin.short_pairs(group))
+  qualify = written.qualify_line else return text
   draw = qualifying.fill(qualify.places, field.fates, standings)
-  report.with_draw(standings_table, group.names, qualify.places, draw)
+  report.with_draw(text, group.names, qualify.places, draw)
 }
 
 // The order of the results and withdrawals, and of the two names in a match, never changes the

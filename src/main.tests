@@ -271,12 +271,16 @@ test "striking out may leave one player, or none" with scenarios {
     1      Ben             the only player left
     -      Ana (withdrew)  struck out
     -      Cy (withdrew)   struck out
+
+    Missed: Ana vs Cy
     """)
   expect run_with(strike_out, results + "\nBen withdrew") == printed("""
     Place  Player          Settled by  Figure  Tie
     -      Ana (withdrew)  struck out
     -      Ben (withdrew)  struck out
     -      Cy (withdrew)   struck out
+
+    Missed: Ana vs Cy
     """)
 }
 
@@ -305,6 +309,12 @@ test "each missed match is a walkover, unless both players withdrew" with scenar
     2      Ana            highest matches_won  4       everyone
     3      Cy (withdrew)  highest matches_won  1       everyone
     4      Bo (withdrew)  highest matches_won  0       everyone
+
+    Missed: Ana vs Bo
+    Missed: Ana vs Cy
+    Missed: Ben vs Bo
+    Missed: Ben vs Cy
+    Missed: Bo vs Cy
     """)
 }
 
@@ -315,6 +325,8 @@ test "a withdrawal is marked in the Player column only" with scenarios {
     1      Ana             highest matches_won                2       everyone
     2=     Ben (withdrew)  tied: no criterion separates them          Ben, Cy
     2=     Cy (withdrew)   tied: no criterion separates them          Ben, Cy
+
+    Missed: Ben vs Cy
     """)
 }
 
@@ -362,6 +374,9 @@ test "a condition strikes out a player who finished less than half of their matc
     2      Ana             highest games_won - games_lost  0       everyone
     3      Cy              highest games_won - games_lost  -1      everyone
     -      Dee (withdrew)  struck out
+
+    Missed: Ana vs Dee
+    Missed: Cy vs Dee
     """)
 }
 
@@ -381,6 +396,8 @@ test "under the same rules, a player who finished more gives a walkover that's p
     2      Ana             highest points_won - points_lost  24      Ana, Ben, Cy
     3      Ben             highest points_won - points_lost  8       Ana, Ben, Cy
     4      Dee (withdrew)  highest matches_won               0       everyone
+
+    Missed: Cy vs Dee
     """)
 }
 
@@ -450,6 +467,8 @@ test "a player who withdrew is passed over, even in first place" with scenarios 
     3      Ben            highest matches_won among tied  1       Ben, Dee
     4      Dee            highest matches_won among tied  0       Ben, Dee
 
+    Missed: Cy vs Dee
+
     Qualified: Ana, Ben
     """)
 }
@@ -463,6 +482,9 @@ test "if there's room for all who stayed, they all qualify" with scenarios {
     2      Ana             highest matches_won among tied  1       everyone
     3      Cy              highest matches_won among tied  0       everyone
     -      Dee (withdrew)  struck out
+
+    Missed: Ana vs Dee
+    Missed: Cy vs Dee
 
     Qualified: Ben, Ana, Cy
     """)

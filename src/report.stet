@@ -3,6 +3,7 @@ import unicode
 import ./qualifying { Draw }
 import ./ranking { Standing }
 import ./results { Player }
+import ./round_robin { ShortPair }
 import ./rules { Fate, Rules }
 
 // `fates` has an item for each name, which is none if that player stayed.
@@ -35,10 +36,21 @@ fn row(written: Rules, standing: Standing, name: Str, tie: Str) -> List<Text> {
   ["{standing.place}", name, written.chain[decision.criterion].label, decision.figure.text(), tie]
 }
 
-// Returns the table, followed by the names to copy into the knockout draw.
-pub fn with_draw(standings_table: Str, names: [Text], places: Int, draw: Draw) -> Text {
+// Returns the table, followed by the missed matches for the referee to check.
+pub fn with_missed(standings_table: Str, names: [Text], pairs: [ShortPair]) -> Text {
+  if pairs.is_empty() { return standings_table }
+  var text = "{standings_table}\n"
+  for pair in pairs {
+    text.add("Missed: {names[pair.first]} vs {names[pair.second]}\n")
+  }
+
+  text
+}
+
+// Returns the text above, followed by the names to copy into the knockout draw.
+pub fn with_draw(above: Str, names: [Text], places: Int, draw: Draw) -> Text {
   qualified = if draw.qualified.is_empty() { "nobody" } else { list_players(names, draw.qualified) }
-  var text = "{standings_table}\nQualified: {qualified}\n"
+  var text = "{above}\nQualified: {qualified}\n"
   if not draw.undecided.is_empty() {
     open = (places - draw.qualified.size).with_noun("open place", "open places")
     text.add("Tied for {open}: {list_players(names, draw.undecided)}\n")

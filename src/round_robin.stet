@@ -159,6 +159,25 @@ fn check_met_equally_often(group: Group, withdrawn: Set<Player>) {
   fail Mistake { file: :results, line: extra.line, message }
 }
 
+// Two players who met less often than they were due to. The first is first alphabetically.
+pub data ShortPair { first: Player, second: Player }
+
+// Returns them in alphabetical order, for a group that has passed `check`.
+pub fn short_pairs(group: Group) -> List<ShortPair> {
+  if group.withdrawals.is_empty() { return [] }
+
+  schedule = Schedule.new(group)
+  var pairs = List<ShortPair>()
+  for first in 0..group.names.size {
+    for second in first + 1..group.names.size {
+      met = schedule.met.get((first, second)) else 0
+      if met < schedule.due { pairs.push(ShortPair { first, second }) }
+    }
+  }
+
+  pairs
+}
+
 // How often each pair met, and how often they were due to.
 pub type Schedule { met: Map<(Player, Player), Int>, due: Int }
 

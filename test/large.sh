@@ -30,6 +30,14 @@ expect_ladder_order 1000
 # count 125,000 walkovers.
 awk 'substr($1, 2) + 0 <= 500 || substr($3, 2) + 0 <= 250' results > fewer
 awk 'BEGIN { for (i = 501; i <= 1000; i++) print "P" i " withdrew" }' >> fewer
+
+# Either way, the table is followed by the 249,750 pairs who didn't meet.
+echo > missed
+awk 'BEGIN {
+  for (i = 251; i <= 1000; i++) for (j = 251; j <= 1000; j++)
+    if ((i > 500 || j > 500) && ("P" i) < ("P" j)) print "Missed: P" i " vs P" j
+}' | LC_ALL=C sort >> missed
+
 cat > rules <<'END'
 rank by highest matches_won
 on retirement: award 1-0
@@ -37,13 +45,15 @@ on withdrawal when 2 * retirements > matches_played: strike out
 END
 "$PROGRAM" rules fewer > all
 test "$(grep -c '^- .*(withdrew) *struck out$' all)" = 500
-grep -v 'struck out$' all > out
+tail -n +1002 all | cmp - missed
+head -n 1001 all | grep -v 'struck out$' > out
 expect_ladder_order 500
 
 sed 's/strike out/walkovers/' rules > lenient
 "$PROGRAM" lenient fewer > all
 test "$(grep -c '^501= .*(withdrew) *tied' all)" = 500
-grep -v '(withdrew)' all > out
+tail -n +1002 all | cmp - missed
+head -n 1001 all | grep -v '(withdrew)' > out
 expect_ladder_order 500
 
 # The draw has room for more than the 500 who stayed, so they all qualify, and nobody else does.

@@ -51,6 +51,11 @@ Place  Player          Settled by                       Figure  Tie
 3      Cy (withdrew)   highest match_points among tied  2       Ben, Cy
 4      Ben             highest match_points among tied  1       Ben, Cy
 -      Eli (withdrew)  struck out
+
+Missed: Ben vs Eli
+Missed: Cy vs Dee
+Missed: Cy vs Eli
+Missed: Dee vs Eli
 END
 expect_exit 0 "$PROGRAM" rules withdrawals
 diff expected out
