@@ -631,6 +631,21 @@ test "a lost result that became a walkover is listed below the table" with scena
     """)
 }
 
+test "a repeated result that made a double round robin shows in the missed matches" with scenarios {
+  results = "Ana vs Ben: 3-2\nAna vs Ben: 3-2\nBen vs Cy: 3-0\nCy vs Ana: 3-0\nCy withdrew"
+  expect run_with(top_two.replace("top 2", "top 1"), results) == printed("""
+    Place  Player         Settled by                       Figure  Tie
+    1      Ana            highest match_points among tied  7       everyone
+    2      Ben            highest match_points among tied  6       everyone
+    3      Cy (withdrew)  highest match_points among tied  3       everyone
+
+    Missed: Ana vs Cy (1 of 2)
+    Missed: Ben vs Cy (1 of 2)
+
+    Qualified: Ana
+    """)
+}
+
 test "a mistake names its file, and its line if it has one" with scenarios {
   expect run_with("\u{feff}# Ours\r\n\r\nrank by most games_won\r\n", circle) == stopped("""
     rules:3: expected 'highest' or 'lowest', but found 'most'
