@@ -562,7 +562,9 @@ fn Event.missed_lines(self) -> List<Text> {
   var lines = List<Text>()
   for a in @players {
     for b in @players {
-      if a < b and @meetings(a, b) < due { lines.push("Missed: {a} vs {b}") }
+      missed = due - @meetings(a, b)
+      count = if due == 1 { "" } else { " ({missed} of {due})" }
+      if a < b and missed > 0 { lines.push("Missed: {a} vs {b}{count}") }
     }
   }
 
@@ -646,7 +648,9 @@ fn check(event: Event, edit rng: random.Rng) -> Set<Text> {
   }
 
   for line in output.lines() {
-    (a, some(b)) = (line.strip_prefix("Missed: ") else continue).cut_text(" vs ") else continue
+    (pair, count) = (line.strip_prefix("Missed: ") else continue).trim_suffix(")").cut_text(" (")
+    (a, some(b)) = pair.cut_text(" vs ") else continue
+    seen.add("{count else "1 of 1"} missed")
     seen.add(if event.has_left(a) and event.has_left(b) { "both missed" } else { "one missed" })
   }
 
@@ -699,7 +703,10 @@ test "standings match the model's when players withdraw, whatever order the line
 
   var kinds: List<Text> = ["walkovers", "both fates", "restart", "shared", "when 2 tied"]
   for ranked in 0..3 { kinds.push("struck out, leaving {ranked}") }
-  for count in ["none", "one", "both"] { kinds.push("{count} missed") }
+  for count in ["none", "one", "both", "1 of 1", "1 of 2", "2 of 2"] {
+    kinds.push("{count} missed")
+  }
+
   kinds.extend(withdrawal_refusals)
   expect kinds.filter(kind => (seen.get(kind) else 0) < 30) == []
 }
