@@ -161,6 +161,10 @@ The two names are in alphabetical order, and the lines go by the first name, the
 a player who withdrew was left out, the program can't tell it from a match that they missed. So their
 opponent may get a walkover for a defeat, and qualify in someone else's stead.
 
+If pairs were due to meet more than once, each line ends with how many that pair missed, of how many
+were due, as in `Missed: Ana vs Cy (1 of 2)`. Check that too. If your group is a single round robin,
+it means that a result was typed twice, and has been counted twice.
+
 ## Who goes through to the knockout
     qualify the top 3
 

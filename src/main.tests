@@ -310,11 +310,11 @@ test "each missed match is a walkover, unless both players withdrew" with scenar
     3      Cy (withdrew)  highest matches_won  1       everyone
     4      Bo (withdrew)  highest matches_won  0       everyone
 
-    Missed: Ana vs Bo
-    Missed: Ana vs Cy
-    Missed: Ben vs Bo
-    Missed: Ben vs Cy
-    Missed: Bo vs Cy
+    Missed: Ana vs Bo (2 of 2)
+    Missed: Ana vs Cy (1 of 2)
+    Missed: Ben vs Bo (2 of 2)
+    Missed: Ben vs Cy (2 of 2)
+    Missed: Bo vs Cy (2 of 2)
     """)
 }
 

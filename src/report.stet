@@ -41,7 +41,8 @@ pub fn with_missed(standings_table: Str, names: [Text], pairs: [ShortPair]) -> T
   if pairs.is_empty() { return standings_table }
   var text = "{standings_table}\n"
   for pair in pairs {
-    text.add("Missed: {names[pair.first]} vs {names[pair.second]}\n")
+    count = if pair.due > 1 { " ({pair.missed} of {pair.due})" } else { "" }
+    text.add("Missed: {names[pair.first]} vs {names[pair.second]}{count}\n")
   }
 
   text

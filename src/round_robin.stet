@@ -160,7 +160,7 @@ fn check_met_equally_often(group: Group, withdrawn: Set<Player>) {
 }
 
 // Two players who met less often than they were due to. The first is first alphabetically.
-pub data ShortPair { first: Player, second: Player }
+pub data ShortPair { first: Player, second: Player, missed: Int, due: Int }
 
 // Returns them in alphabetical order, for a group that has passed `check`.
 pub fn short_pairs(group: Group) -> List<ShortPair> {
@@ -170,8 +170,10 @@ pub fn short_pairs(group: Group) -> List<ShortPair> {
   var pairs = List<ShortPair>()
   for first in 0..group.names.size {
     for second in first + 1..group.names.size {
-      met = schedule.met.get((first, second)) else 0
-      if met < schedule.due { pairs.push(ShortPair { first, second }) }
+      missed = schedule.due - (schedule.met.get((first, second)) else 0)
+      if missed > 0 {
+        pairs.push(ShortPair { first, second, missed, due: schedule.due })
+      }
     }
   }
 
