@@ -646,6 +646,44 @@ test "a repeated result that made a double round robin shows in the missed match
     """)
 }
 
+test "names with commas don't run together" with scenarios {
+  results = """
+    Li, Na vs Ma, Long: 3-0
+    Li, Na vs Ana: 3-0
+    Li, Na vs Ben: 3-0
+    Li, Na vs Cy: 3-0
+    Ma, Long vs Ana: 3-0
+    Ma, Long vs Ben: 3-0
+    Ma, Long vs Cy: 3-0
+    Ana vs Ben: 3-0
+    Ben vs Cy: 3-0
+    Cy vs Ana: 3-0
+    """
+  expect run_with(walkovers + "on retirement: award 3-0\nqualify the top 3", results) == printed("""
+    Place  Player    Settled by                         Figure  Tie
+    1      Li, Na    highest matches_won                4       everyone
+    2      Ma, Long  highest matches_won                3       everyone
+    3=     Ana       tied: no criterion separates them          Ana; Ben; Cy
+    3=     Ben       tied: no criterion separates them          Ana; Ben; Cy
+    3=     Cy        tied: no criterion separates them          Ana; Ben; Cy
+
+    Qualified: Li, Na; Ma, Long
+    Tied for 1 open place: Ana; Ben; Cy
+    """)
+}
+
+test "a message's list has semicolons too, even if the names with commas aren't in it"
+    with scenarios {
+  rules = "rank by highest games_won / games_lost\non withdrawal: strike out"
+  results = "A vs B: 0-0\nA vs C: 0-0\nB vs C: 2-0\nLi,Na withdrew without playing"
+  expect run_with(rules, results) == stopped("""
+    rules:1: this is undefined (as 0 / 0 is) for A, but not for all of A; B; C; use 'else' to say what it's worth
+      1 | rank by highest games_won / games_lost
+    """)
+  expect run_with(rules, results + "\nD vs A: 1-0")
+    == stopped("results: D has no result against B; C")
+}
+
 test "a mistake names its file, and its line if it has one" with scenarios {
   expect run_with("\u{feff}# Ours\r\n\r\nrank by most games_won\r\n", circle) == stopped("""
     rules:3: expected 'highest' or 'lowest', but found 'most'
