@@ -161,7 +161,10 @@ fn random_policy(edit rng: random.Rng, when: When) -> Policy {
 }
 
 fn random_event(edit rng: random.Rng) -> Event {
-  players = List.filled_by(2 + rng.below(6), number => "P{number}")
+  players = List.filled_by(2 + rng.below(6), number => {
+    if rng.below(8) == 0 { "P{number}, Jo" } else { "P{number}" }
+  })
+
   most_games = 1 + rng.below(2)
   var matches = List<Played>()
   for _ in 0..1 + rng.below(4) / 3 {
@@ -250,11 +253,15 @@ fn Event.due(self) -> Int {
   @matches.map(played => @meetings(played.a, played.b)).max() else panic("there's a match")
 }
 
+fn Event.name_list(self, names: [Text]) -> Text {
+  if @players.join("").contains(",") { names.join("; ") } else { names.join(", ") }
+}
+
 fn Event.check_is_complete(self) {
   stayed = @players.filter(name => not @has_left(name))
   unmet = stayed.map(a => stayed.filter(b => a != b and @meetings(a, b) == 0))
   if unmet.find_max_by(names => names.size) is some(at) and not unmet[at].is_empty() {
-    message = "{stayed[at]} has no result against {unmet[at].join(", ")}"
+    message = "{stayed[at]} has no result against {@name_list(unmet[at])}"
     fail Mistake { file: :results, line: none, message }
   }
 
@@ -491,7 +498,7 @@ data Stop { place: Int, mistake: Mistake }
 fn Event.row(self, player: Str) -> Row {
   var tied = @players, place = 1, at = 0, last_split = 0, needed_restart = false
   loop {
-    tie = if tied == @players { "everyone" } else { tied.join(", ") }
+    tie = if tied == @players { "everyone" } else { @name_list(tied) }
     link = @chain.get(at) else return Row { place, player, settled_by: none, tie, needed_restart }
     if link.tie_size is some(size) and size != tied.size {
       at += 1
@@ -509,7 +516,7 @@ fn Event.row(self, player: Str) -> Row {
 
     if figures.find_where(figure => figure is none) is some(undefined) {
       message = "this is undefined (as 0 / 0 is) for {tied[undefined]}, but not for all of "
-        + "{tied.join(", ")}; use 'else' to say what it's worth"
+        + "{@name_list(tied)}; use 'else' to say what it's worth"
       fail Stop { place, mistake: Mistake { file: :rules, line: link_line(at), message } }
     }
 
@@ -610,6 +617,7 @@ const refusals: List<Text> = [
   "needs the points of this match",
   "check the rule for its retirement",
   "but not for all of",
+  "but not for all of P0; P1",
 ]
 
 // The same, for those that need a withdrawal or a lost result.
@@ -720,14 +728,14 @@ fn Event.draw_lines(self, rows: [Row], places: Int) -> List<Text> {
     names =
       rows.filter(row => row.place == place and not @has_left(row.player)).map(row => row.player)
     if names.size > open {
-      notes.push("Tied for {open} open place{if open > 1 { "s" } else { "" }}: {names.join(", ")}")
+      notes.push("Tied for {open} open place{if open > 1 { "s" } else { "" }}: {@name_list(names)}")
       break
     }
 
     through.extend(names)
   }
 
-  ["Qualified: {if through.is_empty() { "nobody" } else { through.join(", ") }}"] + notes
+  ["Qualified: {if through.is_empty() { "nobody" } else { @name_list(through) }}"] + notes
 }
 
 // Runs an event with a qualify line somewhere in its rules, and says what came up in it.
