@@ -18,6 +18,9 @@ Ben, Cy and Dee were level until the point ratio put Cy last. Ben and Dee then s
 Dee had won their match. The last column is the tie that a place was settled in. Players whom nothing
 separates share a place, such as `2=`, and are listed alphabetically.
 
+If any name in the group has a comma, every list of names has semicolons between them, as in
+`Li, Na; Ma, Long`. That goes for the table, the lines below it and messages. Names are never quoted.
+
 It exits with 1 for a mistake in either file, such as a retirement that the rules don't cover, and
 points to the line. It exits with 2 for a wrong command line or a file that can't be read, and with
 3 if output was lost.

@@ -209,7 +209,7 @@ fn rank(written: Rules, group: Group, field: Field, played: Crosstable) -> List<
     figure_in(written, group, field, played, criterion, player, tied)
   }) catch ranking.Incomparable(e) {
     message = "this is undefined (as 0 / 0 is) for {group.names[e.player]}, but not for all of "
-      + "{report.list_players(group.names, e.tied)}; use 'else' to say what it's worth"
+      + "{results.list_players(group.names, e.tied)}; use 'else' to say what it's worth"
     fail Mistake { file: :rules, line: written.chain[e.criterion].line, message }
   }
 }

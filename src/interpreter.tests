@@ -162,7 +162,7 @@ fn random_policy(edit rng: random.Rng, when: When) -> Policy {
 
 fn random_event(edit rng: random.Rng) -> Event {
   players = List.filled_by(2 + rng.below(6), number => {
-    if rng.below(8) == 0 { "P{number}, Jo" } else { "P{number}" }
+    if rng.below(4) == 0 { "P{number}, Jo" } else { "P{number}" }
   })
 
   most_games = 1 + rng.below(2)
@@ -253,8 +253,10 @@ fn Event.due(self) -> Int {
   @matches.map(played => @meetings(played.a, played.b)).max() else panic("there's a match")
 }
 
+// Those who are struck out have gone from `players`, but are still in the group.
 fn Event.name_list(self, names: [Text]) -> Text {
-  if @players.join("").contains(",") { names.join("; ") } else { names.join(", ") }
+  group = @players + @leavers.map(leaver => leaver.name)
+  if group.join("").contains(",") { names.join("; ") } else { names.join(", ") }
 }
 
 fn Event.check_is_complete(self) {
@@ -617,7 +619,6 @@ const refusals: List<Text> = [
   "needs the points of this match",
   "check the rule for its retirement",
   "but not for all of",
-  "but not for all of P0; P1",
 ]
 
 // The same, for those that need a withdrawal or a lost result.
@@ -642,7 +643,9 @@ fn check(event: Event, edit rng: random.Rng) -> Set<Text> {
 
     // If there are several problems, the order may decide which is mentioned.
     expect run(event.rules_text(), shuffled.results_text()) fails Mistake { .. }
-    return Set.of((refusals + withdrawal_refusals).filter(words => mistake.message.contains(words)))
+    kinds = (refusals + withdrawal_refusals).filter(words => mistake.message.contains(words))
+    if not mistake.message.contains("; P") { return Set.of(kinds) }
+    return Set.of(kinds + kinds.map(words => "{words}, with semicolons"))
   }
 
   output = run(event.rules_text(), event.results_text())
@@ -699,6 +702,7 @@ test "standings match the model's, whatever order the results are in" {
   }
 
   expect kinds.filter(kind => (seen.get(kind) else 0) < 30) == []
+  expect (seen.get("but not for all of, with semicolons") else 0) >= 10
 }
 
 test "standings match the model's when players withdraw, whatever order the lines are in" {
@@ -717,6 +721,7 @@ test "standings match the model's when players withdraw, whatever order the line
 
   kinds.extend(withdrawal_refusals)
   expect kinds.filter(kind => (seen.get(kind) else 0) < 30) == []
+  expect (seen.get("has no result against, with semicolons") else 0) >= 5
 }
 
 // Hands out the draw's places from the top down, to all of those who share a place or to none.

@@ -2,7 +2,7 @@
 import unicode
 import ./qualifying { Draw }
 import ./ranking { Standing }
-import ./results { Player }
+import ./results { Player, list_players }
 import ./round_robin { ShortPair }
 import ./rules { Fate, Rules }
 
@@ -58,8 +58,4 @@ pub fn with_draw(above: Str, names: [Text], places: Int, draw: Draw) -> Text {
   }
 
   text
-}
-
-pub fn list_players(names: [Text], players: [Player]) -> Text {
-  players.map(player => names[player]).join(", ")
 }

@@ -88,6 +88,12 @@ pub fn players(count: Size) -> List<Player> {
   List.filled_by(count, player => Player(player))
 }
 
+// `names` is the whole group's, so that all of its lists have the same separator.
+pub fn list_players(names: [Text], listed: [Player]) -> Text {
+  separator = if names.any(name => name.has(',')) { "; " } else { ", " }
+  listed.map(player => names[player]).join(separator)
+}
+
 pub fn Group.withdrawal_on(self, line: Int) -> Withdrawal? {
   @withdrawals.first_where(withdrawal => withdrawal.line == line)
 }

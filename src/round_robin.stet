@@ -102,7 +102,7 @@ fn check_all_have_met(group: Group, withdrawn: Set<Player>) {
   player = stayed.min_by(each => opponents[each].size) else return
   missing = stayed.filter(other => other != player and not opponents[player].has(other))
   if not missing.is_empty() {
-    names = missing.map(other => group.names[other]).join(", ")
+    names = results.list_players(group.names, missing)
     message = "{group.names[player]} has no result against {names}"
     fail Mistake { file: :results, line: none, message }
   }
