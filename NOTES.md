@@ -74,5 +74,3 @@
 - `else` binds more loosely than any other operator. Parentheses nest about 250 deep.
 - A name isn't quoted even if it has a semicolon in it or is `nobody`. Only the ASCII comma gives a
   group's lists semicolons. A message about a pair has `and` between their names in any group.
-- The message for a rule line that starts with an unknown word doesn't offer `qualify the top`,
-  since a rule file without that line has to give the output that it always did.

@@ -124,7 +124,9 @@ fn Rules.read_statement(edit self, edit line: Line) {
 
     @qualify_line = QualifyLine { line: line.number, places: read_places(edit line) }
   } else {
-    fail line.expected("'matches are to', 'let', '{link} by', 'on retirement' or 'on withdrawal'")
+    fail line.expected(
+      "'matches are to', 'let', '{link} by', 'on retirement', 'on withdrawal' or 'qualify the top'"
+    )
   }
 }
 

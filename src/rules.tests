@@ -35,11 +35,11 @@ test "a chain is read in order, with the referee's words as its labels" {
 test "a chain starts once, with 'rank by'" {
   expect mistake_in("let a = 1") == "0: there's no 'rank by' line"
   expect mistake_in("then by highest 1")
-    == "1: expected 'matches are to', 'let', 'rank by', 'on retirement' or 'on withdrawal', "
-      + "but found 'then'"
+    == "1: expected 'matches are to', 'let', 'rank by', 'on retirement', 'on withdrawal' or "
+      + "'qualify the top', but found 'then'"
   expect mistake_in("rank by highest 1\nrank by highest 2")
-    == "2: expected 'matches are to', 'let', 'then by', 'on retirement' or 'on withdrawal', "
-      + "but found 'rank'"
+    == "2: expected 'matches are to', 'let', 'then by', 'on retirement', 'on withdrawal' or "
+      + "'qualify the top', but found 'rank'"
 }
 
 test "mistakes in a criterion are explained" {
