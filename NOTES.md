@@ -1,11 +1,10 @@
 # Notes
 
 ## Open questions
-- **Who qualifies if a shared place straddles the cut?** Say that the top 2 qualify, and Ben and Cy
-  are both `2=`. Counting down the table would send Ben through for his name alone, though no
-  criterion separates them (rule 4), and sending both is too many (rule 13). So for now neither
-  qualifies, and one more line says `Tied for 1 open place: Ben, Cy`, for the referee to settle. The
-  run still exits with 0. Should it stop instead, or should the rules say how to settle it?
+None. The owner has settled these:
+- A tie across the cut leaves places open, and the run exits with 0.
+- An `award` counts as written, whatever the format line says.
+- Without a format line, `0-0` is a draw.
 
 ## Rules that must always hold
 1. Every player is in the standings exactly once. Unless they're struck out, their place is one more

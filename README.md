@@ -70,8 +70,11 @@ missed every match, and the real player isn't withdrawn.
     on withdrawal: walkovers
 
 **The format line** is optional, and there may be one, anywhere in the file. With it, a score that
-play couldn't have reached is refused, and the message points to the first. Without it, a game
-that's mistyped as `111-9` counts in full.
+play couldn't have reached is refused, and the message points to the first.
+
+**Write a format line wherever your sport has a format.** Without it, a game that's mistyped as
+`111-9` counts in full, `0-0` for a match that's still to be played is a draw, and
+`Ana vs Ben: 2-1` is a win for Ana even if you only left off `, Ana retired`.
 
 | The line | What it asks of each score |
 |-|-|
