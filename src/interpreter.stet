@@ -8,7 +8,7 @@ import ./qualifying { Draw }
 import ./ranking { NoFigure, Standing }
 import ./report
 import ./results { Group, Player }
-import ./round_robin
+import ./round_robin { ShortPair }
 import ./rules { Criterion, Rules }
 import ./source { Mistake }
 import ./statistics { MissingPoints }
@@ -17,8 +17,8 @@ import ./withdrawal { Field }
 
 pub fn run(rules_text: Str, results_text: Str) -> Text {
   // What's printed is the standings that the chain gives, by figures that are worked out afresh for
-  // each tie, from the matches as the rules count them. With a qualify line, so is who goes
-  // through.
+  // each tie, from the matches as the rules count them. So are the pairs that fell short, and with
+  // a qualify line, who goes through.
   claim if succeeds {
     rules.parse(rules_text) returns written
       and results.parse(results_text) returns group
@@ -28,7 +28,8 @@ pub fn run(rules_text: Str, results_text: Str) -> Text {
       and field.is_for(written, group)
       and withdrawal.are_countable(written, group)
       and counting.are_countable(written, field.matches)
-      and shows_standings_of(result, written, group.names, field)
+      and round_robin.are_short_pairs(round_robin.short_pairs(group), group)
+      and shows_standings_of(result, written, group.names, field, round_robin.short_pairs(group))
   }
 
   // Files that can be read are only refused for one of these reasons.
@@ -110,8 +111,11 @@ pub proof fn order_is_ignored(rules_text: Str, one: Str, another: Str) {
 
     round_robin.order_is_ignored(a, b)
     withdrawal.order_is_ignored(written, a, written, b)
-    if withdrawal.apply(written, b) returns b_field {
-      same_output(output, a.names, written, a_field, written, b_field)
+    if withdrawal.apply(written, b) returns b_field and round_robin.short_pairs(a) returns a_pairs {
+      same_output(output, a.names, a_pairs, written, a_field, written, b_field)
+      if round_robin.short_pairs(b) returns b_pairs {
+        round_robin.same_short_pairs(a, a_pairs, b, b_pairs)
+      }
     }
   }
 }
@@ -137,8 +141,8 @@ pub proof fn format_only_refuses(one: Str, another: Str, results_text: Str) {
       and run(one, results_text) returns output
       and withdrawal.apply(a, group) returns a_field {
     withdrawal.order_is_ignored(a, group, b, group)
-    if withdrawal.apply(b, group) returns b_field {
-      same_output(output, group.names, a, a_field, b, b_field)
+    if withdrawal.apply(b, group) returns b_field and round_robin.short_pairs(group) returns pairs {
+      same_output(output, group.names, pairs, a, a_field, b, b_field)
     }
   }
 }

@@ -52,26 +52,36 @@ spec fn cannot_be_ranked(written: Rules, field: Field) -> Bool {
   })
 }
 
-spec fn shows_standings_of(output: Text, written: Rules, names: [Text], field: Field) -> Bool {
+spec fn shows_standings_of(
+  output: Text,
+  written: Rules,
+  names: [Text],
+  field: Field,
+  pairs: [ShortPair],
+) -> Bool {
   any standings: List<Standing> {
-    are_standings_of(standings, written, field) and shows(output, written, names, field, standings)
+    are_standings_of(standings, written, field)
+      and shows(output, written, names, field, standings, pairs)
   }
 }
 
-// The output is the table, and with a qualify line, the draw that those standings give.
+// The output is the table, the missed matches, and with a qualify line, the draw that those
+// standings give.
 spec fn shows(
   output: Text,
   written: Rules,
   names: [Text],
   field: Field,
   standings: [Standing],
+  pairs: [ShortPair],
 ) -> Bool {
   standings_table = report.standings(written, names, field.fates, standings)
-  qualify = written.qualify_line else return standings_table == output
+  text = report.with_missed(standings_table, names, pairs)
+  qualify = written.qualify_line else return text == output
   any draw: Draw {
     draw.is_for(qualify.places, field.fates, standings)
       and draw.is_fair(qualify.places, field.fates, standings)
-      and report.with_draw(standings_table, names, qualify.places, draw) == output
+      and report.with_draw(text, names, qualify.places, draw) == output
   }
 }
 

@@ -162,17 +162,77 @@ fn check_met_equally_often(group: Group, withdrawn: Set<Player>) {
 // Two players who met less often than they were due to. The first is first alphabetically.
 pub data ShortPair { first: Player, second: Player, missed: Int, due: Int }
 
+spec fn ShortPair.is_true_of(self, group: Group) -> Bool {
+  @first < @second < group.names.size
+    and @due == times_due(group)
+    and @missed > 0
+    and meetings(group, @first, @second) + @missed == @due
+}
+
+spec fn ShortPair.is_before(self, a: Int, b: Int) -> Bool {
+  @first < a or @first == a and @second < b
+}
+
+spec fn is_listed(pairs: [ShortPair], a: Int, b: Int) -> Bool {
+  any pair in pairs { pair.first == a and pair.second == b }
+}
+
+spec fn are_in_order(pairs: [ShortPair]) -> Bool {
+  pairs.strictly_sorted((one, other) => one.is_before(other.first, other.second))
+}
+
+// Every pair that fell short is listed, once and in order, and no other is.
+pub spec fn are_short_pairs(pairs: [ShortPair], group: Group) -> Bool {
+  are_in_order(pairs)
+    and every pair in pairs { pair.is_true_of(group) }
+    and every a in 0..group.names.size {
+      every b in a + 1..group.names.size {
+        if meetings(group, a, b) < times_due(group) { is_listed(pairs, a, b) }
+      }
+    }
+}
+
 // Returns them in alphabetical order, for a group that has passed `check`.
 pub fn short_pairs(group: Group) -> List<ShortPair> {
+  claim if is_complete(group) { are_short_pairs(result, group) }
+
+  // No match that a withdrawal counts as missed, and so no walkover, goes unseen.
+  claim if is_complete(group) {
+    every player in 0..group.names.size {
+      every opponent in missed(group, player) {
+        is_listed(result, player, opponent) or is_listed(result, opponent, player)
+      }
+    }
+  }
+
   if group.withdrawals.is_empty() { return [] }
 
   schedule = Schedule.new(group)
   var pairs = List<ShortPair>()
   for first in 0..group.names.size {
+    invariant are_in_order(pairs)
+    invariant every pair in pairs { pair.is_true_of(group) and pair.first < first }
+    invariant every a in 0..first {
+      every b in a + 1..group.names.size {
+        if meetings(group, a, b) < times_due(group) { is_listed(pairs, a, b) }
+      }
+    }
+
     for second in first + 1..group.names.size {
-      missed = schedule.due - (schedule.met.get((first, second)) else 0)
-      if missed > 0 {
-        pairs.push(ShortPair { first, second, missed, due: schedule.due })
+      invariant are_in_order(pairs)
+      invariant every pair in pairs { pair.is_true_of(group) and pair.is_before(first, second) }
+      invariant every a in 0..=first {
+        every b in a + 1..group.names.size {
+          if (a < first or b < second) and meetings(group, a, b) < times_due(group) {
+            is_listed(pairs, a, b)
+          }
+        }
+      }
+
+      met = schedule.met.get((first, second)) else 0
+      prove met == meetings(group, first, second)
+      if met < schedule.due {
+        pairs.push(ShortPair { first, second, missed: schedule.due - met, due: schedule.due })
       }
     }
   }

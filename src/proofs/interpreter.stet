@@ -4,6 +4,7 @@ part of interpreter
 proof fn same_output(
   output: Text,
   names: [Text],
+  pairs: [ShortPair],
   a_rules: Rules,
   a: Field,
   b_rules: Rules,
@@ -13,11 +14,11 @@ proof fn same_output(
   require is_permutation(results.all_views(a.matches), results.all_views(b.matches))
   require a_rules.differs_only_in_format(b_rules)
   require counting.are_countable(a_rules, a.matches)
-  require shows_standings_of(output, a_rules, names, a)
+  require shows_standings_of(output, a_rules, names, a, pairs)
   claim counting.are_countable(b_rules, b.matches)
   claim not cannot_be_ranked(b_rules, b)
   claim every other: Text {
-    if shows_standings_of(other, b_rules, names, b) { other == output }
+    if shows_standings_of(other, b_rules, names, b, pairs) { other == output }
   }
 
   same_standings(a_rules, a, b_rules, b)

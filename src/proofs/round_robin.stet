@@ -44,6 +44,23 @@ pub proof fn same_missed(a: Group, b: Group, player: Player) {
   same_meetings(a, b)
 }
 
+pub proof fn same_short_pairs(a: Group, a_pairs: [ShortPair], b: Group, b_pairs: [ShortPair]) {
+  require a.has_same_numbers(b), a.has_real_opponents(), b.has_real_opponents()
+  require are_short_pairs(a_pairs, a), are_short_pairs(b_pairs, b)
+  claim identical(a_pairs, b_pairs)
+
+  same_meetings(a, b)
+  prove every pair in a_pairs {
+    is_listed(b_pairs, pair.first, pair.second) and b_pairs.has(pair)
+  }
+
+  prove every pair in b_pairs {
+    is_listed(a_pairs, pair.first, pair.second) and a_pairs.has(pair)
+  }
+
+  same_members_sorted(a_pairs, b_pairs, (one, other) => one.is_before(other.first, other.second))
+}
+
 proof fn same_meetings(a: Group, b: Group) {
   require a.has_same_numbers(b), a.has_real_opponents(), b.has_real_opponents()
   claim every x: Player {
