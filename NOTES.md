@@ -30,7 +30,7 @@ None. The owner has settled these:
 14. If a player qualifies, so does everyone who stayed and is placed above them or level with them.
 15. The `qualify` line never changes anyone's place.
 16. A plain `withdrew` line never adds a player to the group.
-17. Every missed match is listed below the table, and no other is, whatever the order of the results.
+17. Every missed match is listed below the table, and no other is, in any order of the results.
 
 ## Other rules that a user would notice
 - Only one problem is reported. A mistake in reading either file comes first, then the first score

@@ -164,12 +164,13 @@ Each pair that fell short has a `Missed:` line, even if one of them is struck ou
 The two names are in alphabetical order, and the lines go by the first name, then the second.
 
 **Check the `Missed:` lines against the score sheets before you use the standings.** If a result of
-a player who withdrew was left out, the program can't tell it from a match that they missed. So their
-opponent may get a walkover for a defeat, and qualify in someone else's stead.
+a player who withdrew was left out, the program can't tell it from a match that they missed. So
+their opponent may get a walkover for a defeat, and qualify in someone else's stead.
 
 If pairs were due to meet more than once, each line ends with how many that pair missed, of how many
 were due, as in `Missed: Ana vs Cy (1 of 2)`. Check that too. If your group is a single round robin,
-it means that a result was typed twice, and has been counted twice.
+it means that a result was typed twice, and has been counted twice. If every pair's result is
+repeated, as can happen in a group of two, no pair falls short and nothing shows it.
 
 ## Who goes through to the knockout
     qualify the top 3
@@ -204,9 +205,9 @@ and one more line leaves it to the referee. The run still exits with 0.
 If that tie is at the top, the first of those lines is `Qualified: nobody`.
 
 ## What's proved, and what's tested
-What's proved is how the standings and the qualifiers are worked out. Reading the files, and writing
-the answer as text, are only tested. So the proofs start from two files that were read without a
-mistake. They don't cover a run that crashes or never ends.
+What's proved is how the standings, the missed matches and the qualifiers are worked out. Reading
+the files, and writing the answer as text, are only tested. So the proofs start from two files that
+were read without a mistake. They don't cover a run that crashes or never ends.
 
 They also take the results at their word. A player "stayed" if no `withdrew` line has their name. So
 a player who went home can still qualify if that line is lost, has another player's name, or has a
@@ -230,6 +231,10 @@ Proved:
   and missed matches, as its table above says. Nobody who stayed is struck out, and no figure counts
   a struck-out player's match. The only matches that are added are the walkovers, one for each match
   that was missed against a player who stayed.
+- **Who's in the group.** A player is in no match exactly when they `withdrew without playing`. So a
+  plain `withdrew` line never adds one. Reading which form a line has is only tested.
+- **Missed matches.** Every pair that met less often than was due is listed, once and in order, with
+  how many they missed and how many were due. No other pair is. So every walkover is listed.
 - **The format.** With a format line, there are no standings unless every score could have been
   played. No game may follow the one that won the match. If the line gives points, each listed game
   has to be reachable from 0-0, a point at a time. If every score passes, the line changes neither
@@ -261,20 +266,23 @@ Only tested:
   `award` is for, and that a match is read the same way on any line and with either name first.
 - Refusing a second format or `qualify` line, a second `withdrew` line for a player, a wrong number
   of qualifiers, and a `play out` that disagrees with the format line.
+- Refusing a results line that starts with `#` and a digit, and the order of mistakes in reading.
 - Division by zero in a formula, and arithmetic on infinities.
 - Writing the table: that each row shows the right place, name, criterion, figure and tie. That
   includes the struck-out rows, the `(withdrew)` mark, `everyone`, `the only player left` and the
   alphabetical order of names.
-- Writing the `Qualified:` and `Tied for` lines, with their names and the number of open places.
+- Writing the `Missed:`, `Qualified:` and `Tied for` lines, with their names and numbers.
+- The commas or semicolons between names.
 - The words of each message, and the line that it points to, except as under Refusals above.
 - The command itself: opening the files, printing and the exit codes.
 
 Whole runs are compared with a separate, slow model on 10,000 random groups, which have points,
 retirements and missing points. That covers every cell of the standings and the message of each
-refusal, and each group is run again in another order. So are 10,000 more, with withdrawals and lost
-results. Another 3,000 groups are played a point at a time, with some scores mistyped, to check what
-a format line refuses and that it changes no more. On 5,000 more, the lines below the table are
-compared with the model's.
+refusal, and each group is run again in another order. So are 10,000 more, with withdrawals, lost
+results and their `Missed:` lines. Another 3,000 groups are played a point at a time, with some
+scores mistyped, to check what a format line refuses and that it changes no more. On 5,000 more, the
+`Qualified:` and `Tied for` lines are compared with the model's. Some names have commas.
 
-The claims on `run` in src/interpreter.stet, and on `apply` in src/withdrawal.stet, sum the proofs
-up. The files named `*_spec.stet` define most of their terms, and src/proofs/ has the lemmas.
+The claims on `run` in src/interpreter.stet, `apply` in src/withdrawal.stet and `parse` in
+src/results.stet sum the proofs up. The files named `*_spec.stet` define most of their terms, and
+src/proofs/ has the lemmas.
