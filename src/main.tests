@@ -1,4 +1,5 @@
-// These tests run the real main on a simulated machine.
+// These tests run the real main on a simulated machine. The files that they share come first, and
+// then the tests, under a heading for each subject.
 import server/scenarios { CommandResult, run_command, start_command }
 
 fn run_with(rules: Str, results: Str, options: Str = "") -> CommandResult {
@@ -13,12 +14,60 @@ fn run_with(rules: Str, results: Str, options: Str = "") -> CommandResult {
 fn printed(lines: Str) -> CommandResult { CommandResult { stdout: "{lines}\n" } }
 fn stopped(lines: Str) -> CommandResult { CommandResult { exit_code: 1, stderr: "{lines}\n" } }
 
+// ---- Rule files ----
+
+const by_wins = "rank by highest matches_won\nthen by highest games_won\n"
+const strike_out = by_wins + "on withdrawal: strike out"
+const walkovers = by_wins + "on withdrawal: walkovers\n"
+
 const club_rules = """
   let game_ratio = games_won / games_lost
   rank by highest matches_won among tied
   then by highest game_ratio among tied
   then by highest points_won - points_lost among tied
   """
+
+const knockout_rules = """
+  rank by highest matches_won among tied
+  then by highest games_won - games_lost among tied
+  on retirement: award 2-0
+  on withdrawal when 2 * retirements > matches_played: strike out
+  on withdrawal: walkovers
+  """
+
+const badminton = """
+  matches are to 2 games of 21 points, win by 2
+  rank by highest matches_won
+  then by highest matches_won among tied when 2 tied
+  then by highest games_won - games_lost
+  then by highest points_won - points_lost
+  on retirement: play out to 2 games of 21 points, win by 2
+  on withdrawal when 2 * retirements > matches_played: strike out
+  on withdrawal: walkovers
+  """
+
+const table_tennis = """
+  matches are to 3 games of 11 points, win by 2
+  # Two match points for a win, one for a loss, and none for a retirement.
+  let match_points = 2 * matches_won + matches_lost - retirements
+  let game_ratio = games_won / games_lost
+  let point_ratio = points_won / points_lost
+
+  rank by highest match_points among tied
+  then by highest game_ratio among tied
+  then by highest point_ratio among tied
+
+  on retirement: play out to 3 games of 11 points, win by 2
+  """
+
+const table_tennis_top_two = table_tennis + """
+
+  on withdrawal when 2 * retirements > matches_played: strike out
+  on withdrawal: walkovers
+  qualify the top 2
+  """
+
+// ---- Results files ----
 
 // Ben, Cy and Dee beat one another in a circle.
 const circle = """
@@ -29,6 +78,22 @@ const circle = """
   Cy vs Dee: 3-1
   Dee vs Ben: 3-2
   """
+
+const group_a = """
+  # Group A
+  Ana vs Ben: 3-0
+  Ana vs Cy: 3-1
+  Ana vs Dee: 3-2
+  Ana vs Eli: 3-0
+  Ben vs Cy: 3-1 (11-6, 8-11, 11-7, 11-7)
+  Cy vs Dee: 3-1 (11-8, 5-11, 11-7, 11-8)
+  Dee vs Ben: 3-1 (11-7, 7-11, 11-6, 11-9)
+  Ben vs Eli: 3-1
+  Cy vs Eli: 3-0
+  Eli vs Dee: 1-0 (11-7, 5-3), Eli retired
+  """
+
+// ---- The chain ----
 
 test "a tie that's partly split starts again among those who are left" with scenarios {
   rules = "rank by highest matches_won among tied\nthen by lowest games_lost among tied"
@@ -76,42 +141,7 @@ test "players who share a place are in alphabetical order, even with accents" wi
     """)
 }
 
-test "a retirement that the rules don't cover is pointed to" with scenarios {
-  expect run_with(club_rules, circle.replace("3-1", "2-1, Cy retired")) == stopped("""
-    results:5: Cy retired, and no rule says how to count this match
-      5 | Cy vs Dee: 2-1, Cy retired
-    """)
-}
-
-test "the rule for a retirement decides the places" with scenarios {
-  rules = "rank by highest games_won - games_lost\non retirement: "
-  results = "Ana vs Ben: 2-0, Ana retired"
-  expect run_with(rules + "keep the score", results).stdout.contains("\n1      Ana ")
-  expect run_with(rules + "play out to 3 games", results).stdout.contains("\n1      Ben ")
-  expect run_with(rules + "void", results).stdout.contains("\n1=     Ben ")
-  expect run_with(rules + "play out to 2 games", results) == stopped("""
-    results:1: Ana retired, and by line 2 of the rules, the match or its last game was already over
-      1 | Ana vs Ben: 2-0, Ana retired
-    """)
-}
-
-test "a retirement that no condition covers is pointed to, though another is covered"
-    with scenarios {
-  rules = club_rules + "\non retirement when games_won + games_lost = 0: award 3-0"
-  results = circle.replace("Cy: 3-0", "Cy: 0-0, Cy retired").replace("3-2", "2-2, Ben retired")
-  expect run_with(rules, results) == stopped("""
-    results:6: Ben retired, and no rule says how to count this match
-      6 | Dee vs Ben: 2-2, Ben retired
-    """)
-}
-
-test "points that a retirement's rule leaves out aren't made up" with scenarios {
-  rules = "rank by highest points_won\non retirement: award 3-0"
-  expect run_with(rules, "A vs B: 0-0 (4-2), A retired") == stopped("""
-    results:1: 'highest points_won' needs the points of this match, and they aren't given (check the rule for its retirement too)
-      1 | A vs B: 0-0 (4-2), A retired
-    """)
-}
+// ---- Figures that can't be worked out ----
 
 test "points are asked for once a criterion needs them" with scenarios {
   expect run_with(club_rules, "A vs B: 1-0 (11-3)\nB vs C: 1-0\nC vs A: 1-0 (11-9)") == stopped("""
@@ -135,32 +165,46 @@ test "a figure that's undefined for only some stops the run, until the rules say
     """)
 }
 
-const table_tennis = """
-  matches are to 3 games of 11 points, win by 2
-  # Two match points for a win, one for a loss, and none for a retirement.
-  let match_points = 2 * matches_won + matches_lost - retirements
-  let game_ratio = games_won / games_lost
-  let point_ratio = points_won / points_lost
+// ---- Retirements ----
 
-  rank by highest match_points among tied
-  then by highest game_ratio among tied
-  then by highest point_ratio among tied
-
-  on retirement: play out to 3 games of 11 points, win by 2
-  """
-
-test "a mistyped game is refused, but only if there's a format line" with scenarios {
-  results = """
-    Ben vs Cy: 3-0 (11-5, 11-5, 11-5)
-    Ana vs Ben: 3-0 (11-9, 111-9, 11-9)
-    Cy vs Ana: 3-0 (11-7, 11-7, 11-7)
-    """
-  expect run_with(table_tennis, results) == stopped("""
-    results:2: game 2 (111-9) would have ended before that score; games are to 11 points, win by 2
-      2 | Ana vs Ben: 3-0 (11-9, 111-9, 11-9)
+test "the rule for a retirement decides the places" with scenarios {
+  rules = "rank by highest games_won - games_lost\non retirement: "
+  results = "Ana vs Ben: 2-0, Ana retired"
+  expect run_with(rules + "keep the score", results).stdout.contains("\n1      Ana ")
+  expect run_with(rules + "play out to 3 games", results).stdout.contains("\n1      Ben ")
+  expect run_with(rules + "void", results).stdout.contains("\n1=     Ben ")
+  expect run_with(rules + "play out to 2 games", results) == stopped("""
+    results:1: Ana retired, and by line 2 of the rules, the match or its last game was already over
+      1 | Ana vs Ben: 2-0, Ana retired
     """)
-  expect run_with("# " + table_tennis, results).stdout.contains("\n1      Ana ")
 }
+
+test "a retirement that the rules don't cover is pointed to" with scenarios {
+  expect run_with(club_rules, circle.replace("3-1", "2-1, Cy retired")) == stopped("""
+    results:5: Cy retired, and no rule says how to count this match
+      5 | Cy vs Dee: 2-1, Cy retired
+    """)
+}
+
+test "a retirement that no condition covers is pointed to, though another is covered"
+    with scenarios {
+  rules = club_rules + "\non retirement when games_won + games_lost = 0: award 3-0"
+  results = circle.replace("Cy: 3-0", "Cy: 0-0, Cy retired").replace("3-2", "2-2, Ben retired")
+  expect run_with(rules, results) == stopped("""
+    results:6: Ben retired, and no rule says how to count this match
+      6 | Dee vs Ben: 2-2, Ben retired
+    """)
+}
+
+test "points that a retirement's rule leaves out aren't made up" with scenarios {
+  rules = "rank by highest points_won\non retirement: award 3-0"
+  expect run_with(rules, "A vs B: 0-0 (4-2), A retired") == stopped("""
+    results:1: 'highest points_won' needs the points of this match, and they aren't given (check the rule for its retirement too)
+      1 | A vs B: 0-0 (4-2), A retired
+    """)
+}
+
+// ---- The format line ----
 
 test "scores that fit the format are ranked, with or without their points" with scenarios {
   results = """
@@ -174,6 +218,19 @@ test "scores that fit the format are ranked, with or without their points" with 
     2      Ben     highest match_points among tied  3       everyone
     3      Cy      highest match_points among tied  1       everyone
     """)
+}
+
+test "a mistyped game is refused, but only if there's a format line" with scenarios {
+  results = """
+    Ben vs Cy: 3-0 (11-5, 11-5, 11-5)
+    Ana vs Ben: 3-0 (11-9, 111-9, 11-9)
+    Cy vs Ana: 3-0 (11-7, 11-7, 11-7)
+    """
+  expect run_with(table_tennis, results) == stopped("""
+    results:2: game 2 (111-9) would have ended before that score; games are to 11 points, win by 2
+      2 | Ana vs Ben: 3-0 (11-9, 111-9, 11-9)
+    """)
+  expect run_with("# " + table_tennis, results).stdout.contains("\n1      Ana ")
 }
 
 test "nobody retires from a match that's over, whatever the rules make of a retirement"
@@ -205,6 +262,14 @@ test "a void match's score is checked too" with scenarios {
   expect run_with(rules, results) == stopped("""
     results:3: game 1 (11-11) would have ended before that score; games are to 11 points
       3 | Cy vs Ana: 0-0 (11-11), Cy retired
+    """)
+}
+
+test "a struck-out player's scores are still checked" with scenarios {
+  results = "Ana vs Ben: 3-0\nCy withdrew\nAna vs Cy: 31-1"
+  expect run_with("matches are to 3 games\n" + strike_out, results) == stopped("""
+    results:3: the games score 31-1 can't be reached; a match ends as soon as a player has won 3 games
+      3 | Ana vs Cy: 31-1
     """)
 }
 
@@ -242,6 +307,44 @@ test "rules that give two formats are refused" with scenarios {
     """)
 }
 
+// ---- Which rule counts a withdrawal ----
+
+test "a condition strikes out a player who finished less than half of their matches"
+    with scenarios {
+  results = "Ana vs Ben: 2-1\nBen vs Cy: 2-0\nCy vs Ana: 2-1\nDee vs Ben: 2-0\nDee withdrew"
+  expect run_with(badminton, results) == printed("""
+    Place  Player          Settled by                      Figure  Tie
+    1      Ben             highest games_won - games_lost  1       everyone
+    2      Ana             highest games_won - games_lost  0       everyone
+    3      Cy              highest games_won - games_lost  -1      everyone
+    -      Dee (withdrew)  struck out
+
+    Missed: Ana vs Dee
+    Missed: Cy vs Dee
+    """)
+}
+
+test "under the same rules, a player who finished more gives a walkover that's played out"
+    with scenarios {
+  results = """
+    Dee withdrew
+    Ana vs Ben: 2-0 (21-10, 21-10)
+    Ben vs Cy: 2-0 (21-15, 21-15)
+    Cy vs Ana: 2-0 (21-19, 21-19)
+    Ana vs Dee: 2-0 (21-18, 21-18)
+    Dee vs Ben: 0-2 (12-21, 12-21)
+    """
+  expect run_with(badminton, results) == printed("""
+    Place  Player          Settled by                        Figure  Tie
+    1      Cy              highest points_won - points_lost  34      Ana, Ben, Cy
+    2      Ana             highest points_won - points_lost  24      Ana, Ben, Cy
+    3      Ben             highest points_won - points_lost  8       Ana, Ben, Cy
+    4      Dee (withdrew)  highest matches_won               0       everyone
+
+    Missed: Cy vs Dee
+    """)
+}
+
 test "a withdrawal that the rules don't cover is pointed to, even if no match was missed"
     with scenarios {
   expect run_with(club_rules, circle + "\nCy withdrew") == stopped("""
@@ -250,11 +353,19 @@ test "a withdrawal that the rules don't cover is pointed to, even if no match wa
     """)
 }
 
-const by_wins = "rank by highest matches_won\nthen by highest games_won\n"
-const strike_out = by_wins + "on withdrawal: strike out"
+test "a withdrawal that no condition covers is reported ahead of a retirement" with scenarios {
+  rules = by_wins + "on withdrawal when 2 * retirements > matches_played: strike out"
+  results = "Ana vs Ben: 1-0, Ben retired\nAna vs Cy: 3-0\nCy withdrew\nBen vs Cy: 3-1"
+  expect run_with(rules, results) == stopped("""
+    results:3: Cy withdrew, and no rule says how to count this withdrawal
+      3 | Cy withdrew
+    """)
+}
+
+// ---- Striking out ----
 
 test "a struck-out player's matches count for nobody, and they're in no tie" with scenarios {
-  rules = "rank by highest games_won when 2 tied\n" + "on withdrawal: strike out"
+  rules = "rank by highest games_won when 2 tied\non withdrawal: strike out"
   expect run_with(rules, "Al vs Ben: 2-3\nAl withdrew\nBen vs Cy: 1-3\nCy vs Al: 0-1, Cy retired")
     == printed("""
       Place  Player         Settled by                     Figure  Tie
@@ -284,21 +395,7 @@ test "striking out may leave one player, or none" with scenarios {
     """)
 }
 
-test "a withdrawal doesn't excuse those who stayed, whatever the rules say" with scenarios {
-  results = "Ana vs Ben: 3-0\nAna vs Cy: 3-0\nAna vs Dee: 3-0\nDee withdrew"
-  expect run_with(each(strike_out, by_wins), results)
-    == stopped("results: Ben has no result against Cy")
-}
-
-test "a struck-out player's scores are still checked" with scenarios {
-  results = "Ana vs Ben: 3-0\nCy withdrew\nAna vs Cy: 31-1"
-  expect run_with("matches are to 3 games\n" + strike_out, results) == stopped("""
-    results:3: the games score 31-1 can't be reached; a match ends as soon as a player has won 3 games
-      3 | Ana vs Cy: 31-1
-    """)
-}
-
-const walkovers = by_wins + "on withdrawal: walkovers\n"
+// ---- Walkovers ----
 
 test "each missed match is a walkover, unless both players withdrew" with scenarios {
   results =
@@ -354,69 +451,52 @@ test "a walkover that lacks points names the opponent, whoever's figure needs th
     """)
 }
 
-const badminton = """
-  matches are to 2 games of 21 points, win by 2
-  rank by highest matches_won
-  then by highest matches_won among tied when 2 tied
-  then by highest games_won - games_lost
-  then by highest points_won - points_lost
-  on retirement: play out to 2 games of 21 points, win by 2
-  on withdrawal when 2 * retirements > matches_played: strike out
-  on withdrawal: walkovers
-  """
+// ---- Missed matches ----
 
-test "a condition strikes out a player who finished less than half of their matches"
-    with scenarios {
-  results = "Ana vs Ben: 2-1\nBen vs Cy: 2-0\nCy vs Ana: 2-1\nDee vs Ben: 2-0\nDee withdrew"
-  expect run_with(badminton, results) == printed("""
-    Place  Player          Settled by                      Figure  Tie
-    1      Ben             highest games_won - games_lost  1       everyone
-    2      Ana             highest games_won - games_lost  0       everyone
-    3      Cy              highest games_won - games_lost  -1      everyone
-    -      Dee (withdrew)  struck out
-
-    Missed: Ana vs Dee
-    Missed: Cy vs Dee
-    """)
+test "a withdrawal doesn't excuse those who stayed, whatever the rules say" with scenarios {
+  results = "Ana vs Ben: 3-0\nAna vs Cy: 3-0\nAna vs Dee: 3-0\nDee withdrew"
+  expect run_with(each(strike_out, by_wins), results)
+    == stopped("results: Ben has no result against Cy")
 }
 
-test "under the same rules, a player who finished more gives a walkover that's played out"
-    with scenarios {
+test "a lost result that became a walkover is listed below the table" with scenarios {
   results = """
+    Ana vs Ben: 3-0
+    Ana vs Cy: 3-0
+    Ana vs Dee: 3-0
+    Ben vs Cy: 2-3
+    Ben vs Dee: 3-0
     Dee withdrew
-    Ana vs Ben: 2-0 (21-10, 21-10)
-    Ben vs Cy: 2-0 (21-15, 21-15)
-    Cy vs Ana: 2-0 (21-19, 21-19)
-    Ana vs Dee: 2-0 (21-18, 21-18)
-    Dee vs Ben: 0-2 (12-21, 12-21)
     """
-  expect run_with(badminton, results) == printed("""
-    Place  Player          Settled by                        Figure  Tie
-    1      Cy              highest points_won - points_lost  34      Ana, Ben, Cy
-    2      Ana             highest points_won - points_lost  24      Ana, Ben, Cy
-    3      Ben             highest points_won - points_lost  8       Ana, Ben, Cy
-    4      Dee (withdrew)  highest matches_won               0       everyone
+  expect run_with(table_tennis_top_two, results) == printed("""
+    Place  Player          Settled by                       Figure  Tie
+    1      Ana             highest match_points among tied  6       everyone
+    2      Cy              highest match_points among tied  5       everyone
+    3      Ben             highest match_points among tied  4       everyone
+    4      Dee (withdrew)  highest match_points among tied  2       everyone
 
     Missed: Cy vs Dee
+
+    Qualified: Ana, Cy
     """)
 }
 
-test "a withdrawal that no condition covers is reported ahead of a retirement" with scenarios {
-  rules = by_wins + "on withdrawal when 2 * retirements > matches_played: strike out"
-  results = "Ana vs Ben: 1-0, Ben retired\nAna vs Cy: 3-0\nCy withdrew\nBen vs Cy: 3-1"
-  expect run_with(rules, results) == stopped("""
-    results:3: Cy withdrew, and no rule says how to count this withdrawal
-      3 | Cy withdrew
+test "a repeated result that made a double round robin shows in the missed matches" with scenarios {
+  results = "Ana vs Ben: 3-2\nAna vs Ben: 3-2\nBen vs Cy: 3-0\nCy vs Ana: 3-0\nCy withdrew"
+  expect run_with(table_tennis_top_two.replace("top 2", "top 1"), results) == printed("""
+    Place  Player         Settled by                       Figure  Tie
+    1      Ana            highest match_points among tied  7       everyone
+    2      Ben            highest match_points among tied  6       everyone
+    3      Cy (withdrew)  highest match_points among tied  3       everyone
+
+    Missed: Ana vs Cy (1 of 2)
+    Missed: Ben vs Cy (1 of 2)
+
+    Qualified: Ana
     """)
 }
 
-const knockout_rules = """
-  rank by highest matches_won among tied
-  then by highest games_won - games_lost among tied
-  on retirement: award 2-0
-  on withdrawal when 2 * retirements > matches_played: strike out
-  on withdrawal: walkovers
-  """
+// ---- Qualifying ----
 
 test "the best-placed players qualify, in the table's order" with scenarios {
   results = """
@@ -545,34 +625,17 @@ test "a wrong number or a second qualify line is pointed to" with scenarios {
     """)
 }
 
-const top_two = table_tennis + """
-
-  on withdrawal when 2 * retirements > matches_played: strike out
-  on withdrawal: walkovers
-  qualify the top 2
-  """
-
-const group_a = """
-  # Group A
-  Ana vs Ben: 3-0
-  Ana vs Cy: 3-1
-  Ana vs Dee: 3-2
-  Ana vs Eli: 3-0
-  Ben vs Cy: 3-1 (11-6, 8-11, 11-7, 11-7)
-  Cy vs Dee: 3-1 (11-8, 5-11, 11-7, 11-8)
-  Dee vs Ben: 3-1 (11-7, 7-11, 11-6, 11-9)
-  Ben vs Eli: 3-1
-  Cy vs Eli: 3-0
-  Eli vs Dee: 1-0 (11-7, 5-3), Eli retired
-  """
+// ---- Slips that would change who's in the group ----
 
 test "a misspelled withdrawal doesn't let the player who went home qualify" with scenarios {
-  expect run_with(top_two, group_a + "\nAna withdrew").stdout.ends_with("\nQualified: Dee, Ben\n")
+  expect run_with(table_tennis_top_two, group_a + "\nAna withdrew").stdout
+    .ends_with("\nQualified: Dee, Ben\n")
   (name, typed) = each(("Ana", "ana"), ("O'Neil", "O’Neil"))
-  expect run_with(top_two, group_a.replace("Ana", name) + "\n{typed} withdrew") == stopped("""
-    results:12: {typed} is in no match; check the spelling, or write '{typed} withdrew without playing' if they never turned up
-      12 | {typed} withdrew
-    """)
+  expect run_with(table_tennis_top_two, group_a.replace("Ana", name) + "\n{typed} withdrew")
+    == stopped("""
+      results:12: {typed} is in no match; check the spelling, or write '{typed} withdrew without playing' if they never turned up
+        12 | {typed} withdrew
+      """)
 }
 
 test "a player in any match didn't withdraw without playing, and that comes before the format"
@@ -583,14 +646,14 @@ test "a player in any match didn't withdraw without playing, and that comes befo
     Ana and Ben withdrew
     Ana vs Cy: 0-0, Cy retired
     """
-  expect run_with(top_two, results) == stopped("""
+  expect run_with(table_tennis_top_two, results) == stopped("""
     results:2: Cy is in a match; check the name, or write just 'Cy withdrew'
       2 | Cy withdrew without playing
     """)
 }
 
 test "a player who's written as a seed doesn't vanish" with scenarios {
-  expect run_with(top_two, group_a.replace("Ana", "#1 Ana")) == stopped("""
+  expect run_with(table_tennis_top_two, group_a.replace("Ana", "#1 Ana")) == stopped("""
     results:2: a line can't start with '#' and a digit; remove the '#' from a name, or put a space after it for a comment
       2 | #1 Ana vs Ben: 3-0
     """)
@@ -603,48 +666,20 @@ test "a seed's withdrawal isn't a comment, though the comments around it still a
     Ana vs Ben: 3-0 #2 table
       #1 Ana withdrew
     """
-  expect run_with("#2027 rules\n" + top_two, results) == stopped("""
+  expect run_with("#2027 rules\n" + table_tennis_top_two, results) == stopped("""
     results:4: a line can't start with '#' and a digit; remove the '#' from a name, or put a space after it for a comment
       4 | #1 Ana withdrew
     """)
 }
 
-test "a lost result that became a walkover is listed below the table" with scenarios {
-  results = """
-    Ana vs Ben: 3-0
-    Ana vs Cy: 3-0
-    Ana vs Dee: 3-0
-    Ben vs Cy: 2-3
-    Ben vs Dee: 3-0
-    Dee withdrew
-    """
-  expect run_with(top_two, results) == printed("""
-    Place  Player          Settled by                       Figure  Tie
-    1      Ana             highest match_points among tied  6       everyone
-    2      Cy              highest match_points among tied  5       everyone
-    3      Ben             highest match_points among tied  4       everyone
-    4      Dee (withdrew)  highest match_points among tied  2       everyone
-
-    Missed: Cy vs Dee
-
-    Qualified: Ana, Cy
+test "an invisible character doesn't make a second player" with scenarios {
+  expect run_with(club_rules, circle.replace("Cy vs Dee", "Cy\u{200b} vs Dee")) == stopped("""
+    results:5: Cy has an invisible character here that's not on line 2; type the name again
+      5 | Cy\u{200b} vs Dee: 3-1
     """)
 }
 
-test "a repeated result that made a double round robin shows in the missed matches" with scenarios {
-  results = "Ana vs Ben: 3-2\nAna vs Ben: 3-2\nBen vs Cy: 3-0\nCy vs Ana: 3-0\nCy withdrew"
-  expect run_with(top_two.replace("top 2", "top 1"), results) == printed("""
-    Place  Player         Settled by                       Figure  Tie
-    1      Ana            highest match_points among tied  7       everyone
-    2      Ben            highest match_points among tied  6       everyone
-    3      Cy (withdrew)  highest match_points among tied  3       everyone
-
-    Missed: Ana vs Cy (1 of 2)
-    Missed: Ben vs Cy (1 of 2)
-
-    Qualified: Ana
-    """)
-}
+// ---- Lists of names ----
 
 test "names with commas don't run together" with scenarios {
   results = """
@@ -684,6 +719,8 @@ test "a message's list has semicolons too, even if the names with commas aren't 
     == stopped("results: D has no result against B; C")
 }
 
+// ---- Files and the command line ----
+
 test "a mistake names its file, and its line if it has one" with scenarios {
   expect run_with("\u{feff}# Ours\r\n\r\nrank by most games_won\r\n", circle) == stopped("""
     rules:3: expected 'highest' or 'lowest', but found 'most'
@@ -708,13 +745,6 @@ test "a comment doesn't swallow the lines after an unusual line break" with scen
 test "files that were saved with a byte order mark can be joined" with scenarios {
   joined = "\u{feff}" + circle.replace("Ben vs Cy", "\u{feff}Ben vs Cy")
   expect run_with(club_rules, joined) == run_with(club_rules, circle)
-}
-
-test "an invisible character doesn't make a second player" with scenarios {
-  expect run_with(club_rules, circle.replace("Cy vs Dee", "Cy\u{200b} vs Dee")) == stopped("""
-    results:5: Cy has an invisible character here that's not on line 2; type the name again
-      5 | Cy\u{200b} vs Dee: 3-1
-    """)
 }
 
 test "the command line, files that can't be read and a reader that goes away" with scenarios {
