@@ -93,6 +93,16 @@ const group_a = """
   Eli vs Dee: 1-0 (11-7, 5-3), Eli retired
   """
 
+// Ana and Ben lost no games, and Dee neither won nor lost one.
+const mostly_scoreless = """
+  Ana vs Ben: 0-0
+  Ana vs Cy: 3-0
+  Ben vs Cy: 6-0
+  Dee vs Ana: 0-0
+  Dee vs Ben: 0-0
+  Dee vs Cy: 0-0
+  """
+
 // ---- The chain ----
 
 test "a tie that's partly split starts again among those who are left" with scenarios {
@@ -141,6 +151,43 @@ test "players who share a place are in alphabetical order, even with accents" wi
     """)
 }
 
+test "a draw may be worth half a win" with scenarios {
+  rules = """
+    let score = matches_won + 0.5 * matches_drawn
+    rank by highest score
+    then by lowest games_lost
+    """
+  results = """
+    Ana vs Ben: 0-0
+    Ana vs Cy: 1-1
+    Ben vs Cy: 2-2
+    Dee vs Ana: 0-1
+    Dee vs Ben: 0-1
+    Cy vs Dee: 0-0
+    """
+  expect run_with(rules, results) == printed("""
+    Place  Player  Settled by         Figure       Tie
+    1      Ana     lowest games_lost  1            Ana, Ben
+    2      Ben     lowest games_lost  2            Ana, Ben
+    3      Cy      highest score      3/2 (1.500)  everyone
+    4      Dee     highest score      1/2 (0.500)  everyone
+    """)
+}
+
+test "two infinite ratios are level, even for the only place in the draw" with scenarios {
+  rules = "rank by highest games_won / games_lost else 1\nqualify the top 1"
+  expect run_with(rules, mostly_scoreless) == printed("""
+    Place  Player  Settled by                             Figure  Tie
+    1=     Ana     tied: no criterion separates them              Ana, Ben
+    1=     Ben     tied: no criterion separates them              Ana, Ben
+    3      Dee     highest games_won / games_lost else 1  1       everyone
+    4      Cy      highest games_won / games_lost else 1  0       everyone
+
+    Qualified: nobody
+    Tied for 1 open place: Ana, Ben
+    """)
+}
+
 // ---- Figures that can't be worked out ----
 
 test "points are asked for once a criterion needs them" with scenarios {
@@ -162,6 +209,30 @@ test "a figure that's undefined for only some stops the run, until the rules say
     1      B       highest games_won / games_lost else 1  infinity  everyone
     2      A       highest games_won / games_lost else 1  1         everyone
     3      C       highest games_won / games_lost else 1  0         everyone
+    """)
+}
+
+test "only the matches among the tied players are asked for their points" with scenarios {
+  rules = "rank by highest matches_won\nthen by highest points_won / points_lost among tied"
+  results = """
+    Dee vs Ana: 1-0
+    Dee vs Ben: 1-0
+    Dee vs Cy: 1-0
+    Ana vs Ben: 1-0 (11-3)
+    Ben vs Cy: 1-0
+    Cy vs Ana: 1-0 (11-9)
+    """
+  expect run_with(rules, results) == stopped("""
+    results:5: 'highest points_won / points_lost among tied' needs the points of this match, and they aren't given
+      5 | Ben vs Cy: 1-0
+    """)
+}
+
+test "an undefined figure stops the run, though it isn't a leader's" with scenarios {
+  rules = "qualify the top 1\nrank by highest games_won / games_lost"
+  expect run_with(rules, mostly_scoreless) == stopped("""
+    rules:2: this is undefined (as 0 / 0 is) for Dee, but not for all of Ana, Ben, Cy, Dee; use 'else' to say what it's worth
+      2 | rank by highest games_won / games_lost
     """)
 }
 
@@ -201,6 +272,25 @@ test "points that a retirement's rule leaves out aren't made up" with scenarios 
   expect run_with(rules, "A vs B: 0-0 (4-2), A retired") == stopped("""
     results:1: 'highest points_won' needs the points of this match, and they aren't given (check the rule for its retirement too)
       1 | A vs B: 0-0 (4-2), A retired
+    """)
+}
+
+test "one retirement may be void and another kept, but each needs its rule" with scenarios {
+  rules = """
+    rank by highest matches_won
+    then by highest games_won - games_lost
+    on retirement when games_won + games_lost = 0: void
+    """
+  results = "Ana vs Cy: 3-2\nBen vs Cy: 0-0, Cy retired\nAna vs Ben: 2-0, Ana retired"
+  expect run_with(rules + "\non retirement: keep the score", results) == printed("""
+    Place  Player  Settled by                      Figure  Tie
+    1      Ana     highest games_won - games_lost  3       Ana, Ben
+    2      Ben     highest games_won - games_lost  -2      Ana, Ben
+    3      Cy      highest matches_won             0       everyone
+    """)
+  expect run_with(rules, results) == stopped("""
+    results:3: Ana retired, and no rule says how to count this match
+      3 | Ana vs Ben: 2-0, Ana retired
     """)
 }
 
@@ -728,6 +818,14 @@ test "a mistake names its file, and its line if it has one" with scenarios {
     """)
   expect run_with(club_rules, "A vs B: 1-0\nA vs C: 1-0")
     == stopped("results: B has no result against C")
+}
+
+test "a mistake in the rule file comes before one in the results" with scenarios {
+  rules = "matches are to 3 games\nrank by highest matches_won\non retirement: play out to 2 games"
+  expect run_with(rules, "#1 Ana vs Ben: 3-0") == stopped("""
+    rules:3: this plays out to 2 games, but by line 1, matches are to 3 games
+      3 | on retirement: play out to 2 games
+    """)
 }
 
 test "a comment doesn't swallow the lines after an unusual line break" with scenarios {
