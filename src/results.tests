@@ -1,8 +1,8 @@
+import ./mistakes { mistake_from }
 import ./score { Pair }
 
 fn mistake_in(text: Str) -> Text {
-  _ = parse(text) catch e { return "{e.line else 0}: {e.message}" }
-  "no mistake"
+  mistake_from(() => { _ = parse(text) })
 }
 
 test "a match has games, and may have points and a retirement" {

@@ -1,9 +1,8 @@
+import ./mistakes { mistake_from }
+
 const three = "Ana vs Ben: 1-0\nCy vs Ana: 1-0\nBen vs Cy: 1-0\n"
 
-fn mistake_in(text: Str) -> Text {
-  check(results.parse(text)) catch e { return "{e.line else 0}: {e.message}" }
-  "no mistake"
-}
+fn mistake_in(text: Str) -> Text { mistake_from(() => check(results.parse(text))) }
 
 test "single and double round robins are accepted" {
   expect mistake_in(three.repeat(each(1, 2))) == "no mistake"

@@ -1,8 +1,8 @@
 import ./match_format { GameFormat }
+import ./mistakes { mistake_from }
 
 fn mistake_in(text: Str) -> Text {
-  _ = parse(text) catch e { return "{e.line else 0}: {e.message}" }
-  "no mistake"
+  mistake_from(() => { _ = parse(text) })
 }
 
 test "a chain is read in order, with the referee's words as its labels" {
