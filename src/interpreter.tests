@@ -3,13 +3,13 @@
 import random
 
 // A number of games or points, from the side of the player who's named first.
-data Tally { own: Int, other: Int }
+data Scoreline { own: Int, other: Int }
 
 data Played {
   a: Text,
   b: Text,
-  games: List<Tally>,  // the points of each finished game
-  unfinished: Tally?,
+  games: List<Scoreline>,  // the points of each finished game
+  unfinished: Scoreline?,
   has_points: Bool,  // whether the results list those points
   quitter: Text,     // "" if the match was finished
   line: Int = 0,     // set by `Event.lines`
@@ -51,7 +51,7 @@ table Treatment | text: Str {
   play_to_two   | "play out to 2 games"
 }
 
-data Policy { when: When, treatment: Treatment }
+data RetirementPolicy { when: When, treatment: Treatment }
 
 table Proviso       | text: Str {
   always            | ""
@@ -61,26 +61,26 @@ table Proviso       | text: Str {
   took_more_games   | " when games_won / games_lost > 1"
 }
 
-data Ruling { when: Proviso, strikes_out: Bool }
+data WithdrawalPolicy { when: Proviso, strikes_out: Bool }
 
 // `position` is where the `withdrew` line is put among the lines so far.
-data Leaver { name: Text, position: Int }
+data WithdrewLine { name: Text, position: Int }
 
 data Event {
   players: List<Text>,
   matches: List<Played>,
   chain: List<Link>,
-  policies: List<Policy>,
-  leavers: List<Leaver> = [],
-  rulings: List<Ruling> = [],
+  on_retirement: List<RetirementPolicy>,
+  withdrawals: List<WithdrewLine> = [],
+  on_withdrawal: List<WithdrawalPolicy> = [],
 }
 
-type Entry = played(Played) | withdrew(Text)
+type ResultsLine = played(Played) | withdrew(Text)
 
-fn Tally.swapped(self) -> Tally { Tally { own: @other, other: @own } }
+fn Scoreline.swapped(self) -> Scoreline { Scoreline { own: @other, other: @own } }
 
-fn games_score(games: [Tally]) -> Tally {
-  Tally {
+fn games_score(games: [Scoreline]) -> Scoreline {
+  Scoreline {
     own: games.count(game => game.own > game.other),
     other: games.count(game => game.own < game.other),
   }
@@ -91,7 +91,7 @@ fn Played.swapped(self) -> Played {
   Played { ..self, a: @b, b: @a, games, unfinished: @unfinished?.swapped() }
 }
 
-fn Played.all_games(self) -> List<Tally> {
+fn Played.all_games(self) -> List<Scoreline> {
   if @unfinished is some(game) { @games + [game] } else { @games }
 }
 
@@ -110,29 +110,33 @@ fn Link.text(self) -> Text {
 
 fn Event.rules_text(self) -> Text {
   chain = @chain.map(link => link.text()).join("\nthen by ")
-  policies = @policies.map(policy => "on retirement{policy.when.text}: {policy.treatment.text}")
-  rulings = @rulings.map(ruling => {
-    "on withdrawal{ruling.when.text}: {if ruling.strikes_out { "strike out" } else { "walkovers" }}"
+  on_retirement =
+    @on_retirement.map(policy => "on retirement{policy.when.text}: {policy.treatment.text}")
+  on_withdrawal = @on_withdrawal.map(policy => {
+    "on withdrawal{policy.when.text}: {if policy.strikes_out { "strike out" } else { "walkovers" }}"
   })
 
-  "{definitions}\nrank by {chain}\n{(policies + rulings).join("\n")}"
+  "{definitions}\nrank by {chain}\n{(on_retirement + on_withdrawal).join("\n")}"
 }
 
 fn link_line(position: Int) -> Int { definitions.lines().size + 1 + position }
 fn Event.policy_line(self, position: Int) -> Int { link_line(@chain.size) + position }
 
-fn Event.lines(self) -> List<Entry> {
-  var entries = @matches.map(played => Entry.played(played))
-  for leaver in @leavers { entries.insert(leaver.position, :withdrew(leaver.name)) }
-  for at, edit entry in entries {
-    if edit entry is :played(played) { played.line = at + 1 }
+fn Event.lines(self) -> List<ResultsLine> {
+  var lines = @matches.map(played => ResultsLine.played(played))
+  for withdrawal in @withdrawals {
+    lines.insert(withdrawal.position, :withdrew(withdrawal.name))
   }
 
-  entries
+  for at, edit line in lines {
+    if edit line is :played(played) { played.line = at + 1 }
+  }
+
+  lines
 }
 
 fn Event.results_text(self) -> Text {
-  texts = @lines().map(entry => match entry {
+  texts = @lines().map(line => match line {
     :played(played) => played.text()
     :withdrew(name) if @has_played(name) => "{name} withdrew"
     :withdrew(name) => "{name} withdrew without playing"
@@ -142,22 +146,22 @@ fn Event.results_text(self) -> Text {
 }
 
 fn random_match(edit rng: random.Rng, a: Str, b: Str, most_games: Int) -> Played {
-  var games = List<Tally>()
-  for _ in 0..rng.below(most_games + 1) { games.push(Tally { own: 4, other: rng.below(2) }) }
-  for _ in 0..rng.below(most_games + 1) { games.push(Tally { own: rng.below(2), other: 4 }) }
+  var games = List<Scoreline>()
+  for _ in 0..rng.below(most_games + 1) { games.push(Scoreline { own: 4, other: rng.below(2) }) }
+  for _ in 0..rng.below(most_games + 1) { games.push(Scoreline { own: rng.below(2), other: 4 }) }
 
   if rng.below(12) > 0 {
     has_points = games.is_empty() or rng.below(60) > 0
     return Played { a, b, games, unfinished: none, has_points, quitter: "" }
   }
 
-  stood = Tally { own: rng.below(4), other: rng.below(4) }
+  stood = Scoreline { own: rng.below(4), other: rng.below(4) }
   unfinished = if games.is_empty() or rng.below(3) > 0 { some(stood) } else { none }
   Played { a, b, games, unfinished, has_points: rng.below(10) > 0, quitter: b }
 }
 
-fn random_policy(edit rng: random.Rng, when: When) -> Policy {
-  Policy { when, treatment: Treatment.all[rng.below(Treatment.all.size)] }
+fn random_policy(edit rng: random.Rng, when: When) -> RetirementPolicy {
+  RetirementPolicy { when, treatment: Treatment.all[rng.below(Treatment.all.size)] }
 }
 
 fn random_event(edit rng: random.Rng) -> Event {
@@ -180,14 +184,14 @@ fn random_event(edit rng: random.Rng) -> Event {
     chain.push(Link { measure, among_tied: rng.below(3) > 0, tie_size })
   }
 
-  var policies = List<Policy>()
+  var on_retirement = List<RetirementPolicy>()
   for _ in 0..rng.below(3) {
-    policies.push(random_policy(edit rng, When.all[1 + rng.below(When.all.size - 1)]))
+    on_retirement.push(random_policy(edit rng, When.all[1 + rng.below(When.all.size - 1)]))
   }
 
-  if rng.below(5) > 0 { policies.push(random_policy(edit rng, :always)) }
+  if rng.below(5) > 0 { on_retirement.push(random_policy(edit rng, :always)) }
 
-  var event = Event { players, matches, chain, policies }
+  var event = Event { players, matches, chain, on_retirement }
   event.shuffle(edit rng)
   event
 }
@@ -198,45 +202,49 @@ fn Event.shuffle(edit self, edit rng: random.Rng) {
     if rng.below(2) == 0 { played = played.swapped() }
   }
 
-  rng.shuffle(edit @leavers)
-  for at, edit leaver in @leavers { leaver.position = rng.below(@matches.size + at + 1) }
+  rng.shuffle(edit @withdrawals)
+  for at, edit withdrawal in @withdrawals {
+    withdrawal.position = rng.below(@matches.size + at + 1)
+  }
 }
 
 // Some players leave, and miss some of their matches. Now and then another result is lost too.
 fn Event.add_withdrawals(edit self, edit rng: random.Rng) {
   rarity = 1 + rng.below(5)
   for name in @players {
-    if rng.below(rarity) == 0 { @leavers.push(Leaver { name, position: 0 }) }
+    if rng.below(rarity) == 0 { @withdrawals.push(WithdrewLine { name, position: 0 }) }
   }
 
   var kept = copy @matches[..1]
   for played in @matches[1..] {
-    is_excused = @has_left(played.a) or @has_left(played.b)
+    is_excused = @has_withdrawn(played.a) or @has_withdrawn(played.b)
     if rng.below(if is_excused { 3 } else { 60 }) > 0 { kept.push(played) }
   }
 
   @matches = kept
-  @players = @players.filter(name => @has_left(name) or @has_played(name))
+  @players = @players.filter(name => @has_withdrawn(name) or @has_played(name))
   for _ in 0..rng.below(3) {
     when = Proviso.all[1 + rng.below(Proviso.all.size - 1)]
-    @rulings.push(Ruling { when, strikes_out: rng.below(2) == 0 })
+    @on_withdrawal.push(WithdrawalPolicy { when, strikes_out: rng.below(2) == 0 })
   }
 
   if rng.below(8) > 0 {
-    @rulings.push(Ruling { when: :always, strikes_out: rng.below(2) == 0 })
+    @on_withdrawal.push(WithdrawalPolicy { when: :always, strikes_out: rng.below(2) == 0 })
   }
 
   @shuffle(edit rng)
 }
 
-fn Event.has_left(self, name: Str) -> Bool { @leavers.any(leaver => leaver.name == name) }
+fn Event.has_withdrawn(self, name: Str) -> Bool {
+  @withdrawals.any(withdrawal => withdrawal.name == name)
+}
 
 fn Event.has_played(self, name: Str) -> Bool {
   @matches.any(played => played.a == name or played.b == name)
 }
 
 fn Event.listed(self) -> List<Played> {
-  @lines().filter_map(entry => if entry is :played(played) { some(played) } else { none })
+  @lines().filter_map(line => if line is :played(played) { some(played) } else { none })
 }
 
 // A player's results, each with that player named first.
@@ -255,12 +263,12 @@ fn Event.due(self) -> Int {
 
 // Those who are struck out have gone from `players`, but are still in the group.
 fn Event.name_list(self, names: [Text]) -> Text {
-  group = @players + @leavers.map(leaver => leaver.name)
+  group = @players + @withdrawals.map(withdrawal => withdrawal.name)
   if group.join("").contains(",") { names.join("; ") } else { names.join(", ") }
 }
 
 fn Event.check_is_complete(self) {
-  stayed = @players.filter(name => not @has_left(name))
+  stayed = @players.filter(name => not @has_withdrawn(name))
   unmet = stayed.map(a => stayed.filter(b => a != b and @meetings(a, b) == 0))
   if unmet.find_max_by(names => names.size) is some(at) and not unmet[at].is_empty() {
     message = "{stayed[at]} has no result against {@name_list(unmet[at])}"
@@ -283,7 +291,7 @@ fn Event.missed_by(self, name: Str, line: Int) -> List<Played> {
   var missed = List<Played>()
   for b in @players.filter(other => other != name) {
     for _ in @meetings(name, b)..@due() {
-      unfinished = Tally { own: 0, other: 0 }
+      unfinished = Scoreline { own: 0, other: 0 }
       missed.push(Played {
         a: name,
         b,
@@ -325,8 +333,10 @@ fn Proviso.holds(self, record: [Played], rule_line: Int) -> Bool {
 }
 
 fn Event.strikes_out(self, record: [Played]) -> Bool {
-  for at, ruling in @rulings {
-    if ruling.when.holds(record, @policy_line(@policies.size + at)) { return ruling.strikes_out }
+  for at, policy in @on_withdrawal {
+    if policy.when.holds(record, @policy_line(@on_retirement.size + at)) {
+      return policy.strikes_out
+    }
   }
 
   fail Uncountable { problem: "no rule says how to count this withdrawal" }
@@ -336,8 +346,8 @@ fn Event.strikes_out(self, record: [Played]) -> Bool {
 fn Event.after_withdrawals(self) -> Event {
   @check_is_complete()
   var players = copy @players, matches = List<Played>()
-  for at, entry in @lines() {
-    match entry {
+  for at, line in @lines() {
+    match line {
       :played(played) => matches.push(played)
       :withdrew(name) => {
         missed = @missed_by(name, at + 1)
@@ -346,7 +356,7 @@ fn Event.after_withdrawals(self) -> Event {
         }
 
         if is_struck_out { players.retain(other => other != name) }
-        matches.append(missed.filter(played => not @has_left(played.b)))
+        matches.append(missed.filter(played => not @has_withdrawn(played.b)))
       }
     }
   }
@@ -374,12 +384,12 @@ fn When.holds(self, stood: Played, rule_line: Int) -> Bool {
 
 // Gives the second player one point at a time, until they have won the match.
 fn Played.played_out(self, games_to_win: Int, margin: Int) -> Played {
-  var games = @games, game = @unfinished else Tally { own: 0, other: 0 }
+  var games = @games, game = @unfinished else Scoreline { own: 0, other: 0 }
   while games_score(games).other < games_to_win {
     game.other += 1
     if game.other >= 4 and game.other - game.own >= margin {
       games.push(game)
-      game = Tally { own: 0, other: 0 }
+      game = Scoreline { own: 0, other: 0 }
     }
   }
 
@@ -390,7 +400,7 @@ fn Played.played_out(self, games_to_win: Int, margin: Int) -> Played {
 fn Event.counted(self, played: Played) -> Played? {
   if played.quitter == "" { return played }
   stood = if played.quitter == played.a { played } else { played.swapped() }
-  for at, policy in @policies {
+  for at, policy in @on_retirement {
     if policy.when.holds(stood, @policy_line(at)) {
       return policy.treatment.apply(stood, @policy_line(at))
     }
@@ -405,7 +415,7 @@ fn Treatment.apply(self, stood: Played, rule_line: Int) -> Played? {
     :void => none
     :keep => stood
     :award | :award_games => {
-      games = [0, 1, 0].map(own => Tally { own, other: 4 })
+      games = [0, 1, 0].map(own => Scoreline { own, other: 4 })
       Played { ..stood, games, unfinished: none, has_points: self is :award }
     }
     :play_out => stood.played_out(3, 1)
@@ -452,7 +462,12 @@ fn points_mistake(link: Link, played: Played) -> Mistake {
 }
 
 fn Event.figure(self, link: Link, player: Str, tied: [Text]) -> Ratio? {
-  var wins = 0, draws = 0, losses = 0, quits = 0, games = List<Tally>(), points = List<Tally>()
+  var wins = 0
+  var draws = 0
+  var losses = 0
+  var quits = 0
+  var games = List<Scoreline>()
+  var points = List<Scoreline>()
   for listed in @matches {
     if listed.a != player and listed.b != player { continue }
     counted = (@counted(listed) catch _ { panic("retirements are checked first") }) else continue
@@ -557,7 +572,7 @@ fn Row.text(self, name: Str) -> Text {
 
 fn Event.standings(self, rows: [Row]) -> List<Text> {
   ranked = rows.map(row => {
-    name = if @has_left(row.player) { "{row.player} (withdrew)" } else { row.player }
+    name = if @has_withdrawn(row.player) { "{row.player} (withdrew)" } else { row.player }
     if rows.size == 1 { "1|{name}|the only player left" } else { row.text(name) }
   })
 
@@ -591,8 +606,8 @@ fn columns(output: Str) -> List<Text> {
 // Fails with an incomplete group, or else the first withdrawal and then the first retirement that
 // can't be counted, or else with the highest tie's problem.
 fn Event.rows(self) -> List<Row> {
-  left = @after_withdrawals()
-  for played in left.matches {
+  remaining = @after_withdrawals()
+  for played in remaining.matches {
     _ = @counted(played) catch e {
       missed = "withdrew, so the missed match against {played.b} is a retirement"
       message =
@@ -602,8 +617,8 @@ fn Event.rows(self) -> List<Row> {
   }
 
   var rows = List<Row>(), stops = List<Stop>()
-  for player in left.players {
-    rows.push(left.row(player)) catch stop { stops.push(stop) }
+  for player in remaining.players {
+    rows.push(remaining.row(player)) catch stop { stops.push(stop) }
   }
 
   if stops.min_by(stop => stop.place) is some(stop) { fail stop.mistake }
@@ -654,7 +669,7 @@ fn check(event: Event, edit rng: random.Rng) -> Set<Text> {
 
   var seen = Set<Text>()
   if rows.size < event.players.size { seen.add("struck out, leaving {min(rows.size, 2)}") }
-  if rows.any(row => event.has_left(row.player)) {
+  if rows.any(row => event.has_withdrawn(row.player)) {
     seen.add(if rows.size < event.players.size { "both fates" } else { "walkovers" })
   }
 
@@ -662,10 +677,12 @@ fn check(event: Event, edit rng: random.Rng) -> Set<Text> {
     (pair, count) = (line.strip_prefix("Missed: ") else continue).trim_suffix(")").cut_text(" (")
     (a, some(b)) = pair.cut_text(" vs ") else continue
     seen.add("{count else "1 of 1"} missed")
-    seen.add(if event.has_left(a) and event.has_left(b) { "both missed" } else { "one missed" })
+    seen.add(
+      if event.has_withdrawn(a) and event.has_withdrawn(b) { "both missed" } else { "one missed" }
+    )
   }
 
-  if not event.leavers.is_empty() and not output.contains("Missed") { seen.add("none missed") }
+  if not event.withdrawals.is_empty() and not output.contains("Missed") { seen.add("none missed") }
 
   has_retirement = event.matches.any(played => played.quitter != "")
   for row in rows {
@@ -678,7 +695,9 @@ fn check(event: Event, edit rng: random.Rng) -> Set<Text> {
     seen.add(link.measure.name)
     if figure.bottom == 0 { seen.add("infinity") }
     if link.tie_size is some(size) { seen.add("when {size} tied") }
-    if has_retirement and link.measure is :point_lead | :point_ratio and event.policies is [only] {
+    if has_retirement
+        and link.measure is :point_lead | :point_ratio
+        and event.on_retirement is [only] {
       seen.add("points after {only.treatment.name}")
     }
   }
@@ -730,8 +749,9 @@ fn Event.draw_lines(self, rows: [Row], places: Int) -> List<Text> {
   for place in 1..=rows.size {
     open = places - through.size
     if open == 0 { break }
-    names =
-      rows.filter(row => row.place == place and not @has_left(row.player)).map(row => row.player)
+    names = rows
+      .filter(row => row.place == place and not @has_withdrawn(row.player))
+      .map(row => row.player)
     if names.size > open {
       notes.push("Tied for {open} open place{if open > 1 { "s" } else { "" }}: {@name_list(names)}")
       break
@@ -764,7 +784,7 @@ fn check_draw(event: Event, edit rng: random.Rng) -> Set<Text> {
   expect run(with_line, shuffled.results_text()) == run(with_line, event.results_text())
 
   var seen = Set<Text>()
-  stayed = rows.filter(row => not event.has_left(row.player))
+  stayed = rows.filter(row => not event.has_withdrawn(row.player))
   if stayed.size < places {
     seen.add(if stayed.is_empty() { "all left" } else { "room to spare" })
   }
@@ -773,8 +793,9 @@ fn check_draw(event: Event, edit rng: random.Rng) -> Set<Text> {
   for row in rows {
     if row.place > places and ending[0].contains(row.player) { seen.add("moved up") }
     if row.settled_by is none and ending[0].contains(row.player) {
-      is_with_leaver = rows.any(other => other.place == row.place and event.has_left(other.player))
-      seen.add(if is_with_leaver { "tied with a leaver" } else { "tie that fits" })
+      is_with_withdrawn =
+        rows.any(other => other.place == row.place and event.has_withdrawn(other.player))
+      seen.add(if is_with_withdrawn { "tied with one who withdrew" } else { "tie that fits" })
     }
   }
 
@@ -796,7 +817,7 @@ test "a qualify line adds the model's qualifiers, and changes nothing else" {
     "moved up",
     "tie across the cut",
     "tie that fits",
-    "tied with a leaver",
+    "tied with one who withdrew",
   ]
   expect kinds.filter(kind => (seen.get(kind) else 0) < 30) == []
 }
@@ -819,23 +840,23 @@ fn Sport.text(self) -> Text {
     + if @gives_points { " of {@points} points, win by {@lead}" } else { "" }
 }
 
-fn Sport.ends_game(self, game: Tally) -> Bool {
+fn Sport.ends_game(self, game: Scoreline) -> Bool {
   [game, game.swapped()].any(side => side.own >= @points and side.own - side.other >= @lead)
 }
 
-fn Sport.ends_match(self, games: [Tally]) -> Bool {
+fn Sport.ends_match(self, games: [Scoreline]) -> Bool {
   games_score(games).own == @games or games_score(games).other == @games
 }
 
 // Tries every way to play that many points.
-fn Sport.can_reach(self, game: Tally) -> Bool {
-  var reached = Set.of([Tally { own: 0, other: 0 }])
+fn Sport.can_reach(self, game: Scoreline) -> Bool {
+  var reached = Set.of([Scoreline { own: 0, other: 0 }])
   for _ in 0..game.own + game.other {
-    var next = Set<Tally>()
+    var next = Set<Scoreline>()
     for before in reached {
       if @ends_game(before) { continue }
-      next.add(Tally { ..before, own: before.own + 1 })
-      next.add(Tally { ..before, other: before.other + 1 })
+      next.add(Scoreline { ..before, own: before.own + 1 })
+      next.add(Scoreline { ..before, other: before.other + 1 })
     }
 
     reached = next
@@ -863,7 +884,7 @@ fn Sport.allows(self, played: Played) -> Bool {
 // Plays a match a point at a time.
 fn Sport.play(self, edit rng: random.Rng, a: Str, b: Str) -> Played {
   has_points = rng.below(10) > 0
-  var games = List<Tally>(), game = Tally { own: 0, other: 0 }
+  var games = List<Scoreline>(), game = Scoreline { own: 0, other: 0 }
   while not @ends_match(games) {
     if rng.below(60) == 0 {
       quitter = if rng.below(2) == 0 { a } else { b }
@@ -871,7 +892,9 @@ fn Sport.play(self, edit rng: random.Rng, a: Str, b: Str) -> Played {
     }
 
     if rng.below(2) == 0 { game.own += 1 } else { game.other += 1 }
-    if @ends_game(game) { games.push(replace(edit game, Tally { own: 0, other: 0 })) }
+    if @ends_game(game) {
+      games.push(replace(edit game, Scoreline { own: 0, other: 0 }))
+    }
   }
 
   Played { a, b, games, unfinished: none, has_points, quitter: "" }
@@ -879,7 +902,7 @@ fn Sport.play(self, edit rng: random.Rng, a: Str, b: Str) -> Played {
 
 // The line can still be read, and may even still be one that could have been played.
 fn Played.mistype(edit self, edit rng: random.Rng) {
-  game = Tally { own: rng.below(7), other: rng.below(7) }
+  game = Scoreline { own: rng.below(7), other: rng.below(7) }
   match rng.below(6) {
     0 => rng.shuffle(edit @games)
     1 => _ = @games.pop()
@@ -906,7 +929,7 @@ test "a format line refuses the first score that can't have been played, and cha
 
     // The model's own formats for playing out would disagree with the sport's.
     var event = random_event(edit rng)
-    event.policies.retain(policy => not policy.treatment.text.starts_with("play out"))
+    event.on_retirement.retain(policy => not policy.treatment.text.starts_with("play out"))
     for edit played in event.matches {
       played = sport.play(edit rng, played.a, played.b)
       if rng.below(12) == 0 { played.mistype(edit rng) }
