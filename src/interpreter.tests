@@ -1,247 +1,10 @@
 // Compares whole runs with a slow model, which is written from SPEC.md and README.md and calls none
-// of the program's code. The groups have low scores, so that ties are common.
+// of the program's code.
 import random
-
-// A number of games or points, from the side of the player who's named first.
-data Scoreline { own: Int, other: Int }
-
-data Played {
-  a: Text,
-  b: Text,
-  games: List<Scoreline>,  // the points of each finished game
-  unfinished: Scoreline?,
-  has_points: Bool,  // whether the results list those points
-  quitter: Text,     // "" if the match was finished
-  line: Int = 0,     // set by `Event.lines`
-  is_missed: Bool = false,
+import ./model/events {
+  Event, Link, Measure, Played, Proviso, Scoreline, Treatment, When, games_score, link_line,
 }
-
-table Measure | text: Str {
-  wins        | "highest matches_won"
-  league      | "highest 3 * matches_won + matches_drawn - retirements"
-  loss_rate   | "lowest matches_lost / matches_played else 0"
-  games_lost  | "lowest games_lost"
-  game_ratio  | "highest game_ratio"
-  point_lead  | "highest points_won - points_lost"
-  point_ratio | "highest point_ratio"
-}
-
-const definitions = """
-  let game_ratio = games_won / games_lost else 1
-  let point_ratio = points_won / points_lost
-  """
-
-data Link { measure: Measure, among_tied: Bool, tie_size: Int? }
-
-table When       | text: Str {
-  always         | ""
-  is_level       | " when games_won = games_lost"
-  is_just_behind | " when games_won < games_lost and games_lost < 2"
-  has_scored     | " when points_won > 0"
-  is_ahead       | " when games_won / games_lost > 1"
-}
-
-table Treatment | text: Str {
-  void          | "void"
-  keep          | "keep the score"
-  award         | "award 3-0 (4-0, 4-1, 4-0)"
-  award_games   | "award 3-0"
-  play_out      | "play out to 3 games of 4 points"
-  win_by_two    | "play out to 3 games of 4 points, win by 2"
-  play_to_two   | "play out to 2 games"
-}
-
-data RetirementPolicy { when: When, treatment: Treatment }
-
-table Proviso       | text: Str {
-  always            | ""
-  mostly_unfinished | " when 2 * retirements > matches_played"
-  lost_most         | " when matches_won > 0 and matches_lost > matches_won"
-  outscored         | " when points_won < points_lost"
-  took_more_games   | " when games_won / games_lost > 1"
-}
-
-data WithdrawalPolicy { when: Proviso, strikes_out: Bool }
-
-// `position` is where the `withdrew` line is put among the lines so far.
-data WithdrewLine { name: Text, position: Int }
-
-data Event {
-  players: List<Text>,
-  matches: List<Played>,
-  chain: List<Link>,
-  on_retirement: List<RetirementPolicy>,
-  withdrawals: List<WithdrewLine> = [],
-  on_withdrawal: List<WithdrawalPolicy> = [],
-}
-
-type ResultsLine = played(Played) | withdrew(Text)
-
-fn Scoreline.swapped(self) -> Scoreline { Scoreline { own: @other, other: @own } }
-
-fn games_score(games: [Scoreline]) -> Scoreline {
-  Scoreline {
-    own: games.count(game => game.own > game.other),
-    other: games.count(game => game.own < game.other),
-  }
-}
-
-fn Played.swapped(self) -> Played {
-  games = @games.map(game => game.swapped())
-  Played { ..self, a: @b, b: @a, games, unfinished: @unfinished?.swapped() }
-}
-
-fn Played.all_games(self) -> List<Scoreline> {
-  if @unfinished is some(game) { @games + [game] } else { @games }
-}
-
-fn Played.text(self) -> Text {
-  score = games_score(@games)
-  listed = @all_games().map(game => "{game.own}-{game.other}").join(", ")
-  points = if @has_points and listed != "" { " ({listed})" } else { "" }
-  remark = if @quitter == "" { "" } else { ", {@quitter} retired" }
-  "{@a} vs {@b}: {score.own}-{score.other}{points}{remark}"
-}
-
-fn Link.text(self) -> Text {
-  scope = if @among_tied { " among tied" } else { "" }
-  "{@measure.text}{scope}{@tie_size.map(size => " when {size} tied") else ""}"
-}
-
-fn Event.rules_text(self) -> Text {
-  chain = @chain.map(link => link.text()).join("\nthen by ")
-  on_retirement =
-    @on_retirement.map(policy => "on retirement{policy.when.text}: {policy.treatment.text}")
-  on_withdrawal = @on_withdrawal.map(policy => {
-    "on withdrawal{policy.when.text}: {if policy.strikes_out { "strike out" } else { "walkovers" }}"
-  })
-
-  "{definitions}\nrank by {chain}\n{(on_retirement + on_withdrawal).join("\n")}"
-}
-
-fn link_line(position: Int) -> Int { definitions.lines().size + 1 + position }
-fn Event.policy_line(self, position: Int) -> Int { link_line(@chain.size) + position }
-
-fn Event.lines(self) -> List<ResultsLine> {
-  var lines = @matches.map(played => ResultsLine.played(played))
-  for withdrawal in @withdrawals {
-    lines.insert(withdrawal.position, :withdrew(withdrawal.name))
-  }
-
-  for at, edit line in lines {
-    if edit line is :played(played) { played.line = at + 1 }
-  }
-
-  lines
-}
-
-fn Event.results_text(self) -> Text {
-  texts = @lines().map(line => match line {
-    :played(played) => played.text()
-    :withdrew(name) if @has_played(name) => "{name} withdrew"
-    :withdrew(name) => "{name} withdrew without playing"
-  })
-
-  texts.join("\n")
-}
-
-fn random_match(edit rng: random.Rng, a: Str, b: Str, most_games: Int) -> Played {
-  var games = List<Scoreline>()
-  for _ in 0..rng.below(most_games + 1) { games.push(Scoreline { own: 4, other: rng.below(2) }) }
-  for _ in 0..rng.below(most_games + 1) { games.push(Scoreline { own: rng.below(2), other: 4 }) }
-
-  if rng.below(12) > 0 {
-    has_points = games.is_empty() or rng.below(60) > 0
-    return Played { a, b, games, unfinished: none, has_points, quitter: "" }
-  }
-
-  stood = Scoreline { own: rng.below(4), other: rng.below(4) }
-  unfinished = if games.is_empty() or rng.below(3) > 0 { some(stood) } else { none }
-  Played { a, b, games, unfinished, has_points: rng.below(10) > 0, quitter: b }
-}
-
-fn random_policy(edit rng: random.Rng, when: When) -> RetirementPolicy {
-  RetirementPolicy { when, treatment: Treatment.all[rng.below(Treatment.all.size)] }
-}
-
-fn random_event(edit rng: random.Rng) -> Event {
-  players = List.filled_by(2 + rng.below(6), number => {
-    if rng.below(4) == 0 { "P{number}, Jo" } else { "P{number}" }
-  })
-
-  most_games = 1 + rng.below(2)
-  var matches = List<Played>()
-  for _ in 0..1 + rng.below(4) / 3 {
-    for at, a in players {
-      for b in players[..at] { matches.push(random_match(edit rng, a, b, most_games)) }
-    }
-  }
-
-  var chain = List<Link>()
-  for _ in 0..1 + rng.below(5) {
-    measure = Measure.all[rng.below(Measure.all.size)]
-    tie_size = if rng.below(4) == 0 { some(2 + rng.below(3)) } else { none }
-    chain.push(Link { measure, among_tied: rng.below(3) > 0, tie_size })
-  }
-
-  var on_retirement = List<RetirementPolicy>()
-  for _ in 0..rng.below(3) {
-    on_retirement.push(random_policy(edit rng, When.all[1 + rng.below(When.all.size - 1)]))
-  }
-
-  if rng.below(5) > 0 { on_retirement.push(random_policy(edit rng, :always)) }
-
-  var event = Event { players, matches, chain, on_retirement }
-  event.shuffle(edit rng)
-  event
-}
-
-fn Event.shuffle(edit self, edit rng: random.Rng) {
-  rng.shuffle(edit @matches)
-  for edit played in @matches {
-    if rng.below(2) == 0 { played = played.swapped() }
-  }
-
-  rng.shuffle(edit @withdrawals)
-  for at, edit withdrawal in @withdrawals {
-    withdrawal.position = rng.below(@matches.size + at + 1)
-  }
-}
-
-// Some players leave, and miss some of their matches. Now and then another result is lost too.
-fn Event.add_withdrawals(edit self, edit rng: random.Rng) {
-  rarity = 1 + rng.below(5)
-  for name in @players {
-    if rng.below(rarity) == 0 { @withdrawals.push(WithdrewLine { name, position: 0 }) }
-  }
-
-  var kept = copy @matches[..1]
-  for played in @matches[1..] {
-    is_excused = @has_withdrawn(played.a) or @has_withdrawn(played.b)
-    if rng.below(if is_excused { 3 } else { 60 }) > 0 { kept.push(played) }
-  }
-
-  @matches = kept
-  @players = @players.filter(name => @has_withdrawn(name) or @has_played(name))
-  for _ in 0..rng.below(3) {
-    when = Proviso.all[1 + rng.below(Proviso.all.size - 1)]
-    @on_withdrawal.push(WithdrawalPolicy { when, strikes_out: rng.below(2) == 0 })
-  }
-
-  if rng.below(8) > 0 {
-    @on_withdrawal.push(WithdrawalPolicy { when: :always, strikes_out: rng.below(2) == 0 })
-  }
-
-  @shuffle(edit rng)
-}
-
-fn Event.has_withdrawn(self, name: Str) -> Bool {
-  @withdrawals.any(withdrawal => withdrawal.name == name)
-}
-
-fn Event.has_played(self, name: Str) -> Bool {
-  @matches.any(played => played.a == name or played.b == name)
-}
+import ./model/random_events { add_withdrawals, random_event, shuffle }
 
 fn Event.listed(self) -> List<Played> {
   @lines().filter_map(line => if line is :played(played) { some(played) } else { none })
@@ -651,7 +414,7 @@ const withdrawal_refusals: List<Text> = [
 // Runs an event in two orders, checks both against the model, and says what came up in it.
 fn check(event: Event, edit rng: random.Rng) -> Set<Text> {
   var shuffled = copy event
-  shuffled.shuffle(edit rng)
+  shuffle(edit shuffled, edit rng)
 
   rows = event.rows() catch mistake {
     expect run(event.rules_text(), event.results_text()) fails Mistake(found) and found == mistake
@@ -728,7 +491,7 @@ test "standings match the model's when players withdraw, whatever order the line
   var rng = random.new(2027), seen = Map<Text, Int>()
   for _ in 0..10_000 {
     var event = random_event(edit rng)
-    event.add_withdrawals(edit rng)
+    add_withdrawals(edit event, edit rng)
     for kind in check(event, edit rng) { seen.increment(kind) }
   }
 
@@ -779,7 +542,7 @@ fn check_draw(event: Event, edit rng: random.Rng) -> Set<Text> {
   rows = event.rows()
   ending = event.draw_lines(rows, places)
   var shuffled = copy event
-  shuffled.shuffle(edit rng)
+  shuffle(edit shuffled, edit rng)
   expect run(with_line, event.results_text()) == "{standings_table}\n{ending.join("\n")}\n"
   expect run(with_line, shuffled.results_text()) == run(with_line, event.results_text())
 
@@ -806,7 +569,7 @@ test "a qualify line adds the model's qualifiers, and changes nothing else" {
   var rng = random.new(2027), seen = Map<Text, Int>()
   for _ in 0..5000 {
     var event = random_event(edit rng)
-    if rng.below(3) > 0 { event.add_withdrawals(edit rng) }
+    if rng.below(3) > 0 { add_withdrawals(edit event, edit rng) }
     for kind in check_draw(event, edit rng) { seen.increment(kind) }
   }
 
@@ -827,7 +590,7 @@ test "standings match the model's for any seed" (seed: u64) {
   var rng = random.new(seed)
   var event = random_event(edit rng)
   _ = check(event, edit rng)
-  event.add_withdrawals(edit rng)
+  add_withdrawals(edit event, edit rng)
   _ = check(event, edit rng)
   _ = check_draw(event, edit rng)
 }
