@@ -4,6 +4,7 @@ import ./events {
   Event, Link, Measure, Played, Proviso, RetirementPolicy, Scoreline, Treatment, When,
   WithdrawalPolicy, WithdrewLine,
 }
+import ./sports { Sport }
 
 fn random_match(edit rng: random.Rng, a: Str, b: Str, most_games: Int) -> Played {
   var games = List<Scoreline>()
@@ -93,4 +94,41 @@ pub fn add_withdrawals(edit event: Event, edit rng: random.Rng) {
   }
 
   shuffle(edit event, edit rng)
+}
+
+// Plays a match a point at a time.
+pub fn play(sport: Sport, edit rng: random.Rng, a: Str, b: Str) -> Played {
+  has_points = rng.below(10) > 0
+  var games = List<Scoreline>(), game = Scoreline { own: 0, other: 0 }
+  while not sport.ends_match(games) {
+    if rng.below(60) == 0 {
+      quitter = if rng.below(2) == 0 { a } else { b }
+      return Played { a, b, games, unfinished: game, has_points, quitter }
+    }
+
+    if rng.below(2) == 0 { game.own += 1 } else { game.other += 1 }
+    if sport.ends_game(game) {
+      games.push(replace(edit game, Scoreline { own: 0, other: 0 }))
+    }
+  }
+
+  Played { a, b, games, unfinished: none, has_points, quitter: "" }
+}
+
+// The line can still be read, and may even still be one that could have been played.
+pub fn mistype(edit played: Played, edit rng: random.Rng) {
+  game = Scoreline { own: rng.below(7), other: rng.below(7) }
+  match rng.below(6) {
+    0 => rng.shuffle(edit played.games)
+    1 => _ = played.games.pop()
+    2 if game.own != game.other => played.games.push(game)
+    3 if game.own != game.other and not played.games.is_empty() =>
+      played.games[rng.below(played.games.size)] = game
+    4 => played.quitter = played.a
+    else => {
+      _ = played.games.pop()
+      played.quitter = played.b
+      played.unfinished = game
+    }
+  }
 }
