@@ -1,8 +1,9 @@
 // Compares whole runs with the slow model in model/, on random groups.
 import random
+import ./model/census { Census }
 import ./model/events { Event, Measure }
 import ./model/random_events { add_withdrawals, mistype, play, random_event, shuffle }
-import ./model/slow
+import ./model/slow { Prediction }
 import ./model/sports { Sport }
 
 // Drops the heading, and puts a bar between the cells that aren't empty.
@@ -12,127 +13,28 @@ fn columns(output: Str) -> List<Text> {
   })
 }
 
-// A few words from each message that refuses a group.
-const refusals: List<Text> = [
-  "no rule says",
-  "is undefined for this match",
-  "needs this match's points",
-  "was already over",
-  "needs the points of this match",
-  "check the rule for its retirement",
-  "but not for all of",
-]
-
-// The same, for those that need a withdrawal or a lost result.
-const withdrawal_refusals: List<Text> = [
-  "has no result against",
-  "results, but",
-  "how to count this withdrawal",
-  "is undefined for their matches",
-  "needs the points of the match on line",
-  "is a retirement, and no rule says",
-  "is a retirement, and the condition",
-  "'s missed match against",
-]
-
-// Runs an event in two orders, checks both against the model, and says what came up in it.
-fn check(event: Event, edit rng: random.Rng) -> Set<Text> {
+// Checks that an event gives what the model predicts, in its own order and in another.
+fn check(event: Event, predicted: Prediction, edit rng: random.Rng) {
   var shuffled = copy event
   shuffle(edit shuffled, edit rng)
 
-  rows = slow.rank(event) catch mistake {
-    expect run(event.rules_text(), event.results_text()) fails Mistake(found) and found == mistake
+  match predicted {
+    :refused(mistake) => {
+      expect run(event.rules_text(), event.results_text()) fails Mistake(found) and found == mistake
 
-    // If there are several problems, the order may decide which is mentioned.
-    expect run(event.rules_text(), shuffled.results_text()) fails Mistake { .. }
-    kinds = (refusals + withdrawal_refusals).filter(words => mistake.message.contains(words))
-    if not mistake.message.contains("; P") { return Set.of(kinds) }
-    return Set.of(kinds + kinds.map(words => "{words}, with semicolons"))
-  }
-
-  output = run(event.rules_text(), event.results_text())
-  expect columns(output) == slow.table_lines(event, rows)
-  expect run(event.rules_text(), shuffled.results_text()) == output
-
-  var seen = Set<Text>()
-  if rows.size < event.players.size { seen.add("struck out, leaving {min(rows.size, 2)}") }
-  if rows.any(row => event.has_withdrawn(row.player)) {
-    seen.add(if rows.size < event.players.size { "both fates" } else { "walkovers" })
-  }
-
-  for line in output.lines() {
-    (pair, count) = (line.strip_prefix("Missed: ") else continue).trim_suffix(")").cut_text(" (")
-    (a, some(b)) = pair.cut_text(" vs ") else continue
-    seen.add("{count else "1 of 1"} missed")
-    seen.add(
-      if event.has_withdrawn(a) and event.has_withdrawn(b) { "both missed" } else { "one missed" }
-    )
-  }
-
-  if not event.withdrawals.is_empty() and not output.contains("Missed") { seen.add("none missed") }
-
-  has_retirement = event.matches.any(played => played.quitter != "")
-  for row in rows {
-    if row.needed_restart { seen.add("restart") }
-    (link, figure) = row.settled_by else {
-      seen.add("shared")
-      continue
+      // If there are several problems, the order may decide which is mentioned.
+      expect run(event.rules_text(), shuffled.results_text()) fails Mistake { .. }
     }
-
-    seen.add(link.measure.name)
-    if figure.bottom == 0 { seen.add("infinity") }
-    if link.tie_size is some(size) { seen.add("when {size} tied") }
-    if has_retirement
-        and link.measure is :point_lead | :point_ratio
-        and event.on_retirement is [only] {
-      seen.add("points after {only.treatment.name}")
+    :ranked(rows) => {
+      output = run(event.rules_text(), event.results_text())
+      expect columns(output) == slow.table_lines(event, rows)
+      expect run(event.rules_text(), shuffled.results_text()) == output
     }
   }
-
-  seen
 }
 
-test "standings match the model's, whatever order the results are in" {
-  var rng = random.new(2027), seen = Map<Text, Int>()
-  for _ in 0..10_000 {
-    for kind in check(random_event(edit rng), edit rng) { seen.increment(kind) }
-  }
-
-  // The cases that matter do come up.
-  for kind in ["shared", "no rule says"] { expect (seen.get(kind) else 0) >= 100 }
-  var kinds: List<Text> = ["restart", "infinity", "when 2 tied", "when 3 tied", "when 4 tied"]
-  kinds.extend(refusals)
-  for measure in Measure.all { kinds.push(measure.name) }
-  for policy in ["void", "keep", "award", "play_out", "win_by_two"] {
-    kinds.push("points after {policy}")
-  }
-
-  expect kinds.filter(kind => (seen.get(kind) else 0) < 30) == []
-  expect (seen.get("but not for all of, with semicolons") else 0) >= 10
-}
-
-test "standings match the model's when players withdraw, whatever order the lines are in" {
-  var rng = random.new(2027), seen = Map<Text, Int>()
-  for _ in 0..10_000 {
-    var event = random_event(edit rng)
-    add_withdrawals(edit event, edit rng)
-    for kind in check(event, edit rng) { seen.increment(kind) }
-  }
-
-  var kinds: List<Text> = ["walkovers", "both fates", "restart", "shared", "when 2 tied"]
-  for ranked in 0..3 { kinds.push("struck out, leaving {ranked}") }
-  for count in ["none", "one", "both", "1 of 1", "1 of 2", "2 of 2"] {
-    kinds.push("{count} missed")
-  }
-
-  kinds.extend(withdrawal_refusals)
-  expect kinds.filter(kind => (seen.get(kind) else 0) < 30) == []
-  expect (seen.get("has no result against, with semicolons") else 0) >= 5
-}
-
-// Runs an event with a qualify line somewhere in its rules, and says what came up in it.
-fn check_draw(event: Event, edit rng: random.Rng) -> Set<Text> {
-  places = 1 + rng.below(4)
+// Checks that a qualify line, anywhere in an event's rules, adds just the model's lines.
+fn check_draw(event: Event, places: Int, edit rng: random.Rng) {
   var lines: List<Text> = event.rules_text().lines().map(line => "{line}")
   lines.insert(rng.below(lines.size + 1), "qualify the top {places}")
   with_line = lines.join("\n")
@@ -140,63 +42,86 @@ fn check_draw(event: Event, edit rng: random.Rng) -> Set<Text> {
 
   standings_table = run(without_line, event.results_text()) catch mistake {
     expect run(with_line, event.results_text()) fails Mistake(found) and found == mistake
-    return Set.of(["refused"])
+    return
   }
 
-  rows = slow.rank(event)
-  ending = slow.draw_lines(event, rows, places)
+  ending = slow.draw_lines(event, slow.rank(event), places)
   var shuffled = copy event
   shuffle(edit shuffled, edit rng)
   expect run(with_line, event.results_text()) == "{standings_table}\n{ending.join("\n")}\n"
   expect run(with_line, shuffled.results_text()) == run(with_line, event.results_text())
+}
 
-  var seen = Set<Text>()
-  stayed = rows.filter(row => not event.has_withdrawn(row.player))
-  if stayed.size < places {
-    seen.add(if stayed.is_empty() { "all left" } else { "room to spare" })
+test "standings match the model's, whatever order the results are in" {
+  seen = Census.of(10_000, (edit rng) => {
+    event = random_event(edit rng)
+    predicted = slow.predict(event)
+    check(event, predicted, edit rng)
+    census.kinds_in(event, predicted)
+  })
+
+  var kinds: List<Text> = ["restart", "infinity", "when 2 tied", "when 3 tied", "when 4 tied"]
+  kinds.extend(census.refusals)
+  for measure in Measure.all { kinds.push(measure.name) }
+  for treatment in ["void", "keep", "award", "play_out", "win_by_two"] {
+    kinds.push("points after {treatment}")
   }
 
-  if ending.size > 1 { seen.add("tie across the cut") }
-  for row in rows {
-    if row.place > places and ending[0].contains(row.player) { seen.add("moved up") }
-    if row.settled_by is none and ending[0].contains(row.player) {
-      is_with_withdrawn =
-        rows.any(other => other.place == row.place and event.has_withdrawn(other.player))
-      seen.add(if is_with_withdrawn { "tied with one who withdrew" } else { "tie that fits" })
-    }
+  expect seen.rarer_than(100, ["shared", "no rule says"]) == []
+  expect seen.rarer_than(30, kinds) == []
+  expect seen.rarer_than(10, ["but not for all of, with semicolons"]) == []
+}
+
+test "standings match the model's when players withdraw, whatever order the lines are in" {
+  seen = Census.of(10_000, (edit rng) => {
+    var event = random_event(edit rng)
+    add_withdrawals(edit event, edit rng)
+    predicted = slow.predict(event)
+    check(event, predicted, edit rng)
+    census.kinds_in(event, predicted)
+  })
+
+  var kinds: List<Text> = ["walkovers", "both fates", "restart", "shared", "when 2 tied"]
+  for ranked in 0..3 { kinds.push("struck out, leaving {ranked}") }
+  for count in ["none", "one", "both", "1 of 1", "1 of 2", "2 of 2"] {
+    kinds.push("{count} missed")
   }
 
-  seen
+  kinds.extend(census.withdrawal_refusals)
+  expect seen.rarer_than(30, kinds) == []
+  expect seen.rarer_than(5, ["has no result against, with semicolons"]) == []
 }
 
 test "a qualify line adds the model's qualifiers, and changes nothing else" {
-  var rng = random.new(2027), seen = Map<Text, Int>()
-  for _ in 0..5000 {
+  seen = Census.of(5000, (edit rng) => {
     var event = random_event(edit rng)
     if rng.below(3) > 0 { add_withdrawals(edit event, edit rng) }
-    for kind in check_draw(event, edit rng) { seen.increment(kind) }
-  }
+    places = 1 + rng.below(4)
+    check_draw(event, places, edit rng)
+    census.kinds_in_draw(event, slow.predict(event), places)
+  })
 
   kinds: List<Text> = [
     "refused",
-    "all left",
+    "all withdrew",
     "room to spare",
     "moved up",
     "tie across the cut",
     "tie that fits",
     "tied with one who withdrew",
   ]
-  expect kinds.filter(kind => (seen.get(kind) else 0) < 30) == []
+  expect seen.rarer_than(30, kinds) == []
 }
 
-// Unlike the tests above, this one tries new groups under `stet test --for`.
+// Unlike the other tests, this one tries new groups under `stet test --for`.
 test "standings match the model's for any seed" (seed: u64) {
   var rng = random.new(seed)
   var event = random_event(edit rng)
-  _ = check(event, edit rng)
+  check(event, slow.predict(event), edit rng)
   add_withdrawals(edit event, edit rng)
-  _ = check(event, edit rng)
-  _ = check_draw(event, edit rng)
+  check(event, slow.predict(event), edit rng)
+  places = 1 + rng.below(4)
+  check_draw(event, places, edit rng)
 }
 
 test "a format line refuses the first score that can't have been played, and changes nothing else" {

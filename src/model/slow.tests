@@ -343,16 +343,16 @@ pub fn table_lines(event: Event, rows: [Row]) -> List<Text> {
   })
 
   struck_out = event.players.filter(name => not rows.any(row => row.player == name))
-  ranked + struck_out.map(name => "-|{name} (withdrew)|struck out") + event.missed_lines()
+  ranked + struck_out.map(name => "-|{name} (withdrew)|struck out") + missed_lines(event)
 }
 
 // What follows the table, if any match was missed.
-fn Event.missed_lines(self) -> List<Text> {
-  due = @due()
+pub fn missed_lines(event: Event) -> List<Text> {
+  due = event.due()
   var lines = List<Text>()
-  for a in @players {
-    for b in @players {
-      missed = due - @meetings(a, b)
+  for a in event.players {
+    for b in event.players {
+      missed = due - event.meetings(a, b)
       count = if due == 1 { "" } else { " ({missed} of {due})" }
       if a < b and missed > 0 { lines.push("Missed: {a} vs {b}{count}") }
     }
@@ -360,6 +360,13 @@ fn Event.missed_lines(self) -> List<Text> {
 
   if not lines.is_empty() { lines.insert(0, "") }
   lines
+}
+
+pub type Prediction = ranked(List<Row>) | refused(Mistake)
+
+pub fn predict(event: Event) -> Prediction {
+  rows = rank(event) catch mistake { return :refused(mistake) }
+  :ranked(rows)
 }
 
 // Fails with an incomplete group, or else the first withdrawal and then the first retirement that
