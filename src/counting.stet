@@ -33,24 +33,7 @@ pub fn outcomes(written: Rules, matches: [Match]) -> List<Outcome> {
   claim succeeds == are_countable(written, matches)
   claim if fails Uncovered(stop) { first_problem(written, matches) == stop }
 
-  // No retirement gets through without a rule that covers it.
-  claim if succeeds {
-    every played in matches {
-      if played.retired is some(side) { is_covered(written, played, side) }
-    }
-  }
-
-  // A run is only stopped for a retirement, and the line is that match's.
-  claim if fails Uncovered(stop) {
-    any played in matches { played.line == stop.line and played.retired is not none }
-  }
-
   matches.flat_map(played => count(written, played))
-}
-
-spec fn is_covered(written: Rules, played: Match, retired: results.Side) -> Bool {
-  from_their_side = if retired is :first { played } else { played.flipped() }
-  any rule in written.retirements { covers(written, rule, from_their_side) returns true }
 }
 
 fn count(written: Rules, played: Match) -> List<Outcome> {

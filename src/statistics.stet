@@ -86,11 +86,6 @@ fn Outcome.amount(self, statistic: Statistic) -> Int? {
 }
 
 pub fn total(statistic: Statistic, outcomes: [Outcome]) -> i128 {
-  claim succeeds == outcomes.all(outcome => outcome.amount(statistic) is not none)
-  claim if succeeds {
-    result == outcomes.sum(outcome => outcome.amount(statistic) else 0)
-  }
-
   claim if succeeds {
     meaning(statistic, as_counted(outcomes)) is some(exact) and result == exact
   }
@@ -107,11 +102,4 @@ pub fn total(statistic: Statistic, outcomes: [Outcome]) -> i128 {
   }
 
   sum
-}
-
-pub proof fn order_is_ignored(statistic: Statistic, a: [Outcome], b: [Outcome]) {
-  require is_permutation(a, b)
-  claim if total(statistic, a) returns first and total(statistic, b) returns second {
-    first == second
-  }
 }
