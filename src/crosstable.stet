@@ -53,7 +53,8 @@ pub fn Crosstable.new(outcomes: [Outcome]) -> Crosstable {
 pub fn Crosstable.outcomes_of(self, player: Player) -> List<Outcome> {
   claim result == @row(player)
 
-  @in_scope(:whole_group, player, [])
+  own = @by_player.get(player) else return []
+  own
 }
 
 // Nothing is cached, so a head-to-head figure is always for the players who are tied now.

@@ -155,7 +155,7 @@ fn check_met_equally_often(group: Group, withdrawn: Set<Player>) {
 
   extra = group.matches.filter(played => pairing(played) == most.key)[fewest.value]
   message =
-    "{describe(group, most.key, most.value)}, " + "but {describe(group, fewest.key, fewest.value)}"
+    "{describe(group, most.key, most.value)}, but {describe(group, fewest.key, fewest.value)}"
   fail Mistake { file: :results, line: extra.line, message }
 }
 

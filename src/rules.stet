@@ -158,7 +158,7 @@ fn Rules.check_formats_agree(self) {
   for rule in @retirements {
     if rule.treatment is :play_out(format) and not format.agrees_with(given.format) {
       message =
-        "this plays out to {format}, but by line {given.line}, " + "matches are to {given.format}"
+        "this plays out to {format}, but by line {given.line}, matches are to {given.format}"
       fail Mistake { file: :rules, line: rule.line, message }
     }
   }
