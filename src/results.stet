@@ -98,7 +98,9 @@ pub fn Group.withdrawal_on(self, line: Int) -> Withdrawal? {
   @withdrawals.first_where(withdrawal => withdrawal.line == line)
 }
 
-pub spec fn Group.leavers(self) -> [Player] { @withdrawals.map(withdrawal => withdrawal.player) }
+pub spec fn Group.withdrawn_players(self) -> [Player] {
+  @withdrawals.map(withdrawal => withdrawal.player)
+}
 
 pub spec fn Group.has_withdrawn(self, player: Int) -> Bool {
   any withdrawal in @withdrawals { withdrawal.player == player }
@@ -109,12 +111,12 @@ spec fn Group.has_played(self, player: Int) -> Bool {
 }
 
 // A match whose players have yet to be numbered.
-type Entry { line: Int, first: Text, second: Text, score: Score, retired: Side? }
+type MatchEntry { line: Int, first: Text, second: Text, score: Score, retired: Side? }
   claim @first != @second
   claim @score.exact().is_consistent()
 
 // A withdrawal whose player has yet to be numbered.
-type Notice { line: Int, is_no_show: Bool }
+type WithdrawalEntry { line: Int, is_no_show: Bool }
 
 // The names are just those of the matches and the withdrawals, once each and in order. Nobody plays
 // themselves, or withdraws twice.
@@ -142,14 +144,14 @@ pub spec fn have_consistent_scores(matches: [Match]) -> Bool {
 // named first.
 pub spec fn Group.has_same_results(self, other: Group) -> Bool {
   is_permutation(@named_views(), other.named_views())
-    and is_permutation(@named_leavers(), other.named_leavers())
+    and is_permutation(@withdrawn_names(), other.withdrawn_names())
 }
 
 // The same, by the players' numbers.
 pub spec fn Group.has_same_numbers(self, other: Group) -> Bool {
   identical(@names, other.names)
     and is_permutation(all_views(@matches), all_views(other.matches))
-    and is_permutation(@leavers(), other.leavers())
+    and is_permutation(@withdrawn_players(), other.withdrawn_players())
 }
 
 // That does let a match move to any line, and have its names the other way around.
@@ -164,7 +166,9 @@ spec fn Group.named_views(self) -> [NamedView] {
   all_views(@matches).map(view => named(view, @names))
 }
 
-spec fn Group.named_leavers(self) -> [Text?] { @leavers().map(player => @names.get(player)) }
+spec fn Group.withdrawn_names(self) -> [Text?] {
+  @withdrawn_players().map(player => @names.get(player))
+}
 
 spec fn named(view: View, names: [Text]) -> NamedView {
   NamedView {
@@ -187,29 +191,31 @@ pub fn parse(text: Str) -> Group {
   // And nobody else did.
   claim if succeeds {
     every player in 0..result.names.size {
-      result.has_played(player)
-        != any left in result.withdrawals { left.player == player and left.is_no_show }
+      result.has_played(player) != any withdrawal in result.withdrawals {
+        withdrawal.player == player and withdrawal.is_no_show
+      }
     }
   }
 
-  var entries = List<Entry>(), leavers = Map<Text, Notice>(), lines = source.lines(:results, text)
+  var matches = List<MatchEntry>(), withdrawals = Map<Text, WithdrawalEntry>()
+  var lines = source.lines(:results, text)
   for edit line in lines {
     names = read_names(edit line)
-    if line.rest().is_empty() and leaver_in(names) is some((name, is_no_show)) {
-      first = leavers.get_or_insert(name, Notice { line: line.number, is_no_show }).line
+    if line.rest().is_empty() and withdrawal_in(names, line.number) is some((name, entry)) {
+      first = withdrawals.get_or_insert(name, entry).line
       if first != line.number {
         fail line.mistake("line {first} already says that {name} withdrew")
       }
     } else {
-      entries.push(read_entry(edit line, names))
+      matches.push(read_match(edit line, names))
     }
   }
 
-  if entries.is_empty() {
+  if matches.is_empty() {
     fail Mistake { file: :results, line: none, message: "there are no matches" }
   }
 
-  group = number_players(entries, leavers)
+  group = number_players(matches, withdrawals)
   check_names_look_different(group)
   check_who_played(group)
   group
@@ -237,16 +243,17 @@ fn check_names_look_different(group: Group) {
 
 fn Group.first_line_of(self, player: Player) -> Int {
   played = @matches.filter(each => each.first == player or each.second == player)
-  left = @withdrawals.filter(each => each.player == player)
-  (played.map(each => each.line) + left.map(each => each.line)).min()
+  withdrawals = @withdrawals.filter(each => each.player == player)
+  (played.map(each => each.line) + withdrawals.map(each => each.line)).min()
     else panic("every player is on some line")
 }
 
 // Each withdrawal has to be right about whether its player is in a match. Otherwise a misspelled
 // name would add a player, and leave the real one free to qualify.
 fn check_who_played(group: Group) {
-  claim succeeds
-    == every left in group.withdrawals { left.is_no_show != group.has_played(left.player) }
+  claim succeeds == every withdrawal in group.withdrawals {
+    withdrawal.is_no_show != group.has_played(withdrawal.player)
+  }
 
   var has_played = List.filled(group.names.size, false)
   for at, played in group.matches {
@@ -258,8 +265,9 @@ fn check_who_played(group: Group) {
     has_played[played.second] = true
   }
 
-  wrong =
-    group.withdrawals.first_where(left => left.is_no_show == has_played[left.player]) else return
+  wrong = group.withdrawals.first_where(
+    withdrawal => withdrawal.is_no_show == has_played[withdrawal.player]
+  ) else return
   name = group.names[wrong.player]
   message = if wrong.is_no_show {
     "{name} is in a match; check the name, or write just '{name} withdrew'"
@@ -271,19 +279,20 @@ fn check_who_played(group: Group) {
   fail Mistake { file: :results, line: wrong.line, message }
 }
 
-fn names_in(entries: [Entry], leavers: [Text]) -> List<Text> {
+fn names_in(matches: [MatchEntry], withdrawals: [Text]) -> List<Text> {
   claim result.strictly_sorted((a, b) => is_listed_before(a, b))
   claim every name: Text {
     result.has(name)
-      == (leavers.has(name) or any entry in entries { entry.first == name or entry.second == name })
+      == (withdrawals.has(name)
+        or any entry in matches { entry.first == name or entry.second == name })
   }
 
-  var seen = Set.of(leavers)
-  for at, entry in entries {
+  var seen = Set.of(withdrawals)
+  for at, entry in matches {
     invariant every name: Text {
       seen.has(name)
-        == (leavers.has(name)
-          or any done in entries[..at] { done.first == name or done.second == name })
+        == (withdrawals.has(name)
+          or any done in matches[..at] { done.first == name or done.second == name })
     }
 
     seen.add(entry.first)
@@ -293,28 +302,29 @@ fn names_in(entries: [Entry], leavers: [Text]) -> List<Text> {
   seen.keys().sorted_by(name => (text_search.fold(name), name))
 }
 
-// `leavers` has each withdrawal under its player's name.
-fn number_players(entries: [Entry], leavers: Map<Text, Notice>) -> Group {
+// `withdrawals` has each withdrawal under its player's name.
+fn number_players(matches: [MatchEntry], withdrawals: Map<Text, WithdrawalEntry>) -> Group {
   claim result.is_well_formed()
 
   // Each match is kept as it was written, and its numbers stand for its own two names.
-  claim result.matches.size == entries.size
+  claim result.matches.size == matches.size
   claim every at, played in result.matches {
-    result.names.get(played.first) == entries[at].first
-      and result.names.get(played.second) == entries[at].second
-      and played.line == entries[at].line
-      and played.score == entries[at].score
-      and played.retired == entries[at].retired
+    result.names.get(played.first) == matches[at].first
+      and result.names.get(played.second) == matches[at].second
+      and played.line == matches[at].line
+      and played.score == matches[at].score
+      and played.retired == matches[at].retired
   }
 
   // So is each withdrawal.
-  claim result.withdrawals.size == leavers.size
-  claim every left in result.withdrawals {
-    result.names.get(left.player) is some(name)
-      and leavers.get(name) == Notice { line: left.line, is_no_show: left.is_no_show }
+  claim result.withdrawals.size == withdrawals.size
+  claim every withdrawal in result.withdrawals {
+    result.names.get(withdrawal.player) is some(name)
+      and withdrawals.get(name)
+        == WithdrawalEntry { line: withdrawal.line, is_no_show: withdrawal.is_no_show }
   }
 
-  names = names_in(entries, leavers.keys())
+  names = names_in(matches, withdrawals.keys())
   var numbers = Map<Text, Player>()
   for player, name in names {
     invariant every known, number in numbers { names.get(number) == known }
@@ -322,7 +332,7 @@ fn number_players(entries: [Entry], leavers: Map<Text, Notice>) -> Group {
     numbers[name] = player
   }
 
-  matches = entries.map(entry => Match {
+  numbered_matches = matches.map(entry => Match {
     line: entry.line,
     first: numbers.get(entry.first) else panic("every name was numbered"),
     second: numbers.get(entry.second) else panic("every name was numbered"),
@@ -330,23 +340,24 @@ fn number_players(entries: [Entry], leavers: Map<Text, Notice>) -> Group {
     retired: entry.retired,
   })
 
-  withdrawals = leavers.map((name, notice) => Withdrawal {
-    line: notice.line,
+  numbered_withdrawals = withdrawals.map((name, entry) => Withdrawal {
+    line: entry.line,
     player: numbers.get(name) else panic("every name was numbered"),
-    is_no_show: notice.is_no_show,
+    is_no_show: entry.is_no_show,
   })
 
   prove every player, name in names {
-    if leavers.has(name) {
-      any left in withdrawals { left.player == player }
+    if withdrawals.has(name) {
+      any withdrawal in numbered_withdrawals { withdrawal.player == player }
     }
   }
 
   prove every player, name in names {
-    leavers.has(name) or any played in matches { played.first == player or played.second == player }
+    withdrawals.has(name)
+      or any played in numbered_matches { played.first == player or played.second == player }
   }
 
-  Group { names, matches, withdrawals }
+  Group { names, matches: numbered_matches, withdrawals: numbered_withdrawals }
 }
 
 // Extra spaces, and how an accent was typed, make no difference to a name.
@@ -367,14 +378,14 @@ fn read_names(edit line: Line) -> Text {
   names
 }
 
-// Returns the name in a withdrawal, and whether it says `without playing`.
-fn leaver_in(text: Str) -> (Str, Bool)? {
-  plain = text.trim_suffix(" without playing")
-  name = try plain.strip_suffix(" withdrew")
-  if name.words().has("vs") { none } else { (name, plain != text) }
+// Returns the player's name and their withdrawal, or none if the text isn't a withdrawal.
+fn withdrawal_in(text: Str, line: Int) -> (Str, WithdrawalEntry)? {
+  is_no_show = text.ends_with(" without playing")
+  name = try text.trim_suffix(" without playing").strip_suffix(" withdrew")
+  if name.words().has("vs") { none } else { (name, WithdrawalEntry { line, is_no_show }) }
 }
 
-fn read_entry(edit line: Line, players: Str) -> Entry {
+fn read_match(edit line: Line, players: Str) -> MatchEntry {
   // With a second `vs`, as in `A vs vs B`, the names would depend on which is written first.
   names = players.split_text(" vs ").list()
   if names.size != 2 or names.any(name => name.words().has("vs")) or not line.eat_symbol(":") {
@@ -387,7 +398,7 @@ fn read_entry(edit line: Line, players: Str) -> Entry {
   var played = score.read(edit line)
   if line.eat_symbol(",") {
     retired = read_retirement(line, first, second)
-    return Entry { line: line.number, first, second, score: played, retired }
+    return MatchEntry { line: line.number, first, second, score: played, retired }
   }
 
   line.expect_end()
@@ -396,7 +407,7 @@ fn read_entry(edit line: Line, players: Str) -> Entry {
   // A draw with no games has no points to record.
   if played.games.won + played.games.lost == 0 { played.points = some([]) }
 
-  Entry { line: line.number, first, second, score: played, retired: none }
+  MatchEntry { line: line.number, first, second, score: played, retired: none }
 }
 
 fn read_retirement(line: Line, first: Str, second: Str) -> Side {

@@ -1,5 +1,5 @@
 // Checks that everyone has played everyone, unless one of them withdrew. This is also what catches
-// a line that was left out or typed twice, and a name that was misspelled.
+// a line that was withdrawal out or typed twice, and a name that was misspelled.
 part proofs/round_robin
 
 import ./results { Group, Match, Player }
@@ -58,7 +58,7 @@ pub spec fn is_complete(group: Group) -> Bool {
   }
 }
 
-spec fn are_leavers(withdrawn: Set<Player>, group: Group) -> Bool {
+spec fn are_withdrawn(withdrawn: Set<Player>, group: Group) -> Bool {
   every player: Player { withdrawn.has(player) == group.has_withdrawn(player) }
 }
 
@@ -71,7 +71,7 @@ pub fn check(group: Group) {
 }
 
 fn check_all_have_met(group: Group, withdrawn: Set<Player>) {
-  proved require are_leavers(withdrawn, group)
+  proved require are_withdrawn(withdrawn, group)
   claim if group.has_real_opponents() { succeeds == have_all_met(group) }
 
   var opponents = List.filled(group.names.size, Set<Player>())
@@ -124,7 +124,7 @@ fn check_all_have_met(group: Group, withdrawn: Set<Player>) {
 }
 
 fn check_met_equally_often(group: Group, withdrawn: Set<Player>) {
-  proved require are_leavers(withdrawn, group)
+  proved require are_withdrawn(withdrawn, group)
   claim if group.has_real_opponents() and have_all_met(group) { succeeds == is_complete(group) }
 
   // Any pair can show how many were due, but only a pair who stayed can fall short.

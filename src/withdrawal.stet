@@ -47,8 +47,8 @@ pub fn apply(written: Rules, group: Group) -> Field {
   claim if succeeds {
     every played in result.matches {
       group.matches.has(played)
-        or result.fates.get(played.second) is some(none) and any left in group.withdrawals {
-          left.line == played.line and left.player == played.first
+        or result.fates.get(played.second) is some(none) and any withdrawal in group.withdrawals {
+          withdrawal.line == played.line and withdrawal.player == played.first
         }
     }
   }
@@ -67,9 +67,10 @@ pub fn apply(written: Rules, group: Group) -> Field {
 
   schedule = Schedule.new(group)
   fates = decide_all(written, group, schedule)
-  walkovers = group.withdrawals.flat_map(left => walkovers_of(group, left, schedule, fates))
+  walkovers =
+    group.withdrawals.flat_map(withdrawal => walkovers_of(group, withdrawal, schedule, fates))
   prove results.all_views(walkovers)
-    == group.leavers().flat_map(player => walkover_views(group, fates, player))
+    == group.withdrawn_players().flat_map(player => walkover_views(group, fates, player))
   var matches = played_among_ranked(group.matches, fates) + walkovers
   spec unsorted = matches
   matches.sort_by(played => played.line)
@@ -85,13 +86,13 @@ fn decide_all(written: Rules, group: Group, schedule: Schedule) -> List<Fate?> {
 
   stood = Crosstable.new(counting.as_they_stood(group.matches))
   var fates: List<Fate?> = List.filled(group.names.size, none)
-  for at, left in group.withdrawals {
+  for at, withdrawal in group.withdrawals {
     invariant every done in group.withdrawals[..at] {
       fate_of(written, group, done.player) is not none
     }
 
-    record = record_of(group, left, stood, schedule)
-    fates[left.player] = decide(written, group, left, record)
+    record = record_of(group, withdrawal, stood, schedule)
+    fates[withdrawal.player] = decide(written, group, withdrawal, record)
   }
 
   fates
@@ -109,36 +110,48 @@ fn played_among_ranked(matches: [Match], fates: [Fate?]) -> List<Match> {
 }
 
 // A match that was missed between two players who both withdrew counts for neither.
-fn walkovers_of(group: Group, left: Withdrawal, schedule: Schedule, fates: [Fate?]) -> List<Match> {
+fn walkovers_of(
+  group: Group,
+  withdrawal: Withdrawal,
+  schedule: Schedule,
+  fates: [Fate?],
+) -> List<Match> {
   proved require schedule.is_for(group)
-  claim results.all_views(result) == walkover_views(group, fates, left.player)
+  claim results.all_views(result) == walkover_views(group, fates, withdrawal.player)
 
   claim every played in result {
-    played.line == left.line
-      and played.first == left.player
-      and is_ranked(fates, left.player)
+    played.line == withdrawal.line
+      and played.first == withdrawal.player
+      and is_ranked(fates, withdrawal.player)
       and fates.get(played.second) is some(none)
   }
 
-  if fates[left.player] is not some(:walkovers) { return [] }
-  opponents = schedule.missed_by(group, left.player).filter(opponent => fates[opponent] is none)
-  matches = opponents.map(opponent => missed_match(left, opponent))
+  if fates[withdrawal.player] is not some(:walkovers) { return [] }
+  opponents =
+    schedule.missed_by(group, withdrawal.player).filter(opponent => fates[opponent] is none)
+  matches = opponents.map(opponent => missed_match(withdrawal, opponent))
   proof flat_map_same(
     matches,
     played => played.views(),
     opponents,
-    opponent => missed_views(left.player, opponent),
+    opponent => missed_views(withdrawal.player, opponent),
   )
   matches
 }
 
 // The player's own retirement at 0-0 (0-0), on the line where they withdrew.
-fn missed_match(left: Withdrawal, opponent: Player) -> Match {
-  claim result.view() == missed_view(left.player, opponent)
+fn missed_match(withdrawal: Withdrawal, opponent: Player) -> Match {
+  claim result.view() == missed_view(withdrawal.player, opponent)
 
   nil = Pair { won: 0, lost: 0 }
   score = Score { games: nil, points: some([]), unfinished: nil }
-  Match { line: left.line, first: left.player, second: opponent, score, retired: :first }
+  Match {
+    line: withdrawal.line,
+    first: withdrawal.player,
+    second: opponent,
+    score,
+    retired: :first,
+  }
 }
 
 fn is_struck_out(fates: [Fate?], player: Player) -> Bool { fates[player] is some(:struck_out) }
@@ -146,26 +159,27 @@ fn is_struck_out(fates: [Fate?], player: Player) -> Bool { fates[player] is some
 // All of a player's matches, played or missed, before any rule or other withdrawal is applied.
 fn record_of(
   group: Group,
-  left: Withdrawal,
+  withdrawal: Withdrawal,
   stood: Crosstable,
   schedule: Schedule,
 ) -> List<Outcome> {
   proved require schedule.is_for(group), stood.holds(counting.all_unruled(group.matches))
-  claim as_counted(result) == all_matches_of(group, left.player)
+  claim as_counted(result) == all_matches_of(group, withdrawal.player)
 
-  missed = schedule.missed_by(group, left.player).map(opponent => missed_match(left, opponent))
-  stood.outcomes_of(left.player) + missed.map(each => counting.as_retired(each))
+  missed =
+    schedule.missed_by(group, withdrawal.player).map(opponent => missed_match(withdrawal, opponent))
+  stood.outcomes_of(withdrawal.player) + missed.map(each => counting.as_retired(each))
 }
 
-fn decide(written: Rules, group: Group, left: Withdrawal, record: [Outcome]) -> Fate {
+fn decide(written: Rules, group: Group, withdrawal: Withdrawal, record: [Outcome]) -> Fate {
   spec meant = ruling(written, as_counted(record))
   claim if succeeds { meant == result }
   claim if fails Mistake(mistake) {
-    meant is none and mistake.file is :results and mistake.line == left.line
+    meant is none and mistake.file is :results and mistake.line == withdrawal.line
   }
 
-  rule = written.withdrawals.first_where(rule => covers(written, rule, group, left, record))
-    else fail uncovered(group, left, "no rule says how to count this withdrawal")
+  rule = written.withdrawals.first_where(rule => covers(written, rule, group, withdrawal, record))
+    else fail uncovered(group, withdrawal, "no rule says how to count this withdrawal")
   rule.fate
 }
 
@@ -174,7 +188,7 @@ fn covers(
   written: Rules,
   rule: WithdrawalRule,
   group: Group,
-  left: Withdrawal,
+  withdrawal: Withdrawal,
   record: [Outcome],
 ) -> Bool {
   spec meant = coverage(written, rule, as_counted(record))
@@ -183,18 +197,24 @@ fn covers(
   }
 
   claim if fails Mistake(mistake) {
-    meant is :undefined | :needs_points and mistake.file is :results and mistake.line == left.line
+    meant is :undefined | :needs_points
+      and mistake.file is :results
+      and mistake.line == withdrawal.line
   }
 
   subject = "the condition on line {rule.line} of the rules"
   holds = condition.all_hold(rule.conditions, written.definitions, record) catch missing {
-    fail uncovered(group, left, "{subject} needs the points of the match on line {missing.line}")
+    fail uncovered(
+      group,
+      withdrawal,
+      "{subject} needs the points of the match on line {missing.line}",
+    )
   }
 
-  holds else fail uncovered(group, left, "{subject} is undefined for their matches")
+  holds else fail uncovered(group, withdrawal, "{subject} is undefined for their matches")
 }
 
-fn uncovered(group: Group, left: Withdrawal, problem: Str) -> Mistake {
-  message = "{group.names[left.player]} withdrew, and {problem}"
-  Mistake { file: :results, line: left.line, message }
+fn uncovered(group: Group, withdrawal: Withdrawal, problem: Str) -> Mistake {
+  message = "{group.names[withdrawal.player]} withdrew, and {problem}"
+  Mistake { file: :results, line: withdrawal.line, message }
 }

@@ -38,11 +38,12 @@ spec fn fate_of(written: Rules, group: Group, player: Player) -> Fate? {
 }
 
 pub spec fn are_countable(written: Rules, group: Group) -> Bool {
-  every left in group.withdrawals { fate_of(written, group, left.player) is not none }
+  every withdrawal in group.withdrawals { fate_of(written, group, withdrawal.player) is not none }
 }
 
 pub spec fn points_to_first(mistake: Mistake, written: Rules, group: Group) -> Bool {
-  group.withdrawals.first_where(left => fate_of(written, group, left.player) is none) is some(first)
+  group.withdrawals.first_where(withdrawal => fate_of(written, group, withdrawal.player) is none)
+      is some(first)
     and mistake.file is :results
     and mistake.line == first.line
 }
@@ -77,6 +78,6 @@ pub spec fn Field.is_for(self, written: Rules, group: Group) -> Bool {
     and is_permutation(
       results.all_views(@matches),
       played_views(group.matches, @fates)
-        + group.leavers().flat_map(player => walkover_views(group, @fates, player)),
+        + group.withdrawn_players().flat_map(player => walkover_views(group, @fates, player)),
     )
 }

@@ -27,11 +27,13 @@ pub proof fn views_of_matches(matches: [Match]) {
 proof fn names_are_in_views(group: Group) {
   require group.is_well_formed()
   claim every name in group.names {
-    group.named_leavers().has(name) or any view in group.named_views() { view.player == name }
+    group.withdrawn_names().has(name) or any view in group.named_views() { view.player == name }
   }
 
   claim every view in group.named_views() { view.player is some(name) and group.names.has(name) }
-  claim every leaver in group.named_leavers() { leaver is some(name) and group.names.has(name) }
+  claim every withdrawn in group.withdrawn_names() {
+    withdrawn is some(name) and group.names.has(name)
+  }
 
   views_of_matches(group.matches)
 }
@@ -55,7 +57,10 @@ proof fn numbers_come_back(group: Group) {
     group.named_views().map(view => numbered(view, group.names)),
     all_views(group.matches),
   )
-  claim identical(group.named_leavers().map(name => number_of(name, group.names)), group.leavers())
+  claim identical(
+    group.withdrawn_names().map(name => number_of(name, group.names)),
+    group.withdrawn_players(),
+  )
 
   prove every player, name in group.names { number_of(name, group.names) == player }
 }

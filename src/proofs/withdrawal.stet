@@ -61,10 +61,14 @@ proof fn same_field(one: Field, a_rules: Rules, a: Group, other: Field, b_rules:
     round_robin.same_missed(a, b, player)
   }
 
-  pieces_are_reordered(a.leavers(), b.leavers(), player => walkover_views(a, fates, player))
+  pieces_are_reordered(
+    a.withdrawn_players(),
+    b.withdrawn_players(),
+    player => walkover_views(a, fates, player),
+  )
   prove identical(
-    b.leavers().flat_map(player => walkover_views(a, fates, player)),
-    b.leavers().flat_map(player => walkover_views(b, fates, player)),
+    b.withdrawn_players().flat_map(player => walkover_views(a, fates, player)),
+    b.withdrawn_players().flat_map(player => walkover_views(b, fates, player)),
   )
 }
 
