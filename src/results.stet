@@ -200,8 +200,11 @@ pub fn parse(text: Str) -> Group {
   var matches = List<MatchEntry>(), withdrawals = Map<Text, WithdrawalEntry>()
   var lines = source.lines(:results, text)
   for edit line in lines {
+    check_is_not_a_seed(line)
+    if line.is_at_end() { continue }
+
     names = read_names(edit line)
-    if line.rest().is_empty() and withdrawal_in(names, line.number) is some((name, entry)) {
+    if line.is_at_end() and withdrawal_in(names, line.number) is some((name, entry)) {
       first = withdrawals.get_or_insert(name, entry).line
       if first != line.number {
         fail line.mistake("line {first} already says that {name} withdrew")
@@ -363,13 +366,17 @@ fn number_players(matches: [MatchEntry], withdrawals: Map<Text, WithdrawalEntry>
 // Extra spaces, and how an accent was typed, make no difference to a name.
 fn tidy_name(text: Str) -> Text { unicode.nfc(unicode.words(text).join(" ")) }
 
-// Reads as far as a match's colon, or else the whole line.
-fn read_names(edit line: Line) -> Text {
-  if line.eat_symbol("#") {
+// A line that starts with a seed, such as `#1 Ana`, would be a comment, and its player could
+// vanish.
+fn check_is_not_a_seed(line: Line) {
+  if line.comment.get(0) is some('0'..='9') and line.rest().is_blank() {
     advice = "remove the '#' from a name, or put a space after it for a comment"
     fail line.mistake("a line can't start with '#' and a digit; {advice}")
   }
+}
 
+// Reads as far as a match's colon, or else the whole line.
+fn read_names(edit line: Line) -> Text {
   names = tidy_name(line.eat_until(':'))
   if names.chars.any(c => c.is_unsafe_to_print()) {
     fail line.mistake("a name has a control character in it")

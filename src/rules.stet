@@ -88,6 +88,7 @@ pub fn Best.prefers(self, figure: Value, other: Value) -> Bool {
 pub fn parse(text: Str) -> Rules {
   var rules = Rules {}, lines = source.lines(:rules, text)
   for edit line in lines {
+    if line.is_at_end() { continue }
     rules.read_statement(edit line)
     line.expect_end()
   }

@@ -9,12 +9,17 @@ pub type File = rules | results
 pub data Mistake { file: File, line: Int?, message: Text }
 
 // Reads one line from left to right. Every method skips the spaces in front of what it reads.
-pub type Line { file: File, pub readonly number: Int, input: scan.Scanner }
+pub type Line {
+  file: File,
+  pub readonly number: Int,
+  input: scan.Scanner,        // all that comes before the comment
+  pub readonly comment: Str,  // all that follows the #
+}
 
 const word_bytes = ascii_set_where(c => c is 'a'..='z' | 'A'..='Z' | '0'..='9' | '_')
 const numeral_bytes = ascii_set("0123456789.")
 
-// Returns the lines that hold more than spaces and a comment.
+// Returns the lines that hold more than spaces, even if it's only a comment.
 pub fn lines(file: File, text: Str) -> List<Line> {
   var found = List<Line>()
   for index, line in text.lines() {
@@ -25,21 +30,19 @@ pub fn lines(file: File, text: Str) -> List<Line> {
     }
 
     // Where two files were joined, a byte order mark may start any line.
-    content = without_comment(file, line.trim_prefix("\u{feff}")).trim()
-    if not content.is_empty() {
-      found.push(Line { file, number: index + 1, input: scan.new(content) })
+    (before, comment) = line.trim_prefix("\u{feff}").cut('#')
+    content = before.trim()
+    if not content.is_empty() or comment is not none {
+      found.push(Line {
+        file,
+        number: index + 1,
+        input: scan.new(content),
+        comment: comment else "",
+      })
     }
   }
 
   found
-}
-
-// A results line that starts like the seed `#1 Ana` has no comment. It's kept from its # on, so
-// that it's refused in its turn.
-fn without_comment(file: File, line: Str) -> Str {
-  (before, some(after)) = line.cut('#') else return line
-  is_seed = file is :results and before.is_blank() and after.get(0) is some('0'..='9')
-  if is_seed { line[before.size..] } else { before }
 }
 
 fn is_unusual_line_break(c: Char) -> Bool {
@@ -47,6 +50,8 @@ fn is_unusual_line_break(c: Char) -> Bool {
 }
 
 pub fn Line.rest(self) -> Str { @input.rest.trim() }
+
+pub fn Line.is_at_end(self) -> Bool { @rest().is_empty() }
 
 pub fn Line.eat_symbol(edit self, symbol: Str) -> Bool { @input.eat_token(symbol) }
 
@@ -68,7 +73,7 @@ pub fn Line.expect_keywords(edit self, phrase: Str) {
 }
 
 pub fn Line.expect_end(self) {
-  if not @rest().is_empty() { fail @expected("the end of the line") }
+  if not @is_at_end() { fail @expected("the end of the line") }
 }
 
 // A number of games, points or players. The limit keeps games times points within an Int.
