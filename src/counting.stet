@@ -2,7 +2,7 @@
 part counting_spec, proofs/counting
 
 import ./condition { Truth }
-import ./results { Match, Player, View }
+import ./groups { Match, Player, View }
 import ./retirement
 import ./rules { RetirementRule, Rules }
 import ./score { ExactTally, Tally }

@@ -1,3 +1,5 @@
+import ./results
+
 // Counts one match between A and B, and shows it from A's side.
 fn counted(rule_lines: Str, score_text: Str) -> Text {
   written = rules.parse("{rule_lines}\nrank by highest 1")

@@ -42,7 +42,7 @@ pub spec fn unruled(view: View) -> Counted {
 }
 
 pub spec fn all_unruled(matches: [Match]) -> [Counted] {
-  results.all_views(matches).map(view => unruled(view))
+  groups.all_views(matches).map(view => unruled(view))
 }
 
 // What a match counts as for one of its players. The list is empty if it doesn't count.
@@ -64,7 +64,7 @@ spec fn counted(written: Rules, view: View) -> [Counted] {
 }
 
 pub spec fn all_counted(written: Rules, matches: [Match]) -> [Counted] {
-  results.all_views(matches).flat_map(view => counted(written, view))
+  groups.all_views(matches).flat_map(view => counted(written, view))
 }
 
 spec fn problem_with(written: Rules, played: Match) -> Uncovered? {

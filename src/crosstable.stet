@@ -2,7 +2,7 @@
 part proofs/crosstable
 
 import ./formula { Definition, Worth }
-import ./results { Player }
+import ./groups { Player }
 import ./rules { Criterion, Scope }
 import ./statistics { Counted, MissingPoints, Outcome, as_counted }
 import ./value { Value }

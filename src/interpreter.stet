@@ -3,11 +3,12 @@ part interpreter_spec, proofs/interpreter
 
 import ./counting
 import ./crosstable { Crosstable }
+import ./groups { Group, Player }
 import ./playable
 import ./qualifying { Draw }
 import ./ranking { NoFigure, Standing }
 import ./report
-import ./results { Group, Player }
+import ./results
 import ./round_robin { ShortPair }
 import ./rules { Criterion, Rules }
 import ./source { Mistake }
@@ -104,7 +105,7 @@ pub proof fn order_is_ignored(rules_text: Str, one: Str, another: Str) {
       and a.has_same_results(b)
       and run(rules_text, one) returns output
       and withdrawal.apply(written, a) returns a_field {
-    results.same_numbers(a, b)
+    groups.same_numbers(a, b)
     if written.format_line is some(given) {
       playable.order_is_ignored(given.format, a.matches, b.matches)
     }

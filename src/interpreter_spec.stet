@@ -7,8 +7,7 @@ spec fn fits_format(written: Rules, group: Group) -> Bool {
 }
 
 spec fn players_of(field: Field) -> [Player] {
-  results.players_below(field.fates.size)
-    .filter(player => withdrawal.is_ranked(field.fates, player))
+  groups.players_below(field.fates.size).filter(player => withdrawal.is_ranked(field.fates, player))
 }
 
 // A player's figure in a tie, worked out afresh from the matches that count.

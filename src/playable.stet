@@ -1,8 +1,8 @@
 // Checks that each score is one that play could have reached, in the format that the rules give.
 part playable_spec, proofs/playable
 
+import ./groups { Match, View }
 import ./match_format { Format, GameFormat, Stage }
-import ./results { Match, View }
 import ./score { ExactPair, ExactScore, Pair, Score }
 import ./source { Mistake }
 
@@ -11,7 +11,7 @@ data Unplayable { message: Text }
 
 pub fn check(format: Format, matches: [Match]) {
   // It refuses exactly when some score couldn't have been played, and points to the first.
-  proved require results.have_consistent_scores(matches)
+  proved require groups.have_consistent_scores(matches)
   claim succeeds == are_playable(format, matches)
   claim if fails Mistake(mistake) { points_to_first(mistake, format, matches) }
 

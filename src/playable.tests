@@ -1,3 +1,4 @@
+import ./results
 import ./rules
 
 fn mistake_in(format: Str, score_text: Str) -> Text {

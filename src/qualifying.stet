@@ -1,8 +1,8 @@
 // Decides who goes through to the knockout.
 part qualifying_spec, proofs/qualifying
 
+import ./groups { Player }
 import ./ranking { Standing }
-import ./results { Player }
 import ./rules { Fate }
 import ./source { Count }
 

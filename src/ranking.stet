@@ -4,7 +4,7 @@
 // comes to for a player, given who is tied at that moment, or none if it's undefined.
 part ranking_spec, proofs/ranking, proofs/ranking_figures, proofs/ranking_uniqueness
 
-import ./results { Player }
+import ./groups { Player }
 import ./rules { Best, Criterion }
 import ./value { Value }
 

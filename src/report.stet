@@ -1,8 +1,9 @@
 // Lays the standings out for people to read. It isn't given the matches, so their order can't show.
 import unicode
+import ./groups { Player }
 import ./qualifying { Draw }
 import ./ranking { Standing }
-import ./results { Player, list_players }
+import ./results { list_players }
 import ./round_robin { ShortPair }
 import ./rules { Fate, Rules }
 

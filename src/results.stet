@@ -4,110 +4,16 @@
 //     Ana vs Cy: 0-1, Cy retired
 //     Cy withdrew
 //     Bo withdrew without playing
-part proofs/results
-
 import text_search
 import unicode
-import ./score { ExactScore, Score }
+import ./groups { Group, Match, Player, Side, Withdrawal, have_consistent_scores, is_listed_before }
+import ./score { Score }
 import ./source { Line, Mistake }
-
-// A position in the group's list of names.
-pub type Player = Size
-
-pub type Side = first | second
-
-pub data Match { line: Int, first: Player, second: Player, score: Score, retired: Side? }
-
-pub spec fn Match.player_on(self, side: Side) -> Player {
-  if side is :first { @first } else { @second }
-}
-
-// A match as one of its players saw it. It doesn't say which line it's on, or who was named first.
-pub spec data View { player: Player, opponent: Player, score: ExactScore, ending: Ending }
-pub spec type Ending = finished | player_retired | opponent_retired
-
-pub spec fn Match.view(self) -> View {
-  ending: Ending = match @retired {
-    none => :finished
-    some(:first) => :player_retired
-    some(:second) => :opponent_retired
-  }
-
-  View { player: @first, opponent: @second, score: @score.exact(), ending }
-}
-
-pub spec fn View.flipped(self) -> View {
-  ending: Ending = match @ending {
-    :finished => :finished
-    :player_retired => :opponent_retired
-    :opponent_retired => :player_retired
-  }
-
-  View { player: @opponent, opponent: @player, score: @score.flipped(), ending }
-}
-
-// Both players' views. If one of them retired, theirs is first.
-pub spec fn Match.views(self) -> [View] {
-  if @retired is some(:second) {
-    [@view().flipped(), @view()]
-  } else {
-    [@view(), @view().flipped()]
-  }
-}
-
-pub spec fn all_views(matches: [Match]) -> [View] { matches.flat_map(played => played.views()) }
-
-// Returns the same match, with the other player named first.
-pub fn Match.flipped(self) -> Match {
-  claim result.line == @line and result.view() == @view().flipped()
-
-  Match {
-    line: @line,
-    first: @second,
-    second: @first,
-    score: @score.flipped(),
-    retired: @retired.map(side => if side is :first { Side.second } else { Side.first }),
-  }
-}
-
-// The player left the group. `is_no_show` is whether the line says `without playing`.
-pub data Withdrawal { line: Int, player: Player, is_no_show: Bool }
-
-// The names are in alphabetical order, so a player's number doesn't depend on the file's order.
-pub data Group { names: List<Text>, matches: List<Match>, withdrawals: List<Withdrawal> }
-
-pub spec fn players_below(count: Size) -> [Player] {
-  claim result.size == count and every at, player in result { player == at }
-
-  range_list(0, count).map(number => Player(number))
-}
-
-pub fn players(count: Size) -> List<Player> {
-  claim result == players_below(count)
-
-  List.filled_by(count, player => Player(player))
-}
 
 // `names` is the whole group's, so that all of its lists have the same separator.
 pub fn list_players(names: [Text], listed: [Player]) -> Text {
   separator = if names.any(name => name.has(',')) { "; " } else { ", " }
   listed.map(player => names[player]).join(separator)
-}
-
-pub fn Group.withdrawal_on(self, line: Int) -> Withdrawal? {
-  @withdrawals.first_where(withdrawal => withdrawal.line == line)
-}
-
-pub spec fn Group.withdrawn_players(self) -> [Player] {
-  @withdrawals.map(withdrawal => withdrawal.player)
-}
-
-pub spec fn Group.has_withdrawn(self, player: Int) -> Bool {
-  any withdrawal in @withdrawals { withdrawal.player == player }
-}
-
-spec fn Group.has_played(self, player: Int) -> Bool {
-  any played in @matches { played.first == player or played.second == player }
 }
 
 // A match whose players have yet to be numbered.
@@ -117,71 +23,6 @@ type MatchEntry { line: Int, first: Text, second: Text, score: Score, retired: S
 
 // A withdrawal whose player has yet to be numbered.
 type WithdrawalEntry { line: Int, is_no_show: Bool }
-
-// The names are just those of the matches and the withdrawals, once each and in order. Nobody plays
-// themselves, or withdraws twice.
-pub spec fn Group.is_well_formed(self) -> Bool {
-  @names.strictly_sorted((a, b) => is_listed_before(a, b))
-    and @has_real_opponents()
-    and every withdrawal in @withdrawals { withdrawal.player < @names.size }
-    and every j in 0..@withdrawals.size {
-      every i in 0..j { @withdrawals[i].player != @withdrawals[j].player }
-    }
-    and every player in 0..@names.size { @has_withdrawn(player) or @has_played(player) }
-}
-
-pub spec fn Group.has_real_opponents(self) -> Bool {
-  every played in @matches {
-    played.first < @names.size and played.second < @names.size and played.first != played.second
-  }
-}
-
-pub spec fn have_consistent_scores(matches: [Match]) -> Bool {
-  every played in matches { played.score.exact().is_consistent() }
-}
-
-// Whether two groups have the same matches and withdrawals, in any order and with either player
-// named first.
-pub spec fn Group.has_same_results(self, other: Group) -> Bool {
-  is_permutation(@named_views(), other.named_views())
-    and is_permutation(@withdrawn_names(), other.withdrawn_names())
-}
-
-// The same, by the players' numbers.
-pub spec fn Group.has_same_numbers(self, other: Group) -> Bool {
-  identical(@names, other.names)
-    and is_permutation(all_views(@matches), all_views(other.matches))
-    and is_permutation(@withdrawn_players(), other.withdrawn_players())
-}
-
-// That does let a match move to any line, and have its names the other way around.
-pub proof fn either_name_may_be_first(a: Match, b: Match) {
-  require b.view() == a.view() or b.view() == a.view().flipped()
-  claim is_permutation(a.views(), b.views())
-}
-
-spec data NamedView { player: Text?, opponent: Text?, score: ExactScore, ending: Ending }
-
-spec fn Group.named_views(self) -> [NamedView] {
-  all_views(@matches).map(view => named(view, @names))
-}
-
-spec fn Group.withdrawn_names(self) -> [Text?] {
-  @withdrawn_players().map(player => @names.get(player))
-}
-
-spec fn named(view: View, names: [Text]) -> NamedView {
-  NamedView {
-    player: names.get(view.player),
-    opponent: names.get(view.opponent),
-    score: view.score,
-    ending: view.ending,
-  }
-}
-
-spec fn is_listed_before(a: Text, b: Text) -> Bool {
-  (text_search.fold(a), a) < (text_search.fold(b), b)
-}
 
 pub fn parse(text: Str) -> Group {
   claim if succeeds { result.is_well_formed() }
@@ -239,14 +80,14 @@ fn check_names_look_different(group: Group) {
     }
 
     message = "{look} has an invisible character here that's not on line "
-      + "{group.first_line_of(shorter)}; type the name again"
-    fail Mistake { file: :results, line: group.first_line_of(longer), message }
+      + "{first_line_of(group, shorter)}; type the name again"
+    fail Mistake { file: :results, line: first_line_of(group, longer), message }
   }
 }
 
-fn Group.first_line_of(self, player: Player) -> Int {
-  played = @matches.filter(each => each.first == player or each.second == player)
-  withdrawals = @withdrawals.filter(each => each.player == player)
+fn first_line_of(group: Group, player: Player) -> Int {
+  played = group.matches.filter(each => each.first == player or each.second == player)
+  withdrawals = group.withdrawals.filter(each => each.player == player)
   (played.map(each => each.line) + withdrawals.map(each => each.line)).min()
     else panic("every player is on some line")
 }

@@ -2,7 +2,8 @@
 // a line that was withdrawal out or typed twice, and a name that was misspelled.
 part proofs/round_robin
 
-import ./results { Group, Match, Player }
+import ./groups { Group, Match, Player }
+import ./results
 import ./source { Mistake }
 
 fn pairing(played: Match) -> (Player, Player) {
@@ -29,7 +30,7 @@ spec fn times_due(group: Group) -> Int {
 
 // The opponent in each match that a player was due to play and didn't.
 pub spec fn missed(group: Group, player: Player) -> [Player] {
-  results.players_below(group.names.size).flat_map(opponent => shortfall(group, player, opponent))
+  groups.players_below(group.names.size).flat_map(opponent => shortfall(group, player, opponent))
 }
 
 spec fn shortfall(group: Group, player: Player, opponent: Player) -> [Player] {
@@ -98,7 +99,7 @@ fn check_all_have_met(group: Group, withdrawn: Set<Player>) {
   }
 
   // A misspelled name has the fewest opponents, so that's the one to mention.
-  stayed = results.players(group.names.size).filter(each => not withdrawn.has(each))
+  stayed = groups.players(group.names.size).filter(each => not withdrawn.has(each))
   player = stayed.min_by(each => opponents[each].size) else return
   missing = stayed.filter(other => other != player and not opponents[player].has(other))
   if not missing.is_empty() {
@@ -258,7 +259,7 @@ pub fn Schedule.new(group: Group) -> Schedule {
 pub fn Schedule.missed_by(self, group: Group, player: Player) -> List<Player> {
   claim if @is_for(group) { result == missed(group, player) }
 
-  results.players(group.names.size).flat_map(opponent => @missed_against(group, player, opponent))
+  groups.players(group.names.size).flat_map(opponent => @missed_against(group, player, opponent))
 }
 
 fn Schedule.missed_against(self, group: Group, player: Player, opponent: Player) -> List<Player> {

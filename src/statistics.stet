@@ -1,5 +1,5 @@
 // The built-in statistics, and how they add up over a player's matches.
-import ./results { Player }
+import ./groups { Player }
 import ./score { ExactTally, Pair }
 
 pub type Statistic =

@@ -4,7 +4,7 @@ part withdrawal_spec, proofs/withdrawal
 import ./condition { Truth }
 import ./counting
 import ./crosstable { Crosstable }
-import ./results { Group, Match, Player, View, Withdrawal }
+import ./groups { Group, Match, Player, View, Withdrawal }
 import ./round_robin { Schedule }
 import ./rules { Fate, Rules, WithdrawalRule }
 import ./score { ExactPair, ExactScore, ExactTally, Pair, Score }
@@ -19,9 +19,9 @@ pub data Field {
 
 // The players who get a place, in alphabetical order.
 pub fn Field.ranked(self) -> List<Player> {
-  claim result == results.players_below(@fates.size).filter(player => is_ranked(@fates, player))
+  claim result == groups.players_below(@fates.size).filter(player => is_ranked(@fates, player))
 
-  results.players(@fates.size).filter(player => not is_struck_out(@fates, player))
+  groups.players(@fates.size).filter(player => not is_struck_out(@fates, player))
 }
 
 pub fn apply(written: Rules, group: Group) -> Field {
@@ -69,7 +69,7 @@ pub fn apply(written: Rules, group: Group) -> Field {
   fates = decide_all(written, group, schedule)
   walkovers =
     group.withdrawals.flat_map(withdrawal => walkovers_of(group, withdrawal, schedule, fates))
-  prove results.all_views(walkovers)
+  prove groups.all_views(walkovers)
     == group.withdrawn_players().flat_map(player => walkover_views(group, fates, player))
   var matches = played_among_ranked(group.matches, fates) + walkovers
   spec unsorted = matches
@@ -99,7 +99,7 @@ fn decide_all(written: Rules, group: Group, schedule: Schedule) -> List<Fate?> {
 }
 
 fn played_among_ranked(matches: [Match], fates: [Fate?]) -> List<Match> {
-  claim results.all_views(result) == played_views(matches, fates)
+  claim groups.all_views(result) == played_views(matches, fates)
   claim every played in result {
     matches.has(played) and is_ranked(fates, played.first) and is_ranked(fates, played.second)
   }
@@ -117,7 +117,7 @@ fn walkovers_of(
   fates: [Fate?],
 ) -> List<Match> {
   proved require schedule.is_for(group)
-  claim results.all_views(result) == walkover_views(group, fates, withdrawal.player)
+  claim groups.all_views(result) == walkover_views(group, fates, withdrawal.player)
 
   claim every played in result {
     played.line == withdrawal.line

@@ -1,3 +1,5 @@
+import ./results
+
 // Says what becomes of Cy, who is last by name, or why the run stops.
 fn fate_of_cy(rule_lines: Str, results_text: Str) -> Text {
   written = rules.parse("{rule_lines}\nrank by highest 1")

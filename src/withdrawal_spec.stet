@@ -67,7 +67,7 @@ spec fn walkover_views(group: Group, fates: [Fate?], player: Player) -> [View] {
 }
 
 spec fn played_views(matches: [Match], fates: [Fate?]) -> [View] {
-  results.all_views(matches)
+  groups.all_views(matches)
     .filter(view => is_ranked(fates, view.player) and is_ranked(fates, view.opponent))
 }
 
@@ -76,7 +76,7 @@ spec fn played_views(matches: [Match], fates: [Fate?]) -> [View] {
 pub spec fn Field.is_for(self, written: Rules, group: Group) -> Bool {
   are_fates_of(@fates, written, group)
     and is_permutation(
-      results.all_views(@matches),
+      groups.all_views(@matches),
       played_views(group.matches, @fates)
         + group.withdrawn_players().flat_map(player => walkover_views(group, @fates, player)),
     )

@@ -11,7 +11,7 @@ proof fn same_output(
   b: Field,
 ) {
   require identical(a.fates, b.fates)
-  require is_permutation(results.all_views(a.matches), results.all_views(b.matches))
+  require is_permutation(groups.all_views(a.matches), groups.all_views(b.matches))
   require a_rules.differs_only_in_format(b_rules)
   require counting.are_countable(a_rules, a.matches)
   require shows_standings_of(output, a_rules, names, a, pairs)
@@ -26,7 +26,7 @@ proof fn same_output(
 
 proof fn same_standings(a_rules: Rules, a: Field, b_rules: Rules, b: Field) {
   require identical(a.fates, b.fates)
-  require is_permutation(results.all_views(a.matches), results.all_views(b.matches))
+  require is_permutation(groups.all_views(a.matches), groups.all_views(b.matches))
   require a_rules.ranks_like(b_rules)
   require counting.are_countable(a_rules, a.matches)
   claim counting.are_countable(b_rules, b.matches)

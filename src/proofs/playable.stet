@@ -2,7 +2,7 @@
 part of playable
 
 pub proof fn order_is_ignored(format: Format, a: [Match], b: [Match]) {
-  require is_permutation(results.all_views(a), results.all_views(b))
+  require is_permutation(groups.all_views(a), groups.all_views(b))
   claim are_playable(format, a) == are_playable(format, b)
 
   playable_by_views(format, a)
@@ -11,7 +11,7 @@ pub proof fn order_is_ignored(format: Format, a: [Match], b: [Match]) {
 
 proof fn playable_by_views(format: Format, matches: [Match]) {
   claim are_playable(format, matches)
-    == results.all_views(matches).all(view => could_be_played(format, view))
+    == groups.all_views(matches).all(view => could_be_played(format, view))
 
   prove every played in matches {
     could_be_played(format, played.view().flipped()) == could_be_played(format, played.view())

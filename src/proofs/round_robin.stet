@@ -22,7 +22,7 @@ spec fn are_distinct(players: [Player]) -> Bool {
 }
 
 proof fn those_who_stayed(count: Size, withdrawn: Set<Player>) {
-  spec stayed = results.players_below(count).filter(each => not withdrawn.has(each))
+  spec stayed = groups.players_below(count).filter(each => not withdrawn.has(each))
   claim are_distinct(stayed)
   claim every player: Player {
     stayed.has(player) == (player < count and not withdrawn.has(player))
@@ -94,5 +94,5 @@ proof fn is_due_as_often(a: Group, b: Group) {
 proof fn meetings_are_views(matches: [Match], a: Int, b: Int) {
   require a != b
   claim matches.count(played => is_between(played, a, b))
-    == results.all_views(matches).count(view => view.player == a and view.opponent == b)
+    == groups.all_views(matches).count(view => view.player == a and view.opponent == b)
 }

@@ -11,7 +11,7 @@ pub proof fn order_is_ignored(a_rules: Rules, a: Group, b_rules: Rules, b: Group
     every other: Field {
       if one.is_for(a_rules, a) and other.is_for(b_rules, b) {
         identical(one.fates, other.fates)
-          and is_permutation(results.all_views(one.matches), results.all_views(other.matches))
+          and is_permutation(groups.all_views(one.matches), groups.all_views(other.matches))
       }
     }
   } by {
@@ -46,7 +46,7 @@ proof fn same_field(one: Field, a_rules: Rules, a: Group, other: Field, b_rules:
     a_rules.ranks_like(b_rules)
   require one.is_for(a_rules, a), other.is_for(b_rules, b)
   claim identical(one.fates, other.fates)
-  claim is_permutation(results.all_views(one.matches), results.all_views(other.matches))
+  claim is_permutation(groups.all_views(one.matches), groups.all_views(other.matches))
 
   prove every player: Player { fate_of(a_rules, a, player) == fate_of(b_rules, b, player) } by {
     same_fate(a_rules, a, b_rules, b, player)

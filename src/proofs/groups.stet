@@ -1,5 +1,5 @@
 // Groups with the same results give each player the same number.
-part of results
+part of groups
 
 pub proof fn same_numbers(a: Group, b: Group) {
   require a.is_well_formed(), b.is_well_formed(), a.has_same_results(b)
