@@ -5,8 +5,8 @@
 //     Cy withdrew
 //     Bo withdrew without playing
 import text_search
-import unicode
 import ./groups { Group, Match, Player, Side, Withdrawal, have_consistent_scores, is_listed_before }
+import ./naming { tidy_name }
 import ./score { Score }
 import ./source { Line, Mistake }
 
@@ -60,90 +60,67 @@ pub fn parse(text: Str) -> Group {
   }
 
   group = number_players(matches, withdrawals)
-  check_names_look_different(group)
-  check_who_played(group)
+  naming.check_names_look_different(group)
+  naming.check_who_played(group)
   group
 }
 
-// Invisible characters aren't just dropped, since some scripts need them to shape their letters.
-fn check_names_look_different(group: Group) {
-  var by_look = Map<Text, Player>()
-  for player, name in group.names {
-    look = tidy_name(unicode.split_where(name, c => unicode.is_default_ignorable(c)).join(""))
-    twin = by_look.get_or_insert(look, player)
-    if twin == player { continue }
-
-    (longer, shorter) = if name.size > group.names[twin].size {
-      (player, twin)
-    } else {
-      (twin, player)
-    }
-
-    message = "{look} has an invisible character here that's not on line "
-      + "{first_line_of(group, shorter)}; type the name again"
-    fail Mistake { file: :results, line: first_line_of(group, longer), message }
+// A line that starts with a seed, such as `#1 Ana`, would be a comment, and its player could
+// vanish.
+fn check_is_not_a_seed(line: Line) {
+  if line.comment.get(0) is some('0'..='9') and line.rest().is_blank() {
+    advice = "remove the '#' from a name, or put a space after it for a comment"
+    fail line.mistake("a line can't start with '#' and a digit; {advice}")
   }
 }
 
-fn first_line_of(group: Group, player: Player) -> Int {
-  played = group.matches.filter(each => each.first == player or each.second == player)
-  withdrawals = group.withdrawals.filter(each => each.player == player)
-  (played.map(each => each.line) + withdrawals.map(each => each.line)).min()
-    else panic("every player is on some line")
+// Reads as far as a match's colon, or else the whole line.
+fn read_names(edit line: Line) -> Text {
+  names = tidy_name(line.eat_until(':'))
+  if names.chars.any(c => c.is_unsafe_to_print()) {
+    fail line.mistake("a name has a control character in it")
+  }
+
+  names
 }
 
-// Each withdrawal has to be right about whether its player is in a match. Otherwise a misspelled
-// name would add a player, and leave the real one free to qualify.
-fn check_who_played(group: Group) {
-  claim succeeds == every withdrawal in group.withdrawals {
-    withdrawal.is_no_show != group.has_played(withdrawal.player)
-  }
-
-  var has_played = List.filled(group.names.size, false)
-  for at, played in group.matches {
-    invariant every player, is_seen in has_played {
-      is_seen == any done in group.matches[..at] { done.first == player or done.second == player }
-    }
-
-    has_played[played.first] = true
-    has_played[played.second] = true
-  }
-
-  wrong = group.withdrawals.first_where(
-    withdrawal => withdrawal.is_no_show == has_played[withdrawal.player]
-  ) else return
-  name = group.names[wrong.player]
-  message = if wrong.is_no_show {
-    "{name} is in a match; check the name, or write just '{name} withdrew'"
-  } else {
-    "{name} is in no match; check the spelling, or write '{name} withdrew without playing' "
-      + "if they never turned up"
-  }
-
-  fail Mistake { file: :results, line: wrong.line, message }
+// Returns the player's name and their withdrawal, or none if the text isn't a withdrawal.
+fn withdrawal_in(text: Str, line: Int) -> (Str, WithdrawalEntry)? {
+  is_no_show = text.ends_with(" without playing")
+  name = try text.trim_suffix(" without playing").strip_suffix(" withdrew")
+  if name.words().has("vs") { none } else { (name, WithdrawalEntry { line, is_no_show }) }
 }
 
-fn names_in(matches: [MatchEntry], withdrawals: [Text]) -> List<Text> {
-  claim result.strictly_sorted((a, b) => is_listed_before(a, b))
-  claim every name: Text {
-    result.has(name)
-      == (withdrawals.has(name)
-        or any entry in matches { entry.first == name or entry.second == name })
+fn read_match(edit line: Line, players: Str) -> MatchEntry {
+  // With a second `vs`, as in `A vs vs B`, the names would depend on which is written first.
+  names = players.split_text(" vs ").list()
+  if names.size != 2 or names.any(name => name.words().has("vs")) or not line.eat_symbol(":") {
+    fail line.mistake("expected a match such as 'Ana vs Ben: 3-1'")
   }
 
-  var seen = Set.of(withdrawals)
-  for at, entry in matches {
-    invariant every name: Text {
-      seen.has(name)
-        == (withdrawals.has(name)
-          or any done in matches[..at] { done.first == name or done.second == name })
-    }
+  (first, second) = (names[0], names[1])
+  if first == second { fail line.mistake("{first} is on both sides of the match") }
 
-    seen.add(entry.first)
-    seen.add(entry.second)
+  var played = score.read(edit line)
+  if line.eat_symbol(",") {
+    retired = read_retirement(line, first, second)
+    return MatchEntry { line: line.number, first, second, score: played, retired }
   }
 
-  seen.keys().sorted_by(name => (text_search.fold(name), name))
+  line.expect_end()
+  played.check_is_final(line)
+
+  // A draw with no games has no points to record.
+  if played.games.won + played.games.lost == 0 { played.points = some([]) }
+
+  MatchEntry { line: line.number, first, second, score: played, retired: none }
+}
+
+fn read_retirement(line: Line, first: Str, second: Str) -> Side {
+  remark = tidy_name(line.rest())
+  if remark == "{first} retired" { return :first }
+  if remark == "{second} retired" { return :second }
+  fail line.mistake("expected '{first} retired' or '{second} retired' after the comma")
 }
 
 // `withdrawals` has each withdrawal under its player's name.
@@ -204,63 +181,25 @@ fn number_players(matches: [MatchEntry], withdrawals: Map<Text, WithdrawalEntry>
   Group { names, matches: numbered_matches, withdrawals: numbered_withdrawals }
 }
 
-// Extra spaces, and how an accent was typed, make no difference to a name.
-fn tidy_name(text: Str) -> Text { unicode.nfc(unicode.words(text).join(" ")) }
-
-// A line that starts with a seed, such as `#1 Ana`, would be a comment, and its player could
-// vanish.
-fn check_is_not_a_seed(line: Line) {
-  if line.comment.get(0) is some('0'..='9') and line.rest().is_blank() {
-    advice = "remove the '#' from a name, or put a space after it for a comment"
-    fail line.mistake("a line can't start with '#' and a digit; {advice}")
-  }
-}
-
-// Reads as far as a match's colon, or else the whole line.
-fn read_names(edit line: Line) -> Text {
-  names = tidy_name(line.eat_until(':'))
-  if names.chars.any(c => c.is_unsafe_to_print()) {
-    fail line.mistake("a name has a control character in it")
+fn names_in(matches: [MatchEntry], withdrawals: [Text]) -> List<Text> {
+  claim result.strictly_sorted((a, b) => is_listed_before(a, b))
+  claim every name: Text {
+    result.has(name)
+      == (withdrawals.has(name)
+        or any entry in matches { entry.first == name or entry.second == name })
   }
 
-  names
-}
+  var seen = Set.of(withdrawals)
+  for at, entry in matches {
+    invariant every name: Text {
+      seen.has(name)
+        == (withdrawals.has(name)
+          or any done in matches[..at] { done.first == name or done.second == name })
+    }
 
-// Returns the player's name and their withdrawal, or none if the text isn't a withdrawal.
-fn withdrawal_in(text: Str, line: Int) -> (Str, WithdrawalEntry)? {
-  is_no_show = text.ends_with(" without playing")
-  name = try text.trim_suffix(" without playing").strip_suffix(" withdrew")
-  if name.words().has("vs") { none } else { (name, WithdrawalEntry { line, is_no_show }) }
-}
-
-fn read_match(edit line: Line, players: Str) -> MatchEntry {
-  // With a second `vs`, as in `A vs vs B`, the names would depend on which is written first.
-  names = players.split_text(" vs ").list()
-  if names.size != 2 or names.any(name => name.words().has("vs")) or not line.eat_symbol(":") {
-    fail line.mistake("expected a match such as 'Ana vs Ben: 3-1'")
+    seen.add(entry.first)
+    seen.add(entry.second)
   }
 
-  (first, second) = (names[0], names[1])
-  if first == second { fail line.mistake("{first} is on both sides of the match") }
-
-  var played = score.read(edit line)
-  if line.eat_symbol(",") {
-    retired = read_retirement(line, first, second)
-    return MatchEntry { line: line.number, first, second, score: played, retired }
-  }
-
-  line.expect_end()
-  played.check_is_final(line)
-
-  // A draw with no games has no points to record.
-  if played.games.won + played.games.lost == 0 { played.points = some([]) }
-
-  MatchEntry { line: line.number, first, second, score: played, retired: none }
-}
-
-fn read_retirement(line: Line, first: Str, second: Str) -> Side {
-  remark = tidy_name(line.rest())
-  if remark == "{first} retired" { return :first }
-  if remark == "{second} retired" { return :second }
-  fail line.mistake("expected '{first} retired' or '{second} retired' after the comma")
+  seen.keys().sorted_by(name => (text_search.fold(name), name))
 }
