@@ -9,8 +9,9 @@ import ./qualifying { Draw }
 import ./ranking { NoFigure, Standing }
 import ./report
 import ./results
-import ./round_robin { ShortPair }
+import ./round_robin
 import ./rules { Criterion, Rules }
+import ./scheduling { ShortPair }
 import ./source { Mistake }
 import ./statistics { MissingPoints }
 import ./value { Value }
@@ -24,13 +25,13 @@ pub fn run(rules_text: Str, results_text: Str) -> Text {
     rules.parse(rules_text) returns written
       and results.parse(results_text) returns group
       and fits_format(written, group)
-      and round_robin.is_complete(group)
+      and scheduling.is_complete(group)
       and withdrawal.apply(written, group) returns field
       and field.is_for(written, group)
       and withdrawal.are_countable(written, group)
       and counting.are_countable(written, field.matches)
-      and round_robin.are_short_pairs(round_robin.short_pairs(group), group)
-      and shows_standings_of(result, written, group.names, field, round_robin.short_pairs(group))
+      and scheduling.are_short_pairs(scheduling.short_pairs(group), group)
+      and shows_standings_of(result, written, group.names, field, scheduling.short_pairs(group))
   }
 
   // Files that can be read are only refused for one of these reasons.
@@ -38,7 +39,7 @@ pub fn run(rules_text: Str, results_text: Str) -> Text {
       and rules.parse(rules_text) returns written
       and results.parse(results_text) returns group {
     not fits_format(written, group)
-      or not round_robin.is_complete(group)
+      or not scheduling.is_complete(group)
       or not withdrawal.are_countable(written, group)
       or withdrawal.apply(written, group) returns field
         and (not counting.are_countable(written, field.matches) or cannot_be_ranked(written, field))
@@ -59,7 +60,7 @@ pub fn run(rules_text: Str, results_text: Str) -> Text {
       and rules.parse(rules_text) returns written
       and results.parse(results_text) returns group
       and fits_format(written, group)
-      and round_robin.is_complete(group)
+      and scheduling.is_complete(group)
       and not withdrawal.are_countable(written, group) {
     withdrawal.points_to_first(mistake, written, group)
   }
@@ -69,7 +70,7 @@ pub fn run(rules_text: Str, results_text: Str) -> Text {
       and rules.parse(rules_text) returns written
       and results.parse(results_text) returns group
       and fits_format(written, group)
-      and round_robin.is_complete(group)
+      and scheduling.is_complete(group)
       and withdrawal.apply(written, group) returns field
       and not counting.are_countable(written, field.matches) {
     points_to_retirement(mistake, written, field)
@@ -82,7 +83,7 @@ pub fn run(rules_text: Str, results_text: Str) -> Text {
   field = withdrawal.apply(written, group)
   standings = rank(written, group, field, count_matches(written, group, field))
   standings_table = report.standings(written, group.names, field.fates, standings)
-  text = report.with_missed(standings_table, group.names, round_robin.short_pairs(group))
+  text = report.with_missed(standings_table, group.names, scheduling.short_pairs(group))
   qualify = written.qualify_line else return text
   draw = qualifying.fill(qualify.places, field.fates, standings)
   report.with_draw(text, group.names, qualify.places, draw)
@@ -110,12 +111,12 @@ pub proof fn order_is_ignored(rules_text: Str, one: Str, another: Str) {
       playable.order_is_ignored(given.format, a.matches, b.matches)
     }
 
-    round_robin.order_is_ignored(a, b)
+    scheduling.order_is_ignored(a, b)
     withdrawal.order_is_ignored(written, a, written, b)
-    if withdrawal.apply(written, b) returns b_field and round_robin.short_pairs(a) returns a_pairs {
+    if withdrawal.apply(written, b) returns b_field and scheduling.short_pairs(a) returns a_pairs {
       same_output(output, a.names, a_pairs, written, a_field, written, b_field)
-      if round_robin.short_pairs(b) returns b_pairs {
-        round_robin.same_short_pairs(a, a_pairs, b, b_pairs)
+      if scheduling.short_pairs(b) returns b_pairs {
+        scheduling.same_short_pairs(a, a_pairs, b, b_pairs)
       }
     }
   }
@@ -142,7 +143,7 @@ pub proof fn format_only_refuses(one: Str, another: Str, results_text: Str) {
       and run(one, results_text) returns output
       and withdrawal.apply(a, group) returns a_field {
     withdrawal.order_is_ignored(a, group, b, group)
-    if withdrawal.apply(b, group) returns b_field and round_robin.short_pairs(group) returns pairs {
+    if withdrawal.apply(b, group) returns b_field and scheduling.short_pairs(group) returns pairs {
       same_output(output, group.names, pairs, a, a_field, b, b_field)
     }
   }
@@ -214,7 +215,7 @@ fn rank(written: Rules, group: Group, field: Field, played: Crosstable) -> List<
     figure_in(written, group, field, played, criterion, player, tied)
   }) catch ranking.Incomparable(e) {
     message = "this is undefined (as 0 / 0 is) for {group.names[e.player]}, but not for all of "
-      + "{results.list_players(group.names, e.tied)}; use 'else' to say what it's worth"
+      + "{report.list_players(group.names, e.tied)}; use 'else' to say what it's worth"
     fail Mistake { file: :rules, line: written.chain[e.criterion].line, message }
   }
 }

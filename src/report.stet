@@ -3,9 +3,8 @@ import unicode
 import ./groups { Player }
 import ./qualifying { Draw }
 import ./ranking { Standing }
-import ./results { list_players }
-import ./round_robin { ShortPair }
 import ./rules { Fate, Rules }
+import ./scheduling { ShortPair }
 
 // `fates` has an item for each name, which is none if that player stayed.
 pub fn standings(written: Rules, names: [Text], fates: [Fate?], ranked: [Standing]) -> Text {
@@ -59,4 +58,10 @@ pub fn with_draw(above: Str, names: [Text], places: Int, draw: Draw) -> Text {
   }
 
   text
+}
+
+// `names` is the whole group's, so that all of its lists have the same separator.
+pub fn list_players(names: [Text], listed: [Player]) -> Text {
+  separator = if names.any(name => name.has(',')) { "; " } else { ", " }
+  listed.map(player => names[player]).join(separator)
 }

@@ -10,12 +10,6 @@ import ./naming { tidy_name }
 import ./score { Score }
 import ./source { Line, Mistake }
 
-// `names` is the whole group's, so that all of its lists have the same separator.
-pub fn list_players(names: [Text], listed: [Player]) -> Text {
-  separator = if names.any(name => name.has(',')) { "; " } else { ", " }
-  listed.map(player => names[player]).join(separator)
-}
-
 // A match whose players have yet to be numbered.
 type MatchEntry { line: Int, first: Text, second: Text, score: Score, retired: Side? }
   claim @first != @second

@@ -5,8 +5,8 @@ import ./condition { Truth }
 import ./counting
 import ./crosstable { Crosstable }
 import ./groups { Group, Match, Player, View, Withdrawal }
-import ./round_robin { Schedule }
 import ./rules { Fate, Rules, WithdrawalRule }
+import ./scheduling { Schedule }
 import ./score { ExactPair, ExactScore, ExactTally, Pair, Score }
 import ./source { Mistake }
 import ./statistics { Counted, Outcome, as_counted }

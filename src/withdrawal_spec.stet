@@ -15,7 +15,7 @@ spec fn missed_views(player: Player, opponent: Player) -> [View] {
 
 // What a withdrawal's conditions see.
 spec fn all_matches_of(group: Group, player: Player) -> [Counted] {
-  missed = round_robin.missed(group, player).map(opponent => missed_view(player, opponent))
+  missed = scheduling.missed(group, player).map(opponent => missed_view(player, opponent))
   counting.all_unruled(group.matches).filter(each => each.player == player)
     + missed.map(view => counting.unruled(view))
 }
@@ -61,7 +61,7 @@ pub spec fn is_ranked(fates: [Fate?], player: Player) -> Bool {
 // Both sides of each walkover that a player gives.
 spec fn walkover_views(group: Group, fates: [Fate?], player: Player) -> [View] {
   if fates.get(player) is not some(some(:walkovers)) { return [] }
-  round_robin.missed(group, player)
+  scheduling.missed(group, player)
     .filter(opponent => fates.get(opponent) is some(none))
     .flat_map(opponent => missed_views(player, opponent))
 }

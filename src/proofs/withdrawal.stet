@@ -30,7 +30,7 @@ proof fn same_fate(a_rules: Rules, a: Group, b_rules: Rules, b: Group, player: P
     a_rules.ranks_like(b_rules)
   claim fate_of(a_rules, a, player) == fate_of(b_rules, b, player)
 
-  round_robin.same_missed(a, b, player)
+  scheduling.same_missed(a, b, player)
   (one, other) = (all_matches_of(a, player), all_matches_of(b, player))
   prove every rule in a_rules.withdrawals {
     coverage(a_rules, rule, one) == coverage(b_rules, rule, other)
@@ -58,7 +58,7 @@ proof fn same_field(one: Field, a_rules: Rules, a: Group, other: Field, b_rules:
   prove every player: Player {
     identical(walkover_views(a, fates, player), walkover_views(b, fates, player))
   } by {
-    round_robin.same_missed(a, b, player)
+    scheduling.same_missed(a, b, player)
   }
 
   pieces_are_reordered(
