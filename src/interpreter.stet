@@ -11,7 +11,7 @@ import ./report
 import ./results
 import ./round_robin
 import ./rules { Criterion, Rules }
-import ./scheduling { ShortPair }
+import ./scheduling { Schedule, ShortPair }
 import ./source { Mistake }
 import ./statistics { MissingPoints }
 import ./value { Value }
@@ -26,12 +26,18 @@ pub fn run(rules_text: Str, results_text: Str) -> Text {
       and results.parse(results_text) returns group
       and fits_format(written, group)
       and scheduling.is_complete(group)
-      and withdrawal.apply(written, group) returns field
+      and withdrawal.apply(written, group, Schedule.new(group)) returns field
       and field.is_for(written, group)
       and withdrawal.are_countable(written, group)
       and counting.are_countable(written, field.matches)
-      and scheduling.are_short_pairs(scheduling.short_pairs(group), group)
-      and shows_standings_of(result, written, group.names, field, scheduling.short_pairs(group))
+      and scheduling.are_short_pairs(Schedule.new(group).short_pairs(group), group)
+      and shows_standings_of(
+        result,
+        written,
+        group.names,
+        field,
+        Schedule.new(group).short_pairs(group),
+      )
   }
 
   // Files that can be read are only refused for one of these reasons.
@@ -41,7 +47,7 @@ pub fn run(rules_text: Str, results_text: Str) -> Text {
     not fits_format(written, group)
       or not scheduling.is_complete(group)
       or not withdrawal.are_countable(written, group)
-      or withdrawal.apply(written, group) returns field
+      or withdrawal.apply(written, group, Schedule.new(group)) returns field
         and (not counting.are_countable(written, field.matches) or cannot_be_ranked(written, field))
   }
 
@@ -71,7 +77,7 @@ pub fn run(rules_text: Str, results_text: Str) -> Text {
       and results.parse(results_text) returns group
       and fits_format(written, group)
       and scheduling.is_complete(group)
-      and withdrawal.apply(written, group) returns field
+      and withdrawal.apply(written, group, Schedule.new(group)) returns field
       and not counting.are_countable(written, field.matches) {
     points_to_retirement(mistake, written, field)
   }
@@ -79,11 +85,12 @@ pub fn run(rules_text: Str, results_text: Str) -> Text {
   written = rules.parse(rules_text)
   group = results.parse(results_text)
   if written.format_line is some(given) { playable.check(given.format, group.matches) }
-  round_robin.check(group)
-  field = withdrawal.apply(written, group)
+  schedule = Schedule.new(group)
+  round_robin.check(group, schedule)
+  field = withdrawal.apply(written, group, schedule)
   standings = rank(written, group, field, count_matches(written, group, field))
   standings_table = report.standings(written, group.names, field.fates, standings)
-  text = report.with_missed(standings_table, group.names, scheduling.short_pairs(group))
+  text = report.with_missed(standings_table, group.names, schedule.short_pairs(group))
   qualify = written.qualify_line else return text
   draw = qualifying.fill(qualify.places, field.fates, standings)
   report.with_draw(text, group.names, qualify.places, draw)
@@ -105,7 +112,7 @@ pub proof fn order_is_ignored(rules_text: Str, one: Str, another: Str) {
       and results.parse(another) returns b
       and a.has_same_results(b)
       and run(rules_text, one) returns output
-      and withdrawal.apply(written, a) returns a_field {
+      and withdrawal.apply(written, a, Schedule.new(a)) returns a_field {
     groups.same_numbers(a, b)
     if written.format_line is some(given) {
       playable.order_is_ignored(given.format, a.matches, b.matches)
@@ -113,9 +120,10 @@ pub proof fn order_is_ignored(rules_text: Str, one: Str, another: Str) {
 
     scheduling.order_is_ignored(a, b)
     withdrawal.order_is_ignored(written, a, written, b)
-    if withdrawal.apply(written, b) returns b_field and scheduling.short_pairs(a) returns a_pairs {
+    if withdrawal.apply(written, b, Schedule.new(b)) returns b_field
+        and Schedule.new(a).short_pairs(a) returns a_pairs {
       same_output(output, a.names, a_pairs, written, a_field, written, b_field)
-      if scheduling.short_pairs(b) returns b_pairs {
+      if Schedule.new(b).short_pairs(b) returns b_pairs {
         scheduling.same_short_pairs(a, a_pairs, b, b_pairs)
       }
     }
@@ -141,9 +149,10 @@ pub proof fn format_only_refuses(one: Str, another: Str, results_text: Str) {
       and a.differs_only_in_format(b)
       and results.parse(results_text) returns group
       and run(one, results_text) returns output
-      and withdrawal.apply(a, group) returns a_field {
+      and withdrawal.apply(a, group, Schedule.new(group)) returns a_field {
     withdrawal.order_is_ignored(a, group, b, group)
-    if withdrawal.apply(b, group) returns b_field and scheduling.short_pairs(group) returns pairs {
+    if withdrawal.apply(b, group, Schedule.new(group)) returns b_field
+        and Schedule.new(group).short_pairs(group) returns pairs {
       same_output(output, group.names, pairs, a, a_field, b, b_field)
     }
   }
@@ -171,7 +180,8 @@ pub proof fn qualifying_only_adds(without: Str, with_line: Str, results_text: St
       and results.parse(results_text) returns group {
     withdrawal.order_is_ignored(a, group, b, group)
     withdrawal.order_is_ignored(b, group, a, group)
-    if withdrawal.apply(a, group) returns a_field and withdrawal.apply(b, group) returns b_field {
+    if withdrawal.apply(a, group, Schedule.new(group)) returns a_field
+        and withdrawal.apply(b, group, Schedule.new(group)) returns b_field {
       if run(without, results_text) returns _ { same_standings(a, a_field, b, b_field) }
       if run(with_line, results_text) returns _ { same_standings(b, b_field, a, a_field) }
     }

@@ -4,82 +4,72 @@ part proofs/round_robin
 
 import ./groups { Group, Player }
 import ./report
-import ./scheduling {
-  Schedule, both_stayed, have_all_met, is_between, is_complete, meetings, pairing,
-}
+import ./scheduling { Schedule, both_stayed, have_all_met, is_complete, meetings, pairing }
 import ./source { Mistake }
 
 spec fn are_withdrawn(withdrawn: Set<Player>, group: Group) -> Bool {
   every player: Player { withdrawn.has(player) == group.has_withdrawn(player) }
 }
 
-pub fn check(group: Group) {
+spec fn is_in(pair: (Player, Player), player: Int) -> Bool { pair.0 == player or pair.1 == player }
+
+pub fn check(group: Group, schedule: Schedule) {
+  proved require schedule.is_for(group)
   claim if group.has_real_opponents() { succeeds == is_complete(group) }
 
   withdrawn = Set.of(group.withdrawals.map(withdrawal => withdrawal.player))
-  check_all_have_met(group, withdrawn)
-  check_met_equally_often(group, withdrawn)
+  check_all_have_met(group, schedule, withdrawn)
+  check_met_equally_often(group, schedule, withdrawn)
 }
 
-fn check_all_have_met(group: Group, withdrawn: Set<Player>) {
-  proved require are_withdrawn(withdrawn, group)
+fn check_all_have_met(group: Group, schedule: Schedule, withdrawn: Set<Player>) {
+  proved require schedule.is_for(group), are_withdrawn(withdrawn, group)
   claim if group.has_real_opponents() { succeeds == have_all_met(group) }
 
-  var opponents = List.filled(group.names.size, Set<Player>())
-  for at, played in group.matches {
-    invariant every a, met in opponents {
-      every b: Player {
-        met.has(b)
-          == (not withdrawn.has(Player(a))
-            and not withdrawn.has(b)
-            and any done in group.matches[..at] { is_between(done, a, b) })
-      }
-    }
-
-    if withdrawn.has(played.first) or withdrawn.has(played.second) { continue }
-    opponents[played.first].add(played.second)
-    opponents[played.second].add(played.first)
-  }
-
-  prove every a, met in opponents {
-    every b: Player {
-      met.has(b)
-        == (not withdrawn.has(Player(a)) and not withdrawn.has(b) and meetings(group, a, b) > 0)
-    }
-  }
+  stayed = groups.players(group.names.size).filter(each => not withdrawn.has(each))
+  var pairs = schedule.met.keys()
+  pairs.retain(pair => not withdrawn.has(pair.0) and not withdrawn.has(pair.1))
+  proof those_who_stayed(group, withdrawn)
+  proof if group.has_real_opponents() { pairs_who_stayed(group, schedule, withdrawn) }
 
   // A misspelled name has the fewest opponents, so that's the one to mention.
-  stayed = groups.players(group.names.size).filter(each => not withdrawn.has(each))
-  player = stayed.min_by(each => opponents[each].size) else return
-  missing = stayed.filter(other => other != player and not opponents[player].has(other))
+  opponent_counts = count_opponents(group.names.size, pairs)
+  player = stayed.min_by(each => opponent_counts[each]) else return
+  missing = stayed.filter(other => other != player and schedule.times_met(player, other) == 0)
   if not missing.is_empty() {
     names = report.list_players(group.names, missing)
     message = "{group.names[player]} has no result against {names}"
     fail Mistake { file: :results, line: none, message }
   }
 
-  proof if group.has_real_opponents() {
-    those_who_stayed(group.names.size, withdrawn)
-    has_all_if_largest(opponents[player], player, stayed)
-    prove every a in stayed {
-      every b in opponents[a] { stayed.has(b) and b != a }
-    }
-
-    prove every a in stayed { opponents[a].size >= stayed.size - 1 }
-    prove every a in stayed {
-      every b in stayed { a == b or opponents[a].has(b) }
-    } by {
-      has_all_if_largest(opponents[a], a, stayed)
-    }
-  }
+  proof if group.has_real_opponents() { fewest_decides(group, pairs, stayed, player) }
 }
 
-fn check_met_equally_often(group: Group, withdrawn: Set<Player>) {
-  proved require are_withdrawn(withdrawn, group)
+// Returns how many of the pairs each player is in.
+fn count_opponents(player_count: Size, pairs: [(Player, Player)]) -> List<Int> {
+  claim result.size == player_count
+  claim if every pair in pairs { pair.0 != pair.1 } {
+    every player, count in result { count == pairs.count(pair => is_in(pair, player)) }
+  }
+
+  var counts = List.filled(player_count, 0)
+  for at, pair in pairs {
+    invariant if every each in pairs { each.0 != each.1 } {
+      every player, count in counts { count == pairs[..at].count(done => is_in(done, player)) }
+    }
+
+    counts[pair.0] += 1
+    counts[pair.1] += 1
+  }
+
+  counts
+}
+
+fn check_met_equally_often(group: Group, schedule: Schedule, withdrawn: Set<Player>) {
+  proved require schedule.is_for(group), are_withdrawn(withdrawn, group)
   claim if group.has_real_opponents() and have_all_met(group) { succeeds == is_complete(group) }
 
   // Any pair can show how many were due, but only a pair who stayed can fall short.
-  schedule = Schedule.new(group)
   pairs = schedule.met.entry_list()
   stayed = pairs.filter(pair => not withdrawn.has(pair.key.0) and not withdrawn.has(pair.key.1))
   prove every b in 0..group.names.size {

@@ -3,7 +3,10 @@ import ./results
 
 const three = "Ana vs Ben: 1-0\nCy vs Ana: 1-0\nBen vs Cy: 1-0\n"
 
-fn mistake_in(text: Str) -> Text { mistake_from(() => check(results.parse(text))) }
+fn mistake_in(text: Str) -> Text {
+  group = results.parse(text)
+  mistake_from(() => check(group, Schedule.new(group)))
+}
 
 test "single and double round robins are accepted" {
   expect mistake_in(three.repeat(each(1, 2))) == "no mistake"

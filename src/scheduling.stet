@@ -36,27 +36,34 @@ pub fn pairing(played: Match) -> (Player, Player) {
   (min(played.first, played.second), max(played.first, played.second))
 }
 
+// How often two players met, whichever of them is given first.
+pub fn Schedule.times_met(self, a: Player, b: Player) -> Int {
+  claim every group: Group {
+    if @is_for(group) { result == meetings(group, a, b) }
+  }
+
+  @met.get((min(a, b), max(a, b))) else 0
+}
+
+// How many matches two players were due to play and didn't.
+fn Schedule.times_missed(self, a: Player, b: Player) -> Int {
+  if a == b { 0 } else { @due - @times_met(a, b) }
+}
+
 // Returns the opponent in each match that a player missed, in alphabetical order.
 pub fn Schedule.missed_by(self, group: Group, player: Player) -> List<Player> {
   claim if @is_for(group) { result == missed(group, player) }
 
-  groups.players(group.names.size).flat_map(opponent => @missed_against(group, player, opponent))
-}
-
-fn Schedule.missed_against(self, group: Group, player: Player, opponent: Player) -> List<Player> {
-  claim if @is_for(group) { result == shortfall(group, player, opponent) }
-
-  if opponent == player { return [] }
-  met = @met.get((min(player, opponent), max(player, opponent))) else 0
-  prove if @is_for(group) { met == meetings(group, player, opponent) }
-  List.filled(@due - met, opponent)
+  groups.players(group.names.size)
+    .flat_map(opponent => List.filled(@times_missed(player, opponent), opponent))
 }
 
 // Two players who met less often than they were due to. The first is first alphabetically.
 pub data ShortPair { first: Player, second: Player, missed: Int, due: Int }
 
-// Returns them in alphabetical order, for a group that has passed `check`.
-pub fn short_pairs(group: Group) -> List<ShortPair> {
+// Returns them in alphabetical order, for a group that has passed `round_robin.check`.
+pub fn Schedule.short_pairs(self, group: Group) -> List<ShortPair> {
+  proved require @is_for(group)
   claim if is_complete(group) { are_short_pairs(result, group) }
 
   // No match that a withdrawal counts as missed, and so no walkover, goes unseen.
@@ -70,7 +77,6 @@ pub fn short_pairs(group: Group) -> List<ShortPair> {
 
   if group.withdrawals.is_empty() { return [] }
 
-  schedule = Schedule.new(group)
   var pairs = List<ShortPair>()
   for first in 0..group.names.size {
     invariant are_in_order(pairs)
@@ -92,10 +98,9 @@ pub fn short_pairs(group: Group) -> List<ShortPair> {
         }
       }
 
-      met = schedule.met.get((first, second)) else 0
-      prove met == meetings(group, first, second)
-      if met < schedule.due {
-        pairs.push(ShortPair { first, second, missed: schedule.due - met, due: schedule.due })
+      times = @times_missed(first, second)
+      if times > 0 {
+        pairs.push(ShortPair { first, second, missed: times, due: @due })
       }
     }
   }

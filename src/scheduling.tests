@@ -9,7 +9,7 @@ test "a player missed whatever they fall short by, against each opponent" {
 
 test "a pair that fell short is listed once, with how many they missed" {
   group = results.parse("Ana vs Cy: 1-0\n".repeat(3) + "Cy vs ben: 1-0\nben withdrew")
-  expect short_pairs(group) == [
+  expect Schedule.new(group).short_pairs(group) == [
     ShortPair { first: 0, second: 1, missed: 3, due: 3 },
     ShortPair { first: 1, second: 2, missed: 2, due: 3 },
   ]

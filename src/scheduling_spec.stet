@@ -1,7 +1,7 @@
 // Who met whom, and who was due to, in the terms that claims use. None of this is run.
 part of scheduling
 
-pub spec fn is_between(played: Match, a: Int, b: Int) -> Bool {
+spec fn is_between(played: Match, a: Int, b: Int) -> Bool {
   played.first == a and played.second == b or played.first == b and played.second == a
 }
 

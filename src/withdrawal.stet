@@ -24,7 +24,8 @@ pub fn Field.ranked(self) -> List<Player> {
   groups.players(@fates.size).filter(player => not is_struck_out(@fates, player))
 }
 
-pub fn apply(written: Rules, group: Group) -> Field {
+pub fn apply(written: Rules, group: Group, schedule: Schedule) -> Field {
+  proved require schedule.is_for(group)
   claim if succeeds { result.is_for(written, group) }
 
   // It stops exactly when the rules can't count some withdrawal, and points to the first.
@@ -65,7 +66,6 @@ pub fn apply(written: Rules, group: Group) -> Field {
     return Field { fates: List.filled(group.names.size, none), matches: group.matches }
   }
 
-  schedule = Schedule.new(group)
   fates = decide_all(written, group, schedule)
   walkovers =
     group.withdrawals.flat_map(withdrawal => walkovers_of(group, withdrawal, schedule, fates))

@@ -3,7 +3,8 @@ import ./results
 // Says what becomes of Cy, who is last by name, or why the run stops.
 fn fate_of_cy(rule_lines: Str, results_text: Str) -> Text {
   written = rules.parse("{rule_lines}\nrank by highest 1")
-  field = apply(written, results.parse(results_text)) catch e {
+  group = results.parse(results_text)
+  field = apply(written, group, Schedule.new(group)) catch e {
     return "{e.line else 0}: {e.message}"
   }
 
