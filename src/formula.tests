@@ -18,7 +18,9 @@ fn season() -> List<Outcome> {
 
 // The last line is the formula, and any others are definitions.
 fn answer(text: Str, outcomes: [Outcome] = season()) -> Text {
-  var lines = source.lines(:rules, text), definitions = List<Definition>()
+  texts = source.split_lines(:rules, text)
+  var lines = List.filled_by(texts.size, at => Line.new(:rules, at + 1, texts[at]))
+  var definitions = List<Definition>()
   var last = lines.pop() else panic("there's a formula")
   {
     for edit line in lines { definitions.push(read_definition(edit line, definitions)) }

@@ -33,8 +33,8 @@ pub fn parse(text: Str) -> Group {
   }
 
   var matches = List<MatchEntry>(), withdrawals = Map<Text, WithdrawalEntry>()
-  var lines = source.lines(:results, text)
-  for edit line in lines {
+  for index, line_text in source.split_lines(:results, text) {
+    var line = Line.new(:results, index + 1, line_text)
     check_is_not_a_seed(line)
     if line.is_at_end() { continue }
 

@@ -86,8 +86,9 @@ pub fn Best.prefers(self, figure: Value, other: Value) -> Bool {
 }
 
 pub fn parse(text: Str) -> Rules {
-  var rules = Rules {}, lines = source.lines(:rules, text)
-  for edit line in lines {
+  var rules = Rules {}
+  for index, line_text in source.split_lines(:rules, text) {
+    var line = Line.new(:rules, index + 1, line_text)
     if line.is_at_end() { continue }
     rules.read_statement(edit line)
     line.expect_end()

@@ -19,34 +19,28 @@ pub type Line {
 const word_bytes = ascii_set_where(c => c is 'a'..='z' | 'A'..='Z' | '0'..='9' | '_')
 const numeral_bytes = ascii_set("0123456789.")
 
-// Returns the lines that hold more than spaces, even if it's only a comment.
-pub fn lines(file: File, text: Str) -> List<Line> {
-  var found = List<Line>()
-  for index, line in text.lines() {
+// Returns the text of each line, including those that are blank.
+pub fn split_lines(file: File, text: Str) -> List<Str> {
+  lines = text.lines()
+  for index, line in lines {
     // Editors differ on whether these end a line, so where a comment stops would be a guess.
     if unicode.trim(line).chars.any(c => is_unusual_line_break(c)) {
       message = "this has an unusual line break in it; end each line with LF or CR LF"
       fail Mistake { file, line: index + 1, message }
     }
-
-    // Where two files were joined, a byte order mark may start any line.
-    (before, comment) = line.trim_prefix("\u{feff}").cut('#')
-    content = before.trim()
-    if not content.is_empty() or comment is not none {
-      found.push(Line {
-        file,
-        number: index + 1,
-        input: scan.new(content),
-        comment: comment else "",
-      })
-    }
   }
 
-  found
+  lines
 }
 
 fn is_unusual_line_break(c: Char) -> Bool {
   c is '\r' | '\u{b}' | '\u{c}' | '\u{85}' | '\u{2028}' | '\u{2029}'
+}
+
+pub fn Line.new(file: File, number: Int, text: Str) -> Line {
+  // Where two files were joined, a byte order mark may start any line.
+  (content, comment) = text.trim_prefix("\u{feff}").cut('#')
+  Line { file, number, input: scan.new(content.trim()), comment: comment else "" }
 }
 
 pub fn Line.rest(self) -> Str { @input.rest.trim() }
