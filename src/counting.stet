@@ -1,10 +1,10 @@
 // Decides what each match counts as, for each of its players.
 part counting_spec, proofs/counting
 
-import ./condition { Truth }
+import ./covering { Gap }
 import ./groups { Match, Player, View }
 import ./retirement
-import ./rules { RetirementRule, Rules }
+import ./rules { Rules }
 import ./score { ExactTally, Tally }
 import ./statistics { Counted, Outcome, Verdict, as_counted }
 
@@ -126,34 +126,25 @@ fn count_retirement(written: Rules, played: Match) -> Outcome? {
       and outcome.line == played.line
   }
 
-  rule = written.retirements.first_where(rule => covers(written, rule, played))
-    else fail uncovered(played, :no_rule)
-  tally = rule.treatment.apply(played.score) catch retirement.AlreadyOver {} {
+  // A condition sees this one match as it stood, from the side of the player who retired.
+  stood = [as_retired(played)]
+  rule = covering.first_rule(written.retirements, written.definitions, stood) catch gap {
+    fail uncovered(played, reason_for(gap))
+  }
+
+  tally = rule.effect.apply(played.score) catch retirement.AlreadyOver {} {
     fail uncovered(played, :already_over(rule.line))
   }
 
   for_first_player(played, :retired, try tally)
 }
 
-// A condition sees this one match as it stood, from the side of the player who retired. One that
-// can't be worked out stops the run, since going on to the next rule would be a guess.
-fn covers(written: Rules, rule: RetirementRule, played: Match) -> Bool {
-  spec meant = coverage(written, rule, played.view())
-  claim if succeeds {
-    meant == if result { :holds } else { :does_not_hold }
+fn reason_for(gap: Gap) -> Reason {
+  match gap {
+    :no_rule => :no_rule
+    :undefined(rule_line) => :undefined(rule_line)
+    :needs_points(rule_line, _) => :needs_points(rule_line)
   }
-
-  claim if fails Uncovered(stop) {
-    stop == uncovered(played, stop.reason)
-      and (meant is :undefined and stop.reason == :undefined(rule.line)
-        or meant is :needs_points and stop.reason == :needs_points(rule.line))
-  }
-
-  holds = condition.all_hold(rule.conditions, written.definitions, [as_retired(played)]) catch _ {
-    fail uncovered(played, :needs_points(rule.line))
-  }
-
-  holds else fail uncovered(played, :undefined(rule.line))
 }
 
 fn uncovered(played: Match, reason: Reason) -> Uncovered {

@@ -1,25 +1,20 @@
 // What a match has to count as, in the terms that claims use. None of this is run.
 part of counting
 
-spec fn coverage(written: Rules, rule: RetirementRule, stood: View) -> Truth {
-  seen = counted_as(stood, :retired, stood.score.tally)
-  condition.truth_of_all(rule.conditions, written.definitions, [seen])
-}
-
 spec type Ruling = void | counts_as(ExactTally) | refused(Reason)
 
-// What the rules make of a retirement, from the side of the player who retired. A rule is only
-// passed over if it's known not to cover the match.
+// What the rules make of a retirement, from the side of the player who retired.
 spec fn ruling(written: Rules, stood: View) -> Ruling {
-  at = written.retirements.find_where(rule => coverage(written, rule, stood) is not :does_not_hold)
-    else return :refused(:no_rule)
-  rule = written.retirements[at]
-  if coverage(written, rule, stood) is :undefined { return :refused(:undefined(rule.line)) }
-  if coverage(written, rule, stood) is :needs_points { return :refused(:needs_points(rule.line)) }
-  match rule.treatment.meaning(stood.score) {
-    :void => :void
-    :counts_as(tally) => :counts_as(tally)
-    :already_over => :refused(:already_over(rule.line))
+  seen = counted_as(stood, :retired, stood.score.tally)
+  match covering.choice(written.retirements, written.definitions, [seen]) {
+    :no_rule => :refused(:no_rule)
+    :undefined(rule) => :refused(:undefined(rule.line))
+    :needs_points(rule) => :refused(:needs_points(rule.line))
+    :covered_by(rule) => match rule.effect.meaning(stood.score) {
+      :void => :void
+      :counts_as(tally) => :counts_as(tally)
+      :already_over => :refused(:already_over(rule.line))
+    }
   }
 }
 

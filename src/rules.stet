@@ -11,6 +11,7 @@
 //     on withdrawal: walkovers
 //     qualify the top 2
 import ./condition { Condition }
+import ./covering { Rule }
 import ./formula { Definition, Formula }
 import ./match_format { Format }
 import ./retirement { Treatment }
@@ -21,8 +22,8 @@ pub data Rules {
   format_line: FormatLine? = none,
   definitions: List<Definition> = [],
   chain: List<Criterion> = [],
-  retirements: List<RetirementRule> = [],
-  withdrawals: List<WithdrawalRule> = [],
+  retirements: List<Rule<Treatment>> = [],
+  withdrawals: List<Rule<Fate>> = [],
   qualify_line: QualifyLine? = none,
 }
 
@@ -45,12 +46,6 @@ pub type Best = highest | lowest
 
 // Which of a player's matches count.
 pub type Scope = whole_group | among_tied
-
-// It covers a retirement if all of its conditions hold.
-pub data RetirementRule { line: Int, conditions: List<Condition>, treatment: Treatment }
-
-// It covers a withdrawal if all of its conditions hold.
-pub data WithdrawalRule { line: Int, conditions: List<Condition>, fate: Fate }
 
 // What becomes of a player who withdrew.
 pub type Fate =
@@ -135,30 +130,35 @@ fn Rules.read_statement(edit self, edit line: Line) {
 // Reads what follows `on`.
 fn Rules.read_rule(edit self, edit line: Line) {
   if line.eat_keyword("retirement") {
-    if @retirements.last() is some(above) and above.conditions.is_empty() {
-      fail line.mistake("this would never apply, since line {above.line} covers every retirement")
-    }
-
-    conditions = read_conditions(edit line, @definitions)
-    treatment = retirement.read_treatment(edit line)
-    @retirements.push(RetirementRule { line: line.number, conditions, treatment })
+    add_rule(edit @retirements, "retirement", edit line, @definitions, retirement.read_treatment)
   } else if line.eat_keyword("withdrawal") {
-    if @withdrawals.last() is some(above) and above.conditions.is_empty() {
-      fail line.mistake("this would never apply, since line {above.line} covers every withdrawal")
-    }
-
-    conditions = read_conditions(edit line, @definitions)
-    @withdrawals.push(WithdrawalRule { line: line.number, conditions, fate: read_fate(edit line) })
+    add_rule(edit @withdrawals, "withdrawal", edit line, @definitions, read_fate)
   } else {
     fail line.expected("'retirement' or 'withdrawal'")
   }
+}
+
+// Reads the rest of a rule, and puts it below the others of its kind.
+fn add_rule<T>(
+  edit rules: List<Rule<T>>,
+  kind: Str,
+  edit line: Line,
+  definitions: [Definition],
+  read_effect: fn(edit Line) -> T fails Mistake,
+) {
+  if rules.last() is some(above) and above.conditions.is_empty() {
+    fail line.mistake("this would never apply, since line {above.line} covers every {kind}")
+  }
+
+  conditions = read_conditions(edit line, definitions)
+  rules.push(Rule { line: line.number, conditions, effect: read_effect(edit line) })
 }
 
 // This waits for the whole file, since the format line may be below a `play out`.
 fn Rules.check_formats_agree(self) {
   given = @format_line else return
   for rule in @retirements {
-    if rule.treatment is :play_out(format) and not format.agrees_with(given.format) {
+    if rule.effect is :play_out(format) and not format.agrees_with(given.format) {
       message =
         "this plays out to {format}, but by line {given.line}, matches are to {given.format}"
       fail Mistake { file: :rules, line: rule.line, message }

@@ -1,11 +1,12 @@
 // Decides what becomes of each player who withdrew, and so which players and matches count.
 part withdrawal_spec, proofs/withdrawal
 
-import ./condition { Truth }
+import ./condition
 import ./counting
+import ./covering { Gap }
 import ./crosstable { Crosstable }
 import ./groups { Group, Match, Player, View, Withdrawal }
-import ./rules { Fate, Rules, WithdrawalRule }
+import ./rules { Fate, Rules }
 import ./scheduling { Schedule }
 import ./score { ExactPair, ExactScore, ExactTally, Pair, Score }
 import ./source { Mistake }
@@ -178,43 +179,21 @@ fn decide(written: Rules, group: Group, withdrawal: Withdrawal, record: [Outcome
     meant is none and mistake.file is :results and mistake.line == withdrawal.line
   }
 
-  rule = written.withdrawals.first_where(rule => covers(written, rule, group, withdrawal, record))
-    else fail uncovered(group, withdrawal, "no rule says how to count this withdrawal")
-  rule.fate
+  rule = covering.first_rule(written.withdrawals, written.definitions, record) catch gap {
+    fail uncovered(group.names, withdrawal, gap)
+  }
+
+  rule.effect
 }
 
-// A condition that can't be worked out stops the run, as a retirement's does.
-fn covers(
-  written: Rules,
-  rule: WithdrawalRule,
-  group: Group,
-  withdrawal: Withdrawal,
-  record: [Outcome],
-) -> Bool {
-  spec meant = coverage(written, rule, as_counted(record))
-  claim if succeeds {
-    meant == if result { :holds } else { :does_not_hold }
+fn uncovered(names: [Text], withdrawal: Withdrawal, gap: Gap) -> Mistake {
+  problem = match gap {
+    :no_rule => "no rule says how to count this withdrawal"
+    :undefined(line) => "the condition on line {line} of the rules is undefined for their matches"
+    :needs_points(line, match_line) =>
+      "the condition on line {line} of the rules needs the points of the match on line {match_line}"
   }
 
-  claim if fails Mistake(mistake) {
-    meant is :undefined | :needs_points
-      and mistake.file is :results
-      and mistake.line == withdrawal.line
-  }
-
-  subject = "the condition on line {rule.line} of the rules"
-  holds = condition.all_hold(rule.conditions, written.definitions, record) catch missing {
-    fail uncovered(
-      group,
-      withdrawal,
-      "{subject} needs the points of the match on line {missing.line}",
-    )
-  }
-
-  holds else fail uncovered(group, withdrawal, "{subject} is undefined for their matches")
-}
-
-fn uncovered(group: Group, withdrawal: Withdrawal, problem: Str) -> Mistake {
-  message = "{group.names[withdrawal.player]} withdrew, and {problem}"
+  message = "{names[withdrawal.player]} withdrew, and {problem}"
   Mistake { file: :results, line: withdrawal.line, message }
 }

@@ -20,17 +20,11 @@ spec fn all_matches_of(group: Group, player: Player) -> [Counted] {
     + missed.map(view => counting.unruled(view))
 }
 
-spec fn coverage(written: Rules, rule: WithdrawalRule, record: [Counted]) -> Truth {
-  condition.truth_of_all(rule.conditions, written.definitions, record)
-}
-
-// A rule is only passed over if it's known not to cover the withdrawal. It's none if the run stops.
+// It's none if the run stops.
 spec fn ruling(written: Rules, record: [Counted]) -> Fate? {
-  at = try written.withdrawals.find_where(
-    rule => coverage(written, rule, record) is not :does_not_hold
-  )
-  rule = written.withdrawals[at]
-  if coverage(written, rule, record) is :holds { rule.fate } else { none }
+  :covered_by(rule) =
+    covering.choice(written.withdrawals, written.definitions, record) else return none
+  rule.effect
 }
 
 spec fn fate_of(written: Rules, group: Group, player: Player) -> Fate? {

@@ -33,7 +33,8 @@ proof fn same_fate(a_rules: Rules, a: Group, b_rules: Rules, b: Group, player: P
   scheduling.same_missed(a, b, player)
   (one, other) = (all_matches_of(a, player), all_matches_of(b, player))
   prove every rule in a_rules.withdrawals {
-    coverage(a_rules, rule, one) == coverage(b_rules, rule, other)
+    condition.truth_of_all(rule.conditions, a_rules.definitions, one)
+      == condition.truth_of_all(rule.conditions, a_rules.definitions, other)
   } by {
     condition.order_is_ignored(rule.conditions, a_rules.definitions, one, other)
   }
