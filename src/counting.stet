@@ -64,13 +64,7 @@ fn count(written: Rules, played: Match) -> List<Outcome> {
     }
   }
 
-  outcome = match played.retired {
-    none => count_finished(played)
-    some(:first) => count_retirement(written, played) else return []
-    some(:second) => count_retirement(written, played.flipped()) else return []
-  }
-
-  [outcome, opposite(outcome)]
+  from_both_sides(played, retired => count_retirement(written, retired))
 }
 
 // Returns two outcomes for each match, before any rule is applied. Whoever retired lost.
@@ -83,10 +77,16 @@ pub fn as_they_stood(matches: [Match]) -> List<Outcome> {
 fn as_it_stood(played: Match) -> List<Outcome> {
   claim as_counted(result) == played.views().map(view => unruled(view))
 
+  from_both_sides(played, retired => as_retired(retired))
+}
+
+// Returns a match's outcome for each of its players. `if_retired` is given a retirement with the
+// player who retired first, and returns their outcome, or none if the match is void.
+fn from_both_sides<E>(played: Match, if_retired: fn(Match) -> Outcome? fails E) -> List<Outcome> {
   outcome = match played.retired {
     none => count_finished(played)
-    some(:first) => as_retired(played)
-    some(:second) => as_retired(played.flipped())
+    some(:first) => if_retired(played) else return []
+    some(:second) => if_retired(played.flipped()) else return []
   }
 
   [outcome, opposite(outcome)]
