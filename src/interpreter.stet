@@ -89,10 +89,10 @@ pub fn run(rules_text: Str, results_text: Str) -> Text {
   round_robin.check(group, schedule)
   field = withdrawal.apply(written, group, schedule)
   standings = rank(written, group, field, count_matches(written, group, field))
-  standings_table = report.standings(written, group.names, field.fates, standings)
+  standings_table = report.standings(written, group.names, field.statuses, standings)
   text = report.with_missed(standings_table, group.names, schedule.short_pairs(group))
   qualify = written.qualify_line else return text
-  draw = qualifying.fill(qualify.places, field.fates, standings)
+  draw = qualifying.fill(qualify.places, field.statuses, standings)
   report.with_draw(text, group.names, qualify.places, draw)
 }
 

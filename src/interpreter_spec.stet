@@ -7,7 +7,8 @@ spec fn fits_format(written: Rules, group: Group) -> Bool {
 }
 
 spec fn players_of(field: Field) -> [Player] {
-  groups.players_below(field.fates.size).filter(player => withdrawal.is_ranked(field.fates, player))
+  groups.players_below(field.statuses.size)
+    .filter(player => withdrawal.is_ranked(field.statuses, player))
 }
 
 // A player's figure in a tie, worked out afresh from the matches that count.
@@ -74,12 +75,12 @@ spec fn shows(
   standings: [Standing],
   pairs: [ShortPair],
 ) -> Bool {
-  standings_table = report.standings(written, names, field.fates, standings)
+  standings_table = report.standings(written, names, field.statuses, standings)
   text = report.with_missed(standings_table, names, pairs)
   qualify = written.qualify_line else return text == output
   any draw: Draw {
-    draw.is_for(qualify.places, field.fates, standings)
-      and draw.is_fair(qualify.places, field.fates, standings)
+    draw.is_for(qualify.places, field.statuses, standings)
+      and draw.is_fair(qualify.places, field.statuses, standings)
       and report.with_draw(text, names, qualify.places, draw) == output
   }
 }

@@ -3,8 +3,8 @@ part qualifying_spec, proofs/qualifying
 
 import ./groups { Player }
 import ./ranking { Standing }
-import ./rules { Fate }
 import ./source { Count }
+import ./withdrawal { Status, has_stayed }
 
 // Both lists are in the order of the standings.
 pub data Draw {
@@ -12,13 +12,13 @@ pub data Draw {
   undecided: List<Player>,  // those who are tied for the places that are left, and don't all fit
 }
 
-// `standings` is best first. `fates` has an item for each player, which is none if they stayed.
-pub fn fill(places: Count, fates: [Fate?], standings: [Standing]) -> Draw {
-  claim if is_best_first(standings) { result.is_for(places, fates, standings) }
-  claim if is_best_first(standings) { result.is_fair(places, fates, standings) }
+// `standings` is best first. `statuses` has an item for each player.
+pub fn fill(places: Count, statuses: [Status], standings: [Standing]) -> Draw {
+  claim if is_best_first(standings) { result.is_for(places, statuses, standings) }
+  claim if is_best_first(standings) { result.is_fair(places, statuses, standings) }
 
-  stayed = standings.filter(standing => fates[standing.player] is none)
-  prove identical(stayed, those_who_stayed(fates, standings))
+  stayed = standings.filter(standing => statuses[standing.player] is :stayed)
+  prove identical(stayed, those_who_stayed(statuses, standings))
   first_out = stayed.get(places) else return Draw { qualified: players_in(stayed), undecided: [] }
 
   // Those who share a place are listed alphabetically, which mustn't decide who goes through.

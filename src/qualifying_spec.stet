@@ -1,10 +1,8 @@
 // Who has to qualify, in the terms that claims use. None of this is run.
 part of qualifying
 
-spec fn has_stayed(fates: [Fate?], player: Player) -> Bool { fates.get(player) is some(none) }
-
-spec fn those_who_stayed(fates: [Fate?], standings: [Standing]) -> [Standing] {
-  standings.filter(standing => has_stayed(fates, standing.player))
+spec fn those_who_stayed(statuses: [Status], standings: [Standing]) -> [Standing] {
+  standings.filter(standing => has_stayed(statuses, standing.player))
 }
 
 pub spec fn is_best_first(standings: [Standing]) -> Bool {
@@ -31,8 +29,8 @@ spec fn is_undecided(own: Standing, places: Int, stayed: [Standing]) -> Bool {
   count_above(stayed, own.place) < places < count_down_to(stayed, own.place)
 }
 
-pub spec fn Draw.is_for(self, places: Int, fates: [Fate?], standings: [Standing]) -> Bool {
-  stayed = those_who_stayed(fates, standings)
+pub spec fn Draw.is_for(self, places: Int, statuses: [Status], standings: [Standing]) -> Bool {
+  stayed = those_who_stayed(statuses, standings)
   @qualified == stayed.filter(own => is_through(own, places, stayed)).map(own => own.player)
     and @undecided == stayed.filter(own => is_undecided(own, places, stayed)).map(own => own.player)
 }
@@ -40,10 +38,10 @@ pub spec fn Draw.is_for(self, places: Int, fates: [Fate?], standings: [Standing]
 // The draw isn't overfilled, and has nobody who withdrew. Nobody who stayed is passed over for a
 // player who did no better. No place is left empty that someone who stayed could have had, unless
 // more players are named as tied for it than there's room for.
-pub spec fn Draw.is_fair(self, places: Int, fates: [Fate?], standings: [Standing]) -> Bool {
-  stayed = those_who_stayed(fates, standings)
+pub spec fn Draw.is_fair(self, places: Int, statuses: [Status], standings: [Standing]) -> Bool {
+  stayed = those_who_stayed(statuses, standings)
   @qualified.size <= places
-    and every player in @qualified { has_stayed(fates, player) }
+    and every player in @qualified { has_stayed(statuses, player) }
     and every player in @qualified {
       any own in standings {
         own.player == player and every other in stayed {

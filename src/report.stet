@@ -3,13 +3,14 @@ import unicode
 import ./groups { Player }
 import ./qualifying { Draw }
 import ./ranking { Standing }
-import ./rules { Fate, Rules }
+import ./rules { Rules }
 import ./scheduling { ShortPair }
+import ./withdrawal { Status }
 
-// `fates` has an item for each name, which is none if that player stayed.
-pub fn standings(written: Rules, names: [Text], fates: [Fate?], ranked: [Standing]) -> Text {
+// `statuses` has an item for each name.
+pub fn standings(written: Rules, names: [Text], statuses: [Status], ranked: [Standing]) -> Text {
   labels = List.filled_by(names.size, player => {
-    if fates[player] is none { names[player] } else { "{names[player]} (withdrew)" }
+    if statuses[player] is :stayed { names[player] } else { "{names[player]} (withdrew)" }
   })
 
   var rows: List<List<Text>> = [["Place", "Player", "Settled by", "Figure", "Tie"]]
@@ -23,8 +24,8 @@ pub fn standings(written: Rules, names: [Text], fates: [Fate?], ranked: [Standin
     }
   }
 
-  for player, fate in fates {
-    if fate is some(:struck_out) { rows.push(["-", labels[player], "struck out"]) }
+  for player, status in statuses {
+    if status is :withdrew(:struck_out) { rows.push(["-", labels[player], "struck out"]) }
   }
 
   unicode.format_table(rows, [])

@@ -12,17 +12,20 @@ import ./score { ExactPair, ExactScore, ExactTally, Pair, Score }
 import ./source { Mistake }
 import ./statistics { Counted, Outcome, as_counted }
 
+pub type Status = stayed | withdrew(Fate)
+
 // A group once its withdrawals have been counted.
 pub data Field {
-  fates: List<Fate?>,    // for each player, or none if they stayed
-  matches: List<Match>,  // those that count, in the order of their lines
+  statuses: List<Status>,  // for each player
+  matches: List<Match>,    // those that count, in the order of their lines
 }
 
 // The players who get a place, in alphabetical order.
 pub fn Field.ranked(self) -> List<Player> {
-  claim result == groups.players_below(@fates.size).filter(player => is_ranked(@fates, player))
+  claim result
+    == groups.players_below(@statuses.size).filter(player => is_ranked(@statuses, player))
 
-  groups.players(@fates.size).filter(player => not is_struck_out(@fates, player))
+  groups.players(@statuses.size).filter(player => not is_struck_out(@statuses, player))
 }
 
 pub fn apply(written: Rules, group: Group, schedule: Schedule) -> Field {
@@ -35,12 +38,14 @@ pub fn apply(written: Rules, group: Group, schedule: Schedule) -> Field {
 
   // Nobody who stayed is struck out or marked, and nobody gains from a struck-out player's match.
   claim if succeeds {
-    every player, fate in result.fates { (fate is not none) == group.has_withdrawn(player) }
+    every player, status in result.statuses {
+      (status is not :stayed) == group.has_withdrawn(player)
+    }
   }
 
   claim if succeeds {
     every played in result.matches {
-      is_ranked(result.fates, played.first) and is_ranked(result.fates, played.second)
+      is_ranked(result.statuses, played.first) and is_ranked(result.statuses, played.second)
     }
   }
 
@@ -49,7 +54,7 @@ pub fn apply(written: Rules, group: Group, schedule: Schedule) -> Field {
   claim if succeeds {
     every played in result.matches {
       group.matches.has(played)
-        or result.fates.get(played.second) is some(none) and any withdrawal in group.withdrawals {
+        or has_stayed(result.statuses, played.second) and any withdrawal in group.withdrawals {
           withdrawal.line == played.line and withdrawal.player == played.first
         }
     }
@@ -64,49 +69,49 @@ pub fn apply(written: Rules, group: Group, schedule: Schedule) -> Field {
   }
 
   if group.withdrawals.is_empty() {
-    return Field { fates: List.filled(group.names.size, none), matches: group.matches }
+    return Field { statuses: List.filled(group.names.size, Status.stayed), matches: group.matches }
   }
 
-  fates = decide_all(written, group, schedule)
+  statuses = decide_all(written, group, schedule)
   walkovers =
-    group.withdrawals.flat_map(withdrawal => walkovers_of(group, withdrawal, schedule, fates))
+    group.withdrawals.flat_map(withdrawal => walkovers_of(group, withdrawal, schedule, statuses))
   prove groups.all_views(walkovers)
-    == group.withdrawn_players().flat_map(player => walkover_views(group, fates, player))
-  var matches = played_among_ranked(group.matches, fates) + walkovers
+    == group.withdrawn_players().flat_map(player => walkover_views(group, statuses, player))
+  var matches = played_among_ranked(group.matches, statuses) + walkovers
   spec unsorted = matches
   matches.sort_by(played => played.line)
   proof pieces_are_reordered(matches, unsorted, played => played.views())
-  Field { fates, matches }
+  Field { statuses, matches }
 }
 
-fn decide_all(written: Rules, group: Group, schedule: Schedule) -> List<Fate?> {
+fn decide_all(written: Rules, group: Group, schedule: Schedule) -> List<Status> {
   proved require schedule.is_for(group)
-  claim if succeeds { are_fates_of(result, written, group) }
+  claim if succeeds { are_statuses_of(result, written, group) }
   claim succeeds == are_countable(written, group)
   claim if fails Mistake(mistake) { points_to_first(mistake, written, group) }
 
   stood = Crosstable.new(counting.as_they_stood(group.matches))
-  var fates: List<Fate?> = List.filled(group.names.size, none)
+  var statuses = List.filled(group.names.size, Status.stayed)
   for at, withdrawal in group.withdrawals {
     invariant every done in group.withdrawals[..at] {
-      fate_of(written, group, done.player) is not none
+      ruling(written, group, done.player) is not :refused
     }
 
     record = record_of(group, withdrawal, stood, schedule)
-    fates[withdrawal.player] = decide(written, group, withdrawal, record)
+    statuses[withdrawal.player] = :withdrew(decide(written, group, withdrawal, record))
   }
 
-  fates
+  statuses
 }
 
-fn played_among_ranked(matches: [Match], fates: [Fate?]) -> List<Match> {
-  claim groups.all_views(result) == played_views(matches, fates)
+fn played_among_ranked(matches: [Match], statuses: [Status]) -> List<Match> {
+  claim groups.all_views(result) == played_views(matches, statuses)
   claim every played in result {
-    matches.has(played) and is_ranked(fates, played.first) and is_ranked(fates, played.second)
+    matches.has(played) and is_ranked(statuses, played.first) and is_ranked(statuses, played.second)
   }
 
   matches.filter(played => {
-    not is_struck_out(fates, played.first) and not is_struck_out(fates, played.second)
+    not is_struck_out(statuses, played.first) and not is_struck_out(statuses, played.second)
   })
 }
 
@@ -115,21 +120,21 @@ fn walkovers_of(
   group: Group,
   withdrawal: Withdrawal,
   schedule: Schedule,
-  fates: [Fate?],
+  statuses: [Status],
 ) -> List<Match> {
   proved require schedule.is_for(group)
-  claim groups.all_views(result) == walkover_views(group, fates, withdrawal.player)
+  claim groups.all_views(result) == walkover_views(group, statuses, withdrawal.player)
 
   claim every played in result {
     played.line == withdrawal.line
       and played.first == withdrawal.player
-      and is_ranked(fates, withdrawal.player)
-      and fates.get(played.second) is some(none)
+      and is_ranked(statuses, withdrawal.player)
+      and has_stayed(statuses, played.second)
   }
 
-  if fates[withdrawal.player] is not some(:walkovers) { return [] }
+  if statuses[withdrawal.player] is not :withdrew(:walkovers) { return [] }
   opponents =
-    schedule.missed_by(group, withdrawal.player).filter(opponent => fates[opponent] is none)
+    schedule.missed_by(group, withdrawal.player).filter(opponent => statuses[opponent] is :stayed)
   matches = opponents.map(opponent => missed_match(withdrawal, opponent))
   proof flat_map_same(
     matches,
@@ -155,7 +160,9 @@ fn missed_match(withdrawal: Withdrawal, opponent: Player) -> Match {
   }
 }
 
-fn is_struck_out(fates: [Fate?], player: Player) -> Bool { fates[player] is some(:struck_out) }
+fn is_struck_out(statuses: [Status], player: Player) -> Bool {
+  statuses[player] is :withdrew(:struck_out)
+}
 
 // All of a player's matches, played or missed, before any rule or other withdrawal is applied.
 fn record_of(
@@ -173,10 +180,11 @@ fn record_of(
 }
 
 fn decide(written: Rules, group: Group, withdrawal: Withdrawal, record: [Outcome]) -> Fate {
-  spec meant = ruling(written, as_counted(record))
-  claim if succeeds { meant == result }
+  spec meant = ruling(written, group, withdrawal.player)
+  proved require as_counted(record) == all_matches_of(group, withdrawal.player)
+  claim if succeeds { meant == :counts_as(result) }
   claim if fails Mistake(mistake) {
-    meant is none and mistake.file is :results and mistake.line == withdrawal.line
+    meant is :refused and mistake.file is :results and mistake.line == withdrawal.line
   }
 
   rule = covering.first_rule(written.withdrawals, written.definitions, record) catch gap {

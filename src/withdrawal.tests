@@ -8,7 +8,10 @@ fn fate_of_cy(rule_lines: Str, results_text: Str) -> Text {
     return "{e.line else 0}: {e.message}"
   }
 
-  field.fates[field.fates.size - 1].map(fate => "{fate.name}") else "stayed"
+  match field.statuses[field.statuses.size - 1] {
+    :stayed => "stayed"
+    :withdrew(fate) => fate.name
+  }
 }
 
 // Two matches were due for each pair. Cy missed one against Ben, and both against Bo.

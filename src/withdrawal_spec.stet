@@ -20,58 +20,65 @@ spec fn all_matches_of(group: Group, player: Player) -> [Counted] {
     + missed.map(view => counting.unruled(view))
 }
 
-// It's none if the run stops.
-spec fn ruling(written: Rules, record: [Counted]) -> Fate? {
-  :covered_by(rule) =
-    covering.choice(written.withdrawals, written.definitions, record) else return none
-  rule.effect
-}
+spec type Ruling = counts_as(Fate) | refused
 
-spec fn fate_of(written: Rules, group: Group, player: Player) -> Fate? {
-  ruling(written, all_matches_of(group, player))
+// What the rules make of a player's withdrawal.
+spec fn ruling(written: Rules, group: Group, player: Player) -> Ruling {
+  chosen = covering.choice(written.withdrawals, written.definitions, all_matches_of(group, player))
+  if chosen is :covered_by(rule) { :counts_as(rule.effect) } else { :refused }
 }
 
 pub spec fn are_countable(written: Rules, group: Group) -> Bool {
-  every withdrawal in group.withdrawals { fate_of(written, group, withdrawal.player) is not none }
+  every withdrawal in group.withdrawals {
+    ruling(written, group, withdrawal.player) is not :refused
+  }
 }
 
 pub spec fn points_to_first(mistake: Mistake, written: Rules, group: Group) -> Bool {
-  group.withdrawals.first_where(withdrawal => fate_of(written, group, withdrawal.player) is none)
+  group.withdrawals.first_where(withdrawal => ruling(written, group, withdrawal.player) is :refused)
       is some(first)
     and mistake.file is :results
     and mistake.line == first.line
 }
 
-spec fn are_fates_of(fates: [Fate?], written: Rules, group: Group) -> Bool {
-  fates.size == group.names.size and every player, fate in fates {
-    fate == if group.has_withdrawn(player) { fate_of(written, group, Player(player)) } else { none }
+spec fn are_statuses_of(statuses: [Status], written: Rules, group: Group) -> Bool {
+  statuses.size == group.names.size and every player, status in statuses {
+    match status {
+      :stayed => not group.has_withdrawn(player)
+      :withdrew(fate) =>
+        group.has_withdrawn(player) and ruling(written, group, Player(player)) == :counts_as(fate)
+    }
   }
 }
 
-pub spec fn is_ranked(fates: [Fate?], player: Player) -> Bool {
-  fates.get(player) is not some(some(:struck_out))
+pub spec fn has_stayed(statuses: [Status], player: Player) -> Bool {
+  statuses.get(player) == Status.stayed
+}
+
+pub spec fn is_ranked(statuses: [Status], player: Player) -> Bool {
+  statuses.get(player) != Status.withdrew(:struck_out)
 }
 
 // Both sides of each walkover that a player gives.
-spec fn walkover_views(group: Group, fates: [Fate?], player: Player) -> [View] {
-  if fates.get(player) is not some(some(:walkovers)) { return [] }
+spec fn walkover_views(group: Group, statuses: [Status], player: Player) -> [View] {
+  if statuses.get(player) != Status.withdrew(:walkovers) { return [] }
   scheduling.missed(group, player)
-    .filter(opponent => fates.get(opponent) is some(none))
+    .filter(opponent => has_stayed(statuses, opponent))
     .flat_map(opponent => missed_views(player, opponent))
 }
 
-spec fn played_views(matches: [Match], fates: [Fate?]) -> [View] {
+spec fn played_views(matches: [Match], statuses: [Status]) -> [View] {
   groups.all_views(matches)
-    .filter(view => is_ranked(fates, view.player) and is_ranked(fates, view.opponent))
+    .filter(view => is_ranked(statuses, view.player) and is_ranked(statuses, view.opponent))
 }
 
 // Each withdrawal has the fate that the rules give it. The matches are just those that were played
 // between ranked players, and the walkovers.
 pub spec fn Field.is_for(self, written: Rules, group: Group) -> Bool {
-  are_fates_of(@fates, written, group)
+  are_statuses_of(@statuses, written, group)
     and is_permutation(
       groups.all_views(@matches),
-      played_views(group.matches, @fates)
-        + group.withdrawn_players().flat_map(player => walkover_views(group, @fates, player)),
+      played_views(group.matches, @statuses)
+        + group.withdrawn_players().flat_map(player => walkover_views(group, @statuses, player)),
     )
 }

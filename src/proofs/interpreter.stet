@@ -10,7 +10,7 @@ proof fn same_output(
   b_rules: Rules,
   b: Field,
 ) {
-  require identical(a.fates, b.fates)
+  require identical(a.statuses, b.statuses)
   require is_permutation(groups.all_views(a.matches), groups.all_views(b.matches))
   require a_rules.differs_only_in_format(b_rules)
   require counting.are_countable(a_rules, a.matches)
@@ -25,7 +25,7 @@ proof fn same_output(
 }
 
 proof fn same_standings(a_rules: Rules, a: Field, b_rules: Rules, b: Field) {
-  require identical(a.fates, b.fates)
+  require identical(a.statuses, b.statuses)
   require is_permutation(groups.all_views(a.matches), groups.all_views(b.matches))
   require a_rules.ranks_like(b_rules)
   require counting.are_countable(a_rules, a.matches)

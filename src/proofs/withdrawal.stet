@@ -10,7 +10,7 @@ pub proof fn order_is_ignored(a_rules: Rules, a: Group, b_rules: Rules, b: Group
   claim every one: Field {
     every other: Field {
       if one.is_for(a_rules, a) and other.is_for(b_rules, b) {
-        identical(one.fates, other.fates)
+        identical(one.statuses, other.statuses)
           and is_permutation(groups.all_views(one.matches), groups.all_views(other.matches))
       }
     }
@@ -18,17 +18,17 @@ pub proof fn order_is_ignored(a_rules: Rules, a: Group, b_rules: Rules, b: Group
     same_field(one, a_rules, a, other, b_rules, b)
   }
 
-  prove every player: Player { fate_of(a_rules, a, player) == fate_of(b_rules, b, player) } by {
-    same_fate(a_rules, a, b_rules, b, player)
+  prove every player: Player { ruling(a_rules, a, player) == ruling(b_rules, b, player) } by {
+    same_ruling(a_rules, a, b_rules, b, player)
   }
 }
 
-proof fn same_fate(a_rules: Rules, a: Group, b_rules: Rules, b: Group, player: Player) {
+proof fn same_ruling(a_rules: Rules, a: Group, b_rules: Rules, b: Group, player: Player) {
   require a.has_same_numbers(b),
     a.has_real_opponents(),
     b.has_real_opponents(),
     a_rules.ranks_like(b_rules)
-  claim fate_of(a_rules, a, player) == fate_of(b_rules, b, player)
+  claim ruling(a_rules, a, player) == ruling(b_rules, b, player)
 
   scheduling.same_missed(a, b, player)
   (one, other) = (all_matches_of(a, player), all_matches_of(b, player))
@@ -46,18 +46,18 @@ proof fn same_field(one: Field, a_rules: Rules, a: Group, other: Field, b_rules:
     b.has_real_opponents(),
     a_rules.ranks_like(b_rules)
   require one.is_for(a_rules, a), other.is_for(b_rules, b)
-  claim identical(one.fates, other.fates)
+  claim identical(one.statuses, other.statuses)
   claim is_permutation(groups.all_views(one.matches), groups.all_views(other.matches))
 
-  prove every player: Player { fate_of(a_rules, a, player) == fate_of(b_rules, b, player) } by {
-    same_fate(a_rules, a, b_rules, b, player)
+  prove every player: Player { ruling(a_rules, a, player) == ruling(b_rules, b, player) } by {
+    same_ruling(a_rules, a, b_rules, b, player)
   }
 
   prove every player: Player { a.has_withdrawn(player) == b.has_withdrawn(player) }
 
-  fates = one.fates
+  statuses = one.statuses
   prove every player: Player {
-    identical(walkover_views(a, fates, player), walkover_views(b, fates, player))
+    identical(walkover_views(a, statuses, player), walkover_views(b, statuses, player))
   } by {
     scheduling.same_missed(a, b, player)
   }
@@ -65,11 +65,11 @@ proof fn same_field(one: Field, a_rules: Rules, a: Group, other: Field, b_rules:
   pieces_are_reordered(
     a.withdrawn_players(),
     b.withdrawn_players(),
-    player => walkover_views(a, fates, player),
+    player => walkover_views(a, statuses, player),
   )
   prove identical(
-    b.withdrawn_players().flat_map(player => walkover_views(a, fates, player)),
-    b.withdrawn_players().flat_map(player => walkover_views(b, fates, player)),
+    b.withdrawn_players().flat_map(player => walkover_views(a, statuses, player)),
+    b.withdrawn_players().flat_map(player => walkover_views(b, statuses, player)),
   )
 }
 
