@@ -9,7 +9,7 @@ import ./score { ExactTally, Tally }
 import ./statistics { Counted, Outcome, Verdict, as_counted }
 
 // The rules don't say how to count the retirement on this line.
-pub data Uncovered { line: Int, player: Player, opponent: Player, reason: Reason }
+pub data Uncovered { line: Int, player: Player, opponent: Player, is_missed: Bool, reason: Reason }
 
 pub type Reason =
   | no_rule
@@ -148,7 +148,13 @@ fn reason_for(gap: Gap) -> Reason {
 }
 
 fn uncovered(played: Match, reason: Reason) -> Uncovered {
-  Uncovered { line: played.line, player: played.first, opponent: played.second, reason }
+  Uncovered {
+    line: played.line,
+    player: played.first,
+    opponent: played.second,
+    is_missed: played.is_missed,
+    reason,
+  }
 }
 
 fn for_first_player(played: Match, verdict: Verdict, tally: Tally) -> Outcome {

@@ -66,7 +66,13 @@ spec fn problem_with(written: Rules, played: Match) -> Uncovered? {
   side = try played.retired
   stood = if side is :first { played.view() } else { played.view().flipped() }
   :refused(reason) = ruling(written, stood) else return none
-  Uncovered { line: played.line, player: stood.player, opponent: stood.opponent, reason }
+  Uncovered {
+    line: played.line,
+    player: stood.player,
+    opponent: stood.opponent,
+    is_missed: played.is_missed,
+    reason,
+  }
 }
 
 pub spec fn first_problem(written: Rules, matches: [Match]) -> Uncovered? {

@@ -9,7 +9,16 @@ pub type Player = Size
 
 pub type Side = first | second
 
-pub data Match { line: Int, first: Player, second: Player, score: Score, retired: Side? }
+pub data Match {
+  line: Int,
+  first: Player,
+  second: Player,
+  score: Score,
+  retired: Side?,
+  is_missed: Bool = false,  // made up for the first player, who withdrew on this line
+}
+
+pub fn Match.has_player(self, player: Player) -> Bool { @first == player or @second == player }
 
 // Returns the same match, with the other player named first.
 pub fn Match.flipped(self) -> Match {
@@ -21,6 +30,7 @@ pub fn Match.flipped(self) -> Match {
     second: @first,
     score: @score.flipped(),
     retired: @retired.map(side => if side is :first { Side.second } else { Side.first }),
+    is_missed: @is_missed,
   }
 }
 
@@ -34,8 +44,4 @@ pub fn players(count: Size) -> List<Player> {
   claim result == players_below(count)
 
   List.filled_by(count, player => Player(player))
-}
-
-pub fn Group.withdrawal_on(self, line: Int) -> Withdrawal? {
-  @withdrawals.first_where(withdrawal => withdrawal.line == line)
 }

@@ -202,10 +202,10 @@ fn count_matches(written: Rules, group: Group, field: Field) -> Crosstable {
         "by line {line} of the rules, the match or its last game was already over"
     }
 
-    event = if group.withdrawal_on(e.line) is none {
-      "retired"
-    } else {
+    event = if e.is_missed {
       "withdrew, so the missed match against {group.names[e.opponent]} is a retirement"
+    } else {
+      "retired"
     }
 
     fail Mistake {
@@ -276,18 +276,18 @@ fn lacks_points(
   player: Player,
   missing: MissingPoints,
 ) -> Mistake {
-  line = missing.line
-  which = if group.withdrawal_on(line) is some(left) {
-    opponent = if player == left.player { missing.opponent } else { player }
-    "{group.names[left.player]}'s missed match against {group.names[opponent]}"
+  // The walkovers that one player gives share a line, so it takes both players to find the match.
+  played = field.matches.first_where(each => {
+    each.line == missing.line and each.has_player(player) and each.has_player(missing.opponent)
+  }) else panic("every outcome is from one of the matches")
+
+  which = if played.is_missed {
+    "{group.names[played.first]}'s missed match against {group.names[played.second]}"
   } else {
     "this match"
   }
 
   var message = "'{criterion.label}' needs the points of {which}, and they aren't given"
-  if field.matches.any(played => played.line == line and played.retired is not none) {
-    message.add(" (check the rule for its retirement too)")
-  }
-
-  Mistake { file: :results, line, message }
+  if played.retired is not none { message.add(" (check the rule for its retirement too)") }
+  Mistake { file: :results, line: played.line, message }
 }

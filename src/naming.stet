@@ -27,7 +27,7 @@ pub fn check_names_look_different(group: Group) {
 }
 
 fn first_line_of(group: Group, player: Player) -> Int {
-  played = group.matches.filter(each => each.first == player or each.second == player)
+  played = group.matches.filter(each => each.has_player(player))
   withdrawals = group.withdrawals.filter(each => each.player == player)
   (played.map(each => each.line) + withdrawals.map(each => each.line)).min()
     else panic("every player is on some line")

@@ -157,6 +157,7 @@ fn missed_match(withdrawal: Withdrawal, opponent: Player) -> Match {
     second: opponent,
     score,
     retired: :first,
+    is_missed: true,
   }
 }
 
