@@ -7,6 +7,7 @@ import ./groups { Group, Player }
 import ./playable
 import ./qualifying { Draw }
 import ./ranking { NoFigure, Standing }
+import ./refusals
 import ./report
 import ./results
 import ./round_robin
@@ -68,7 +69,7 @@ pub fn run(rules_text: Str, results_text: Str) -> Text {
       and fits_format(written, group)
       and scheduling.is_complete(group)
       and not withdrawal.are_countable(written, group) {
-    withdrawal.points_to_first(mistake, written, group)
+    points_to_withdrawal(mistake, written, group)
   }
 
   // If the rules can't count a retirement, the mistake has the line of the first such match.
@@ -87,7 +88,10 @@ pub fn run(rules_text: Str, results_text: Str) -> Text {
   if written.format_line is some(given) { playable.check(given.format, group.matches) }
   schedule = Schedule.new(group)
   round_robin.check(group, schedule)
-  field = withdrawal.apply(written, group, schedule)
+  field = withdrawal.apply(written, group, schedule) catch stop {
+    fail refusals.uncovered_withdrawal(group.names, stop)
+  }
+
   standings = rank(written, group, field, count_matches(written, group, field))
   standings_table = report.standings(written, group.names, field.statuses, standings)
   text = report.with_missed(standings_table, group.names, schedule.short_pairs(group))
@@ -193,26 +197,8 @@ fn count_matches(written: Rules, group: Group, field: Field) -> Crosstable {
   claim if fails Mistake(mistake) { points_to_retirement(mistake, written, field) }
   claim if succeeds { result.holds(counting.all_counted(written, field.matches)) }
 
-  Crosstable.new(counting.outcomes(written, field.matches)) catch e {
-    problem = match e.reason {
-      :no_rule => "no rule says how to count this match"
-      :undefined(line) => "the condition on line {line} of the rules is undefined for this match"
-      :needs_points(line) => "the condition on line {line} of the rules needs this match's points"
-      :already_over(line) =>
-        "by line {line} of the rules, the match or its last game was already over"
-    }
-
-    event = if e.is_missed {
-      "withdrew, so the missed match against {group.names[e.opponent]} is a retirement"
-    } else {
-      "retired"
-    }
-
-    fail Mistake {
-      file: :results,
-      line: e.line,
-      message: "{group.names[e.player]} {event}, and {problem}",
-    }
+  Crosstable.new(counting.outcomes(written, field.matches)) catch stop {
+    fail refusals.uncovered_retirement(group.names, stop)
   }
 }
 
@@ -223,10 +209,8 @@ fn rank(written: Rules, group: Group, field: Field, played: Crosstable) -> List<
 
   rank_everyone(written, field, (criterion, player, tied) => {
     figure_in(written, group, field, played, criterion, player, tied)
-  }) catch ranking.Incomparable(e) {
-    message = "this is undefined (as 0 / 0 is) for {group.names[e.player]}, but not for all of "
-      + "{report.list_players(group.names, e.tied)}; use 'else' to say what it's worth"
-    fail Mistake { file: :rules, line: written.chain[e.criterion].line, message }
+  }) catch ranking.Incomparable(stop) {
+    fail refusals.undefined_figure(group.names, written.chain, stop)
   }
 }
 
@@ -265,29 +249,6 @@ fn figure_in(
   claim if played.holds(matches) and fails { meant is :needs_points }
 
   played.figure(written.definitions, criterion, player, tied) catch MissingPoints(missing) {
-    fail lacks_points(group, field, criterion, player, missing)
+    fail refusals.missing_points(group.names, field.matches, criterion, player, missing)
   }
-}
-
-fn lacks_points(
-  group: Group,
-  field: Field,
-  criterion: Criterion,
-  player: Player,
-  missing: MissingPoints,
-) -> Mistake {
-  // The walkovers that one player gives share a line, so it takes both players to find the match.
-  played = field.matches.first_where(each => {
-    each.line == missing.line and each.has_player(player) and each.has_player(missing.opponent)
-  }) else panic("every outcome is from one of the matches")
-
-  which = if played.is_missed {
-    "{group.names[played.first]}'s missed match against {group.names[played.second]}"
-  } else {
-    "this match"
-  }
-
-  var message = "'{criterion.label}' needs the points of {which}, and they aren't given"
-  if played.retired is not none { message.add(" (check the rule for its retirement too)") }
-  Mistake { file: :results, line: played.line, message }
 }

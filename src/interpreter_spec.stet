@@ -85,6 +85,12 @@ spec fn shows(
   }
 }
 
+spec fn points_to_withdrawal(mistake: Mistake, written: Rules, group: Group) -> Bool {
+  withdrawal.first_refused(written, group) is some(first)
+    and mistake.file is :results
+    and mistake.line == first.line
+}
+
 spec fn points_to_retirement(mistake: Mistake, written: Rules, field: Field) -> Bool {
   counting.first_problem(written, field.matches) is some(stop)
     and mistake.file is :results

@@ -9,7 +9,6 @@ import ./groups { Group, Match, Player, View, Withdrawal }
 import ./rules { Fate, Rules }
 import ./scheduling { Schedule }
 import ./score { ExactPair, ExactScore, ExactTally, Pair, Score }
-import ./source { Mistake }
 import ./statistics { Counted, Outcome, as_counted }
 
 pub type Status = stayed | withdrew(Fate)
@@ -28,13 +27,16 @@ pub fn Field.ranked(self) -> List<Player> {
   groups.players(@statuses.size).filter(player => not is_struck_out(@statuses, player))
 }
 
+// The rules don't say how to count this withdrawal.
+pub data Uncovered { withdrawal: Withdrawal, gap: Gap }
+
 pub fn apply(written: Rules, group: Group, schedule: Schedule) -> Field {
   proved require schedule.is_for(group)
   claim if succeeds { result.is_for(written, group) }
 
   // It stops exactly when the rules can't count some withdrawal, and points to the first.
   claim succeeds == are_countable(written, group)
-  claim if fails Mistake(mistake) { points_to_first(mistake, written, group) }
+  claim if fails Uncovered(stop) { first_refused(written, group) == stop.withdrawal }
 
   // Nobody who stayed is struck out or marked, and nobody gains from a struck-out player's match.
   claim if succeeds {
@@ -88,7 +90,7 @@ fn decide_all(written: Rules, group: Group, schedule: Schedule) -> List<Status> 
   proved require schedule.is_for(group)
   claim if succeeds { are_statuses_of(result, written, group) }
   claim succeeds == are_countable(written, group)
-  claim if fails Mistake(mistake) { points_to_first(mistake, written, group) }
+  claim if fails Uncovered(stop) { first_refused(written, group) == stop.withdrawal }
 
   stood = Crosstable.new(counting.as_they_stood(group.matches))
   var statuses = List.filled(group.names.size, Status.stayed)
@@ -184,25 +186,11 @@ fn decide(written: Rules, group: Group, withdrawal: Withdrawal, record: [Outcome
   spec meant = ruling(written, group, withdrawal.player)
   proved require as_counted(record) == all_matches_of(group, withdrawal.player)
   claim if succeeds { meant == :counts_as(result) }
-  claim if fails Mistake(mistake) {
-    meant is :refused and mistake.file is :results and mistake.line == withdrawal.line
-  }
+  claim if fails Uncovered(stop) { meant is :refused and stop.withdrawal == withdrawal }
 
   rule = covering.first_rule(written.withdrawals, written.definitions, record) catch gap {
-    fail uncovered(group.names, withdrawal, gap)
+    fail Uncovered { withdrawal, gap }
   }
 
   rule.effect
-}
-
-fn uncovered(names: [Text], withdrawal: Withdrawal, gap: Gap) -> Mistake {
-  problem = match gap {
-    :no_rule => "no rule says how to count this withdrawal"
-    :undefined(line) => "the condition on line {line} of the rules is undefined for their matches"
-    :needs_points(line, match_line) =>
-      "the condition on line {line} of the rules needs the points of the match on line {match_line}"
-  }
-
-  message = "{names[withdrawal.player]} withdrew, and {problem}"
-  Mistake { file: :results, line: withdrawal.line, message }
 }

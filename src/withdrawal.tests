@@ -1,11 +1,13 @@
+import ./refusals
 import ./results
 
 // Says what becomes of Cy, who is last by name, or why the run stops.
 fn fate_of_cy(rule_lines: Str, results_text: Str) -> Text {
   written = rules.parse("{rule_lines}\nrank by highest 1")
   group = results.parse(results_text)
-  field = apply(written, group, Schedule.new(group)) catch e {
-    return "{e.line else 0}: {e.message}"
+  field = apply(written, group, Schedule.new(group)) catch stop {
+    mistake = refusals.uncovered_withdrawal(group.names, stop)
+    return "{mistake.line else 0}: {mistake.message}"
   }
 
   match field.statuses[field.statuses.size - 1] {

@@ -34,11 +34,8 @@ pub spec fn are_countable(written: Rules, group: Group) -> Bool {
   }
 }
 
-pub spec fn points_to_first(mistake: Mistake, written: Rules, group: Group) -> Bool {
+pub spec fn first_refused(written: Rules, group: Group) -> Withdrawal? {
   group.withdrawals.first_where(withdrawal => ruling(written, group, withdrawal.player) is :refused)
-      is some(first)
-    and mistake.file is :results
-    and mistake.line == first.line
 }
 
 spec fn are_statuses_of(statuses: [Status], written: Rules, group: Group) -> Bool {
