@@ -1,4 +1,4 @@
-// The lemmas behind `order_is_ignored`, `format_only_refuses` and `qualifying_only_adds`.
+// The lemmas behind interpreter_theorems.stet.
 part of interpreter
 
 proof fn same_output(

@@ -1,7 +1,9 @@
-// The same lines, in any order, leave the same players and matches to count.
+// The lemmas about withdrawals.
 part of withdrawal
 
-pub proof fn order_is_ignored(a_rules: Rules, a: Group, b_rules: Rules, b: Group) {
+// The same players and matches are left to count, whatever order the results are in, and whatever
+// format line or qualify line the rules have.
+pub proof fn are_counted_alike(a_rules: Rules, a: Group, b_rules: Rules, b: Group) {
   require a.has_same_numbers(b),
     a.has_real_opponents(),
     b.has_real_opponents(),
