@@ -18,9 +18,36 @@ expect_text() {
   grep -qF -- "$2" "$1" || { echo "expected '$2' in $1, but got: $(cat "$1")"; exit 1; }
 }
 
-# The example in README.md.
-cp "$(dirname "$0")/../examples/table_tennis.rules" rules
-cp "$(dirname "$0")/../examples/group_a.results" results
+examples=$(dirname "$0")/../examples
+
+# The first group in README.md.
+cat > expected <<'END'
+Place  Player  Settled by                      Figure  Tie
+1      Ana     highest matches_won among tied  3       everyone
+2      Cy      lowest games_lost among tied    3       Ben, Cy, Dee
+3      Dee     highest matches_won among tied  1       Ben, Dee
+4      Ben     highest matches_won among tied  0       Ben, Dee
+END
+expect_exit 0 "$PROGRAM" "$examples/club.rules" "$examples/club.results"
+diff expected out
+
+# The same group, with README.md's tie for the last places in the draw.
+cat > expected <<'END'
+Place  Player  Settled by                         Figure  Tie
+1      Ana     highest matches_won                3       everyone
+2=     Ben     tied: no criterion separates them          Ben, Cy, Dee
+2=     Cy      tied: no criterion separates them          Ben, Cy, Dee
+2=     Dee     tied: no criterion separates them          Ben, Cy, Dee
+
+Qualified: Ana
+Tied for 2 open places: Ben, Cy, Dee
+END
+expect_exit 0 "$PROGRAM" "$examples/wins_only.rules" "$examples/club.results"
+diff expected out
+
+# The table tennis group in README.md.
+cp "$examples/table_tennis.rules" rules
+cp "$examples/group_a.results" results
 cat > expected <<'END'
 Place  Player  Settled by                       Figure         Tie
 1      Ana     highest match_points among tied  8              everyone
@@ -43,7 +70,7 @@ expect_text err 'mistyped:7: game 1 (111-8) would have ended before that score'
 test ! -s out
 
 # The group with withdrawals in README.md.
-cp "$(dirname "$0")/../examples/group_b.results" withdrawals
+cp "$examples/group_b.results" withdrawals
 cat > expected <<'END'
 Place  Player          Settled by                       Figure  Tie
 1      Ana             highest match_points among tied  6       everyone

@@ -1,0 +1,2 @@
+rank by highest matches_won among tied
+then by lowest games_lost among tied

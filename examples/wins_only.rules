@@ -1,0 +1,2 @@
+rank by highest matches_won
+qualify the top 3
