@@ -55,6 +55,7 @@ pub proof fn format_only_refuses(one: Str, another: Str, results_text: Str) {
       and results.parse(results_text) returns group
       and run(one, results_text) returns output
       and withdrawal.apply(a, group, Schedule.new(group)) returns a_field {
+    // The withdrawals leave the same players and matches, and those give the same text.
     withdrawal.are_counted_alike(a, group, b, group)
     if withdrawal.apply(b, group, Schedule.new(group)) returns b_field
         and Schedule.new(group).short_pairs(group) returns pairs {

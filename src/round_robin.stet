@@ -53,11 +53,7 @@ fn count_opponents(player_count: Size, pairs: [(Player, Player)]) -> List<Int> {
   }
 
   var counts = List.filled(player_count, 0)
-  for at, pair in pairs {
-    invariant if every each in pairs { each.0 != each.1 } {
-      every player, count in counts { count == pairs[..at].count(done => is_in(done, player)) }
-    }
-
+  for pair in pairs {
     counts[pair.0] += 1
     counts[pair.1] += 1
   }

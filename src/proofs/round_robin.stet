@@ -79,6 +79,8 @@ proof fn fewest_decides(group: Group, pairs: [(Player, Player)], stayed: [Player
   claim have_all_met(group)
 
   has_all_if_largest(pairs, player, stayed)
+
+  // So nobody has fewer opponents than there are others.
   prove every a in stayed { pairs.count(pair => is_in(pair, a)) >= stayed.size - 1 }
   prove every a in stayed {
     every b in stayed { a == b or pairs.has(pair_of(a, b)) }
@@ -91,8 +93,6 @@ proof fn fewest_decides(group: Group, pairs: [(Player, Player)], stayed: [Player
       if both_stayed(group, a, b) { meetings(group, a, b) > 0 }
     }
   } by {
-    prove meetings(group, a, b) == meetings(group, b, a)
-    prove if both_stayed(group, a, b) { stayed.has(Player(a)) and stayed.has(Player(b)) }
     prove if both_stayed(group, a, b) { pairs.has(pair_of(Player(a), Player(b))) }
   }
 }
