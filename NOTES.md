@@ -32,8 +32,8 @@
      else its first wrong game, or else who took the last game.
   3. A group that isn't a round robin.
   4. The earliest withdrawal that can't be counted.
-  5. The earliest retirement that can't be counted. The walkovers on one `withdrew` line are in the
-     alphabetical order of their opponents.
+  5. The earliest retirement that can't be counted. A player's walkovers are on their `withdrew`
+     line, in the alphabetical order of their opponents.
   6. A tie that can't be ranked.
 - A file with no matches is refused. A line with a colon is always a match, even if a name in it
   ends with `withdrew`.

@@ -282,8 +282,8 @@ player "stayed" if no `withdrew` line has their name.
   table nor whether there is one.
 - **Refusals.** A group is refused only for a score that breaks the format line, a pair who stayed
   and fell short, a withdrawal or a retirement that the rules can't count, or a criterion that needs
-  missing points or is undefined for only part of a tie. For a score, a withdrawal or a retirement,
-  the line that's blamed is the first with that problem.
+  missing points or is undefined for only part of a tie. If the first of those that applies is a
+  score, a withdrawal or a retirement, the message points to the first line with that problem.
 - **Order.** If two results files are read as the same matches and withdrawals, in any order and
   with either name first, then both give the same text, or both are refused. If there are several
   problems, the order may decide which is mentioned.
