@@ -1,5 +1,5 @@
 // Checks that everyone has played everyone, unless one of them withdrew. This is also what catches
-// a line that was withdrawal out or typed twice, and a name that was misspelled.
+// a line that was left out or typed twice, and a name that was misspelled.
 part proofs/round_robin
 
 import ./groups { Group, Player }
